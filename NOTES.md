@@ -1,0 +1,14 @@
+# Notes
+
+## Open questions
+- **Does touching count as crossing?** The spec only names outlines that cross themselves. One that touches itself or doubles back along an edge is refused too, since there's no telling which way it turns there.
+- **What is a small notch?** The caller says, as a share of the perimeter. Smoothing averages the boundary over that length, so it fades bumps and rounds corners too. It doesn't delete vertices, because ties in choosing them would make the distance depend on the starting vertex.
+- **Are the reported arcs all of the boundary, or only where it differs?** The spec asks for both. A match lists arcs that cover both boundaries, and picks out those that hold most of the difference.
+
+## Rules that must always hold
+1. Moving, resizing or rotating an outline, starting it at another vertex or adding a vertex along a straight edge doesn't change a distance, beyond rounding. That holds with smoothing too.
+2. No other shift or rotation makes two outlines agree better than the reported one.
+3. A mirror image is tried only if I ask for it, and a match that uses one says so.
+4. The reported arcs cover each boundary once, with no gap and no overlap.
+5. An outline that crosses itself is refused, and a sound one is accepted.
+6. A ranking has the closest outlines first, and never leaves out one that's closer than one it lists.
