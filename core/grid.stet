@@ -35,3 +35,10 @@ pub fn GridPoint.coincides_with(self, other: GridPoint) -> Bool {
 pub fn side(from: GridPoint, to: GridPoint, point: GridPoint) -> i128 {
   i128(to.x - from.x) * (point.y - from.y) - i128(to.y - from.y) * (point.x - from.x)
 }
+
+pub fn GridPoint.distance_to(self, other: GridPoint) -> F64 {
+  F64(other.x - @x).hypot(F64(other.y - @y))
+}
+
+// Rounds a length that's no more than the grid's diagonal.
+pub fn whole_units(length: F64) -> Int { length.round().to_int() else panic("it fits on the grid") }

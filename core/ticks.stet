@@ -1,0 +1,46 @@
+// Positions around a closed curve, in whole ticks so that pieces of it fit together exactly.
+
+// The ticks in one trip around. An F64 holds any share of this exactly, and the sum of any two.
+pub const lap = 1 << 52
+
+pub type Ticks = Int where 0 <= it <= lap
+
+pub fn to_share(ticks: Ticks) -> F64 { F64(ticks) / F64(lap) }
+
+// Returns the nearest tick. Whole laps are dropped, so 1.25 and -0.75 are both a quarter.
+pub fn from_share(share: F64) -> Ticks {
+  require share.is_finite()
+
+  ticks = (share.floor_mod(1.0) * F64(lap)).round().to_int(0, lap)
+    else panic("the fraction of a finite number is from 0 to 1")
+  ticks % lap
+}
+
+// A lap that's cut into consecutive parts, of which some may be empty.
+pub data Partition { cuts: List<Ticks> }
+  where cuts.size >= 2 and cuts[0] == 0 and cuts[cuts.size - 1] == lap and cuts.is_sorted()
+
+// Gives each length its share of the lap. The sums are exact, so that errors don't pile up.
+pub fn Partition.proportional_to(lengths: [Int]) -> Partition {
+  total = lengths.sum(length => i128(length))
+  var cuts: List<Ticks> = [0], so_far: i128 = 0
+  for length in lengths {
+    so_far += length
+    cuts.push(Int(so_far.mul_div(lap, total, :half_even) else panic("the lengths aren't all zero")))
+  }
+
+  Partition { cuts }
+}
+
+pub fn Partition.count(self) -> Size { @cuts.size - 1 }
+pub fn Partition.start(self, index: Size) -> Ticks { @cuts[index] }
+pub fn Partition.end(self, index: Size) -> Ticks { @cuts[index + 1] }
+pub fn Partition.length(self, index: Size) -> Ticks { @end(index) - @start(index) }
+
+// Returns the part that has this tick, which is never an empty one.
+pub fn Partition.part_at(self, tick: Ticks) -> Size {
+  require tick < lap
+  claim result < @count() and @start(result) <= tick < @end(result)
+
+  @cuts.partition_point(cut => cut <= tick) - 1
+}
