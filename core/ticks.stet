@@ -1,7 +1,8 @@
 // Positions around a closed curve, in whole ticks so that pieces of it fit together exactly.
 
 // The ticks in one trip around. An F64 holds any share of this exactly, and the sum of any two.
-pub const lap = 1 << 52
+pub const lap = 1 << lap_bits
+pub const lap_bits = 52
 
 pub type Ticks = Int where 0 <= it <= lap
 
@@ -43,4 +44,8 @@ pub fn Partition.part_at(self, tick: Ticks) -> Size {
   claim result < @count() and @start(result) <= tick < @end(result)
 
   @cuts.partition_point(cut => cut <= tick) - 1
+}
+
+pub fn Partition.reversed(self) -> Partition {
+  Partition { cuts: List<Ticks>.filled_by(@cuts.size, index => lap - @cuts[@count() - index]) }
 }

@@ -1,0 +1,31 @@
+import random
+
+// Makes corners whose turns add up to one whole turn. With few slots, many of them coincide.
+fn random_corners(edit rng: random.Rng, slots: Int) -> List<Corner> {
+  var corners = List.filled_by(rng.between(2, 14), _ => {
+    Corner { at: rng.below(slots) * (lap / slots), turn: 6.0 * rng.float() - 3.0 }
+  })
+
+  excess = (corners.sum(corner => corner.turn) - tau) / F64(corners.size)
+  for edit corner in corners { corner.turn -= excess }
+  corners.sorted_by(corner => corner.at)
+}
+
+fn cost_at(a: [Corner], b: [Corner], shift: Int) -> F64 {
+  a.sum(p => b.sum(q => {
+    x = (F64(shift + p.at - q.at) / F64(lap)).floor_mod(1.0)
+    p.turn * q.turn * x * (1.0 - x)
+  }))
+}
+
+test "no meeting of two corners costs less than the best shift" (seed: u32) {
+  var rng = random.new(seed)
+  for slots in [8, 30, lap] {
+    a = random_corners(edit rng, slots)
+    b = random_corners(edit rng, slots)
+    best = cost_at(a, b, best_shift(a, b))
+    for p in a {
+      for q in b { expect best <= cost_at(a, b, q.at - p.at) + 1e-12 }
+    }
+  }
+}
