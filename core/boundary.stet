@@ -25,6 +25,7 @@ pub type Boundary {
   pub readonly ring: List<GridPoint>,
   pub readonly edges: Partition,
   pub readonly vertex_positions: List<Ticks>,  // This has the repeats too.
+  pub readonly blur: F64,  // The share of a lap by which rounding may have moved a vertex.
 }
   claim @ring.size >= 3 and crossing.is_simple(@ring)
 
@@ -39,12 +40,14 @@ pub fn Boundary.new(vertices: [Vec2<F64>]) -> Boundary fails Refusal {
     fail :crosses_itself(kept[first], kept[second])
   }
 
-  edges = Partition.proportional_to(edge_lengths(ring))
+  lengths = edge_lengths(ring)
+  edges = Partition.proportional_to(lengths)
   vertex_positions = List<Ticks>.filled_by(vertices.size, vertex => {
     edges.start(kept.partition_point(start => start < vertex) % kept.size) % lap
   })
 
-  Boundary { points: kept.map(vertex => vertices[vertex]), ring, edges, vertex_positions }
+  points = kept.map(vertex => vertices[vertex])
+  Boundary { points, ring, edges, vertex_positions, blur: blur_of(lengths) }
 }
 
 // Returns the indexes of the points that an edge leaves from. Of a run of points that coincide,
@@ -61,6 +64,12 @@ fn edge_starts(points: [GridPoint]) -> List<Size> {
 
 fn edge_lengths(ring: [GridPoint]) -> List<Int> {
   List.filled_by(ring.size, i => grid.whole_units(ring[i].distance_to(ring[(i + 1) % ring.size])))
+}
+
+// An estimate. Besides straying, a vertex is moved along by the errors in the edges before it.
+fn blur_of(lengths: [Int]) -> F64 {
+  unit = max(1.0 / lengths.sum(length => F64(length)), ticks.to_share(1))
+  unit * (F64(grid.stray) + F64(lengths.size).sqrt())
 }
 
 pub fn Boundary.point_at(self, tick: Ticks) -> Vec2<F64> {

@@ -7,7 +7,8 @@ import ./ticks { Partition, Ticks, lap }
 
 // The heading is constant on each step. A profile runs counterclockwise, whichever way its vertices
 // were given, so a lap adds one whole turn to the heading.
-pub data Profile { steps: Partition, headings: List<F64> } where headings.size == steps.count()
+pub data Profile { steps: Partition, headings: List<F64>, blur: F64 }
+  where headings.size == steps.count()
 
 pub fn Profile.of(boundary: Boundary) -> Profile {
   ring = boundary.ring
@@ -21,13 +22,13 @@ pub fn Profile.of(boundary: Boundary) -> Profile {
     headings.push(heading.radians)
   }
 
-  as_given = Profile { steps: Partition { cuts: cuts + [lap] }, headings }
+  as_given = Profile { steps: Partition { cuts: cuts + [lap] }, headings, blur: boundary.blur }
   if heading.radians > before { as_given } else { as_given.backward(angle => angle + pi) }
 }
 
 // Takes the same steps in the opposite order.
 pub fn Profile.backward(self, new_heading: fn(F64) -> F64) -> Profile {
-  Profile { steps: @steps.reversed(), headings: @headings.reversed().map(new_heading) }
+  Profile { steps: @steps.reversed(), headings: @headings.reversed().map(new_heading), blur: @blur }
 }
 
 // A turn is in radians, and is positive to the left.

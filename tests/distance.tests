@@ -1,0 +1,65 @@
+import math { pi }
+import outlines { Outline, Point, compare }
+import random
+import ./model
+import ./shapes { Disguise }
+
+fn distance(a: [Point], b: [Point]) -> F64 { compare(Outline(a), Outline(b)).distance }
+
+test "a square and a 2 by 1 rectangle are a right angle apart on a sixth of the way" {
+  expected = pi / 2.0 * (1.0 / 6.0 * 5.0 / 6.0).sqrt()
+  expect distance(shapes.regular(4), shapes.rectangle(2, 1)).is_near(expected, 1e-12)
+}
+
+test "a regular polygon differs from a circle by a sawtooth" {
+  sides = each(3, 4, 7)
+  expected = pi / F64(sides) / 3.0.sqrt()
+  expect distance(shapes.regular(sides), shapes.regular(1000)).is_near(expected, 1e-4)
+}
+
+test "the distance is the model's, in either order" (seed: u32) {
+  var rng = random.new(seed)
+  a = shapes.any_shape(edit rng)
+  b = shapes.any_shape(edit rng)
+  expected = model.squared_distance(a, b)
+  expect distance(a, b).powi(2).is_near(expected, 1e-11)
+  expect distance(b, a).powi(2).is_near(expected, 1e-11)
+}
+
+test "no disguise changes a distance" (seed: u32) {
+  var rng = random.new(seed)
+  shape = shapes.any_shape(edit rng)
+  other = shapes.any_shape(edit rng)
+  expected = distance(shape, other).powi(2)
+  for disguise in Disguise.all {
+    changed = disguise.apply(shape, edit rng)
+    expect distance(shape, changed) < 1e-5
+    expect distance(changed, other).powi(2).is_near(expected, 1e-10)
+  }
+}
+
+test "the rotation turns the query into the candidate" {
+  angle = each(-3.0, -0.5, 0.0, 1.0, 3.1)
+  turned = shapes.started_at(shapes.rotated(shapes.bracket(), angle), each(0, 4))
+  candidate = if each(false, true) { turned.reversed() } else { turned }
+  expect compare(Outline(shapes.bracket()), Outline(candidate)).rotation.is_near(angle, 1e-12)
+}
+
+test "a symmetric outline matches itself without turning" {
+  outline = Outline(shapes.regular(each(3, 4, 6, 50)))
+  found = compare(outline, outline)
+  expect found.distance == 0.0 and found.rotation == 0.0
+}
+
+test "a slight flaw in a symmetric outline is lined up" {
+  var flawed = shapes.regular(200)
+  flawed[0] = flawed[0].scale(1.0001)
+  found = compare(Outline(flawed), Outline(shapes.started_at(flawed, 77)))
+  expect found.distance < 1e-7 and found.rotation.abs() < 1e-9
+}
+
+test "a jagged outline of a thousand vertices is recognized" {
+  var rng = random.new(1)
+  shape = shapes.star(edit rng, 1000)
+  expect distance(shape, shapes.disguised(shape, edit rng)) < 1e-4
+}

@@ -1,0 +1,54 @@
+// The distance, worked out slowly from its definition, with none of the package's code.
+
+import math { tau }
+import vectors { Vec2 }
+
+data Step { start: F64, end: F64, heading: F64 }
+
+fn turning_function(shape: [Vec2<F64>]) -> List<Step> {
+  var area = 0.0
+  for i, point in shape { area += point.cross(shape[(i + 1) % shape.size]) }
+  ring = if area > 0.0 { copy shape } else { shape.reversed() }
+
+  edges = List
+    .filled_by(ring.size, i => ring[(i + 1) % ring.size] - ring[i])
+    .filter(edge => edge.length() > 0.0)
+  perimeter = edges.sum(edge => edge.length())
+
+  var steps = List<Step>(), start = 0.0, heading = 0.0
+  for i, edge in edges {
+    end = start + edge.length() / perimeter
+    steps.push(Step { start, end, heading })
+    next = edges[(i + 1) % edges.size]
+    heading += edge.cross(next).atan2(edge.dot(next))
+    start = end
+  }
+
+  steps
+}
+
+// The best rotation is the mean difference, which leaves the variance.
+fn variance_at(a: [Step], b: [Step], shift: F64) -> F64 {
+  var sum = 0.0, sum_of_squares = 0.0
+  for p in a {
+    for q in b {
+      for laps in [-1.0, 0.0, 1.0] {
+        overlap = min(p.end + shift, q.end + laps) - max(p.start + shift, q.start + laps)
+        if overlap <= 0.0 { continue }
+        difference = q.heading + tau * laps - p.heading
+        sum += overlap * difference
+        sum_of_squares += overlap * difference * difference
+      }
+    }
+  }
+
+  sum_of_squares - sum * sum
+}
+
+// Tries each shift that brings two vertices together, and evenly spaced ones in case those miss it.
+pub fn squared_distance(query: [Vec2<F64>], candidate: [Vec2<F64>]) -> F64 {
+  a = turning_function(query)
+  b = turning_function(candidate)
+  shifts = a.flat_map(p => b.map(q => q.start - p.start)) + List.filled_by(50, i => F64(i) / 50.0)
+  shifts.map(shift => variance_at(a, b, shift)).min() else panic("there are shifts to try")
+}

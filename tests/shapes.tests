@@ -1,0 +1,99 @@
+// Shapes for the other tests, and ways to disguise them.
+
+import math { tau }
+import outlines { Point }
+import random { Rng }
+
+pub fn points(pairs: [(F64, F64)]) -> List<Point> { pairs.map(((x, y)) => Point { x, y }) }
+
+fn polar(radius: F64, angle: F64) -> Point {
+  Point { x: angle.cos(), y: angle.sin() }.scale(radius)
+}
+
+pub fn regular(sides: Size) -> List<Point> {
+  List.filled_by(sides, i => polar(1.0, tau * F64(i) / F64(sides)))
+}
+
+pub fn rectangle(width: F64, height: F64) -> List<Point> {
+  points([(0, 0), (width, 0), (width, height), (0, height)])
+}
+
+// An L with unequal arms, which isn't its own mirror image.
+pub fn bracket() -> List<Point> { points([(0, 0), (5, 0), (5, 1), (1, 1), (1, 3), (0, 3)]) }
+
+pub fn star(edit rng: Rng, count: Size) -> List<Point> {
+  List.filled_by(count, i => {
+    polar(0.2 + rng.float(), tau * (F64(i) + 0.4 * rng.float()) / F64(count))
+  })
+}
+
+// Bars of whole heights, which give ties, repeated vertices and vertices on straight edges.
+fn skyline(edit rng: Rng, bars: Size) -> List<Point> {
+  var vertices = points([(F64(bars), 0), (0, 0)])
+  for bar in 0..bars {
+    height = F64(1 + rng.below(3))
+    vertices.append(points([(F64(bar), height), (F64(bar + 1), height)]))
+  }
+
+  vertices
+}
+
+// A band that winds outward, by a radian at each step.
+fn spiral(steps: Size) -> List<Point> {
+  outer = List.filled_by(steps, i => polar(F64(i) + 4.0, F64(i)))
+  inner = List.filled_by(steps, i => polar(F64(i) + 3.0, F64(i)))
+  outer + inner.reversed()
+}
+
+pub fn any_shape(edit rng: Rng) -> List<Point> {
+  size = 3 + rng.below(10)
+  shape = match rng.below(6) {
+    0 => regular(size)
+    1 => spiral(size)
+    2 | 3 => skyline(edit rng, size / 2)
+    else => star(edit rng, size)
+  }
+
+  if rng.chance(0.5) { shape } else { shape.reversed() }
+}
+
+pub fn rotated(shape: [Point], angle: F64) -> List<Point> {
+  shape.map(point => point.rotate(polar(1.0, angle)))
+}
+
+pub fn started_at(shape: [Point], vertex: Size) -> List<Point> { shape[vertex..] + shape[..vertex] }
+
+pub type Disguise = move | resize | rotate | restart | turn_back | add_vertex
+
+pub fn Disguise.apply(self, shape: [Point], edit rng: Rng) -> List<Point> {
+  amount = rng.float()
+  vertex = rng.below(shape.size)
+  match self {
+    :move => {
+      offset = polar(20.0 * perimeter(shape), tau * amount)
+      shape.map(point => point + offset)
+    }
+    :resize => shape.map(point => point.scale((60.0 * amount - 30.0).exp()))
+    :rotate => rotated(shape, tau * amount)
+    :restart => started_at(shape, vertex)
+    :turn_back => shape.reversed()
+    :add_vertex => {
+      // Half of these are very near a corner, down to where only rounding parts them.
+      along = if rng.chance(0.5) { amount } else { (-40.0 * amount).exp() }
+      added = shape[vertex].mix(shape[(vertex + 1) % shape.size], along)
+      shape[..vertex + 1] + [added] + shape[vertex + 1..]
+    }
+  }
+}
+
+pub fn disguised(shape: [Point], edit rng: Rng) -> List<Point> {
+  var changed = copy shape
+  for disguise in Disguise.all { changed = disguise.apply(changed, edit rng) }
+  changed
+}
+
+pub fn edges(shape: [Point]) -> List<Point> {
+  List.filled_by(shape.size, i => shape[(i + 1) % shape.size] - shape[i])
+}
+
+pub fn perimeter(shape: [Point]) -> F64 { edges(shape).sum(edge => edge.length()) }
