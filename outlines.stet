@@ -9,11 +9,13 @@ pub module
 import vectors { Vec2 }
 import ./core/boundary { Boundary }
 import ./core/fit { Fit }
+import ./core/matching
 import ./core/profile { Profile }
 import ./core/ticks
 
 pub type Point = Vec2<F64>
 pub type Refusal = boundary.Refusal
+pub type Match = matching.Match
 
 // A polygon that doesn't cross or touch itself.
 pub type Outline { boundary: Boundary }
@@ -41,20 +43,10 @@ pub fn Outline.point_at(self, position: F64) -> Point {
   @boundary.point_at(ticks.from_share(position))
 }
 
-// How a query and a candidate agree best.
-pub type Match {
-  // The root mean square of the difference between their headings, in radians. It's 0 for the same
-  // shape, give or take rounding.
-  pub readonly distance: F64,
-
-  // The angle that turns the query to line up with the candidate. It's in radians, from -pi to pi,
-  // and is positive from the x axis toward the y axis.
-  pub readonly rotation: F64,
-}
-
 // Finds the starting shift and the rotation that make two outlines agree best. The time that it
 // takes grows with the product of their numbers of corners.
 pub fn compare(query: Outline, candidate: Outline) -> Match {
-  best = Fit.best(Profile.of(query.boundary), Profile.of(candidate.boundary))
-  Match { distance: best.distance(), rotation: best.rotation }
+  from = Profile.of(query.boundary)
+  to = Profile.of(candidate.boundary)
+  matching.describe(Fit.best(from, to), from, to)
 }

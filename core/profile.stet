@@ -3,12 +3,17 @@
 import math { pi, tau }
 import ./boundary { Boundary }
 import ./heading { Direction, Heading }
-import ./ticks { Partition, Ticks, lap }
+import ./ticks { Partition, Route, Ticks, lap }
 
 // The heading is constant on each step. A profile runs counterclockwise, whichever way its vertices
 // were given, so a lap adds one whole turn to the heading.
-pub data Profile { steps: Partition, headings: List<F64>, blur: F64 }
-  where headings.size == steps.count()
+pub data Profile {
+  steps: Partition,
+  headings: List<F64>,
+  route: Route,
+  sources: Partition,  // The part of the route that each step stands for.
+  blur: F64,
+} where headings.size == steps.count() and sources.count() == steps.count()
 
 pub fn Profile.of(boundary: Boundary) -> Profile {
   ring = boundary.ring
@@ -22,13 +27,31 @@ pub fn Profile.of(boundary: Boundary) -> Profile {
     headings.push(heading.radians)
   }
 
-  as_given = Profile { steps: Partition { cuts: cuts + [lap] }, headings, blur: boundary.blur }
+  steps = Partition { cuts: cuts + [lap] }
+  as_given = Profile { steps, headings, route: Route {}, sources: steps, blur: boundary.blur }
   if heading.radians > before { as_given } else { as_given.backward(angle => angle + pi) }
 }
 
 // Takes the same steps in the opposite order.
-pub fn Profile.backward(self, new_heading: fn(F64) -> F64) -> Profile {
-  Profile { steps: @steps.reversed(), headings: @headings.reversed().map(new_heading), blur: @blur }
+fn Profile.backward(self, new_heading: fn(F64) -> F64) -> Profile {
+  Profile {
+    steps: @steps.reversed(),
+    headings: @headings.reversed().map(new_heading),
+    route: @route.reversed(),
+    sources: @sources.reversed(),
+    blur: @blur,
+  }
+}
+
+// These two convert between the profile's ticks and the caller's positions on the boundary.
+pub fn Profile.position_of(self, tick: Int) -> F64 {
+  ticks.to_share(@route.tick_after(@steps.carry(tick.floor_mod(lap), @sources)))
+}
+
+pub fn Profile.tick_at(self, position: F64) -> Ticks {
+  require position.is_finite()
+
+  @sources.carry(@route.distance_to(ticks.from_share(position)), @steps)
 }
 
 // A turn is in radians, and is positive to the left.

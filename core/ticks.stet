@@ -49,3 +49,27 @@ pub fn Partition.part_at(self, tick: Ticks) -> Size {
 pub fn Partition.reversed(self) -> Partition {
   Partition { cuts: List<Ticks>.filled_by(@cuts.size, index => lap - @cuts[@count() - index]) }
 }
+
+// Returns the tick that's as far through its part of `other` as this one is through its own.
+pub fn Partition.carry(self, tick: Ticks, other: Partition) -> Ticks {
+  require @count() == other.count()
+
+  if tick == 0 or tick == lap { return tick }
+  index = @part_at(tick)
+  other.start(index) + Int(i128(tick - @start(index)) * other.length(index) / @length(index))
+}
+
+// A trip around a boundary from some tick of it, in the order of its vertices or against it.
+pub data Route { origin: Ticks = 0, is_backward: Bool = false }
+
+pub fn Route.reversed(self) -> Route { Route { ..self, is_backward: not @is_backward } }
+
+pub fn Route.tick_after(self, traveled: Ticks) -> Ticks {
+  (if @is_backward { @origin - traveled } else { @origin + traveled }).floor_mod(lap)
+}
+
+pub fn Route.distance_to(self, tick: Ticks) -> Ticks {
+  claim @tick_after(result) == tick % lap
+
+  (if @is_backward { @origin - tick } else { tick - @origin }).floor_mod(lap)
+}
