@@ -8,7 +8,6 @@ pub module
 
 import vectors { Vec2 }
 import ./core/boundary { Boundary }
-import ./core/fit { Fit }
 import ./core/matching
 import ./core/profile { Profile }
 import ./core/ticks
@@ -45,8 +44,10 @@ pub fn Outline.point_at(self, position: F64) -> Point {
 
 // Finds the starting shift and the rotation that make two outlines agree best. The time that it
 // takes grows with the product of their numbers of corners.
-pub fn compare(query: Outline, candidate: Outline) -> Match {
-  from = Profile.of(query.boundary)
-  to = Profile.of(candidate.boundary)
-  matching.describe(Fit.best(from, to), from, to)
+//
+// With `try_mirror`, the query's mirror image is tried too, and is used if it's closer.
+pub fn compare(query: Outline, candidate: Outline, try_mirror: Bool = false) -> Match {
+  claim try_mirror or not result.is_mirrored
+
+  matching.best_match(Profile.of(query.boundary), Profile.of(candidate.boundary), try_mirror)
 }

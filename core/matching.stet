@@ -10,6 +10,10 @@ pub type Match {
   // shape, give or take rounding.
   pub readonly distance: F64,
 
+  // Whether it's the query's mirror image that matches. If so, its x coordinates are negated before
+  // it's rotated. Positions always refer to the outlines as they were given.
+  pub readonly is_mirrored: Bool,
+
   // The angle that turns the query to line up with the candidate. It's in radians, from -pi to pi,
   // and is positive from the x axis toward the y axis.
   pub readonly rotation: F64,
@@ -19,9 +23,28 @@ pub type Match {
   shift_ticks: Ticks,
 }
 
-pub fn describe(best: Fit, query: Profile, candidate: Profile) -> Match {
+pub fn best_match(query: Profile, candidate: Profile, try_mirror: Bool) -> Match {
+  claim if not try_mirror { Profile.mirrored never called }
+  claim try_mirror or not result.is_mirrored
+
+  direct = Fit.best(query, candidate)
+  if try_mirror {
+    image = query.mirrored()
+    mirrored = Fit.best(image, candidate)
+
+    // A symmetric outline fits both ways, and rounding shouldn't get it labeled as mirrored.
+    if mirrored.clearly_beats(direct) {
+      return describe(mirrored, image, candidate, is_mirrored: true)
+    }
+  }
+
+  describe(direct, query, candidate, is_mirrored: false)
+}
+
+fn describe(best: Fit, query: Profile, candidate: Profile, is_mirrored: Bool) -> Match {
   Match {
     distance: best.distance(),
+    is_mirrored,
     rotation: best.rotation,
     query,
     candidate,

@@ -32,6 +32,10 @@ pub fn Profile.of(boundary: Boundary) -> Profile {
   if heading.radians > before { as_given } else { as_given.backward(angle => angle + pi) }
 }
 
+// Returns the profile of the outline with every x negated. That makes a heading into pi minus it,
+// and the route clockwise, so it's taken backward, which turns each heading by pi again.
+pub fn Profile.mirrored(self) -> Profile { @backward(angle => -angle) }
+
 // Takes the same steps in the opposite order.
 fn Profile.backward(self, new_heading: fn(F64) -> F64) -> Profile {
   Profile {

@@ -7,20 +7,24 @@ test "the shift is where the query's first vertex is on the candidate" {
   expect found.shift() == 10.0 / 16.0
 }
 
-test "each point corresponds to its own image" (seed: u32, is_reversed: Bool) {
+test "each point corresponds to its own image" (seed: u32, is_reversed: Bool, is_mirrored: Bool) {
   var rng = random.new(seed)
   shape = shapes.star(edit rng, 9)
-  images = shapes.started_at(shape.map(image), rng.below(9))
+  images = shapes.started_at(shape.map(point => image(point, is_mirrored)), rng.below(9))
   query = Outline(shape)
   candidate = Outline(if is_reversed { images.reversed() } else { images })
 
-  found = compare(query, candidate)
+  found = compare(query, candidate, try_mirror: true)
+  expect found.is_mirrored == is_mirrored
   for position in [0.0, rng.float(), 1.0, -rng.float()] {
     there = candidate.point_at(found.on_candidate(position))
-    expect (image(query.point_at(position)) - there).length() < 1e-12
+    expect (image(query.point_at(position), is_mirrored) - there).length() < 1e-12
     back = query.point_at(found.on_query(position))
-    expect (image(back) - candidate.point_at(position)).length() < 1e-12
+    expect (image(back, is_mirrored) - candidate.point_at(position)).length() < 1e-12
   }
 }
 
-fn image(point: Point) -> Point { point.perpendicular().scale(3.0) + Point { x: 5, y: -2 } }
+fn image(point: Point, is_mirrored: Bool) -> Point {
+  flipped = if is_mirrored { Point { ..point, x: -point.x } } else { point }
+  flipped.perpendicular().scale(3.0) + Point { x: 5, y: -2 }
+}

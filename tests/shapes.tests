@@ -61,6 +61,10 @@ pub fn rotated(shape: [Point], angle: F64) -> List<Point> {
   shape.map(point => point.rotate(polar(1.0, angle)))
 }
 
+pub fn mirrored(shape: [Point]) -> List<Point> {
+  shape.map(point => Point { ..point, x: -point.x })
+}
+
 pub fn started_at(shape: [Point], vertex: Size) -> List<Point> { shape[vertex..] + shape[..vertex] }
 
 pub type Disguise = move | resize | rotate | restart | turn_back | add_vertex
