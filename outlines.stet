@@ -7,6 +7,7 @@
 pub module
 
 import vectors { Vec2 }
+import ./core/arcs
 import ./core/boundary { Boundary }
 import ./core/matching
 import ./core/profile { Profile }
@@ -15,6 +16,8 @@ import ./core/ticks
 pub type Point = Vec2<F64>
 pub type Refusal = boundary.Refusal
 pub type Match = matching.Match
+pub type ArcPair = matching.ArcPair
+pub type Arc = arcs.Arc
 
 // A polygon that doesn't cross or touch itself.
 pub type Outline { boundary: Boundary }
@@ -41,6 +44,9 @@ pub fn Outline.point_at(self, position: F64) -> Point {
 
   @boundary.point_at(ticks.from_share(position))
 }
+
+// Returns a line to draw along an arc: its start, the vertices inside it and its end.
+pub fn Outline.points_along(self, arc: Arc) -> List<Point> { @boundary.points_along(arc) }
 
 // Finds the starting shift and the rotation that make two outlines agree best. The time that it
 // takes grows with the product of their numbers of corners.

@@ -1,6 +1,7 @@
 // Checks a caller's vertices, and measures the way around them.
 
 import vectors { Vec2 }
+import ./arcs { Arc }
 import ./crossing
 import ./grid { GridPoint }
 import ./ticks { Partition, Ticks, lap }
@@ -78,4 +79,21 @@ pub fn Boundary.point_at(self, tick: Ticks) -> Vec2<F64> {
 
   // The difference of the two ends could overflow, so they're weighted instead.
   @points[edge].scale(1.0 - along) + @points[(edge + 1) % @points.size].scale(along)
+}
+
+// Returns the arc's two ends, and the vertices between them.
+pub fn Boundary.points_along(self, arc: Arc) -> List<Vec2<F64>> {
+  start = arc.first_tick
+  end = start + arc.tick_count
+  first_edge = @edges.part_at(start)
+
+  var line: List<Vec2<F64>> = [@point_at(start)]
+  for index in first_edge + 1..=first_edge + @points.size {
+    vertex = index % @points.size
+    laps = index / @points.size
+    if @edges.start(vertex) + laps * lap >= end { break }
+    line.push(@points[vertex])
+  }
+
+  line + [@point_at(end % lap)]
 }

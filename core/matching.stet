@@ -1,8 +1,13 @@
 // Puts a fit of two profiles in the caller's terms.
 
+import ./arcs { Arc, cover_once }
 import ./fit { Fit }
 import ./profile { Profile }
+import ./stretches
 import ./ticks { Ticks }
+
+// Two arcs that correspond, and their share of the squared distance.
+pub data ArcPair { query: Arc, candidate: Arc, share: F64 }
 
 // How a query and a candidate agree best.
 pub type Match {
@@ -18,10 +23,16 @@ pub type Match {
   // and is positive from the x axis toward the y axis.
   pub readonly rotation: F64,
 
+  // Both boundaries, cut into arcs in order around them. The shares add up to 1, unless the
+  // outlines are the same shape. Then there's one pair, whose share is 0.
+  pub readonly arcs: List<ArcPair>,
+
   query: Profile,
   candidate: Profile,
   shift_ticks: Ticks,
 }
+  claim cover_once(@arcs.map(pair => pair.query))
+  claim cover_once(@arcs.map(pair => pair.candidate))
 
 pub fn best_match(query: Profile, candidate: Profile, try_mirror: Bool) -> Match {
   claim if not try_mirror { Profile.mirrored never called }
@@ -46,10 +57,20 @@ fn describe(best: Fit, query: Profile, candidate: Profile, is_mirrored: Bool) ->
     distance: best.distance(),
     is_mirrored,
     rotation: best.rotation,
+    arcs: arc_pairs(best, query, candidate),
     query,
     candidate,
     shift_ticks: best.shift,
   }
+}
+
+fn arc_pairs(best: Fit, query: Profile, candidate: Profile) -> List<ArcPair> {
+  parts = stretches.of(best, query.blur + candidate.blur)
+  on_query = query.arcs_between(parts.map(stretch => Int(stretch.start)))
+  on_candidate = candidate.arcs_between(parts.map(stretch => stretch.start + best.shift))
+  List.filled_by(parts.size, index => {
+    ArcPair { query: on_query[index], candidate: on_candidate[index], share: parts[index].share }
+  })
 }
 
 // Returns the position on the candidate that corresponds to the query's first vertex.
@@ -67,4 +88,19 @@ pub fn Match.on_query(self, candidate_position: F64) -> F64 {
   require candidate_position.is_finite()
 
   @query.position_of(@candidate.tick_at(candidate_position) - @shift_ticks)
+}
+
+// Returns the fewest arcs that make up this portion of the difference, with the largest first.
+// There are none if the outlines are the same shape.
+pub fn Match.main_differences(self, portion: F64 = 0.8) -> List<ArcPair> {
+  require 0.0 <= portion <= 1.0
+
+  var largest = List<ArcPair>(), total = 0.0
+  for pair in @arcs.sorted_by(pair => -pair.share) {
+    if total >= portion or pair.share == 0.0 { break }
+    largest.push(pair)
+    total += pair.share
+  }
+
+  largest
 }

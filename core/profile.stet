@@ -1,6 +1,7 @@
 // An outline's turning function: its heading, as a function of the distance traveled around it.
 
 import math { pi, tau }
+import ./arcs { Arc }
 import ./boundary { Boundary }
 import ./heading { Direction, Heading }
 import ./ticks { Partition, Route, Ticks, lap }
@@ -49,13 +50,29 @@ fn Profile.backward(self, new_heading: fn(F64) -> F64) -> Profile {
 
 // These two convert between the profile's ticks and the caller's positions on the boundary.
 pub fn Profile.position_of(self, tick: Int) -> F64 {
-  ticks.to_share(@route.tick_after(@steps.carry(tick.floor_mod(lap), @sources)))
+  ticks.to_share(@route.tick_after(@traveled(tick)))
 }
 
 pub fn Profile.tick_at(self, position: F64) -> Ticks {
   require position.is_finite()
 
   @sources.carry(@route.distance_to(ticks.from_share(position)), @steps)
+}
+
+// Cuts the boundary at these ticks of the profile, which rise, and may go on into a second lap.
+pub fn Profile.arcs_between(self, cuts: [Int]) -> List<Arc> {
+  require cuts.size > 0
+  claim result.size == cuts.size and arcs.cover_once(result)
+
+  first = @traveled(cuts[0])
+  route = Route { ..@route, origin: @route.tick_after(first) }
+  starts = List<Ticks>.filled_by(cuts.size, index => @traveled(cuts[index]) - first)
+  arcs.along(route, Partition { cuts: starts + [lap] })
+}
+
+// Returns how far along the route a tick of the profile is, including whole laps.
+fn Profile.traveled(self, tick: Int) -> Int {
+  @steps.carry(tick.floor_mod(lap), @sources) + tick.floor_div(lap) * lap
 }
 
 // A turn is in radians, and is positive to the left.

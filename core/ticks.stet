@@ -64,7 +64,7 @@ pub data Route { origin: Ticks = 0, is_backward: Bool = false }
 
 pub fn Route.reversed(self) -> Route { Route { ..self, is_backward: not @is_backward } }
 
-pub fn Route.tick_after(self, traveled: Ticks) -> Ticks {
+pub fn Route.tick_after(self, traveled: Int) -> Ticks {
   (if @is_backward { @origin - traveled } else { @origin + traveled }).floor_mod(lap)
 }
 

@@ -18,6 +18,11 @@ pub fn rectangle(width: F64, height: F64) -> List<Point> {
   points([(0, 0), (width, 0), (width, height), (0, height)])
 }
 
+// A 10 by 6 rectangle with a V in its bottom side, from x = 3 to 3.4.
+pub fn nicked_plate() -> List<Point> {
+  points([(0, 0), (3, 0), (3.2, 0.2), (3.4, 0), (10, 0), (10, 6), (0, 6)])
+}
+
 // An L with unequal arms, which isn't its own mirror image.
 pub fn bracket() -> List<Point> { points([(0, 0), (5, 0), (5, 1), (1, 1), (1, 3), (0, 3)]) }
 

@@ -1,0 +1,64 @@
+// Cuts a boundary into arcs.
+
+import ./ticks { Partition, Route, Ticks, from_share, lap, to_share }
+
+// A stretch of one outline's boundary. It runs in the direction that the vertices were given, and
+// may pass the first of them. It has its start, but not its end.
+pub type Arc { internal readonly first_tick: Ticks, internal readonly tick_count: Ticks }
+
+pub fn Arc.start(self) -> F64 { to_share(@first_tick) }
+
+// This is more than 1 if the arc passes the first vertex.
+pub fn Arc.end(self) -> F64 { @start() + @length() }
+
+// Returns the arc's share of the perimeter.
+pub fn Arc.length(self) -> F64 { to_share(@tick_count) }
+
+pub fn Arc.has(self, position: F64) -> Bool {
+  require position.is_finite()
+
+  @has_tick(from_share(position))
+}
+
+fn Arc.has_tick(self, tick: Ticks) -> Bool {
+  @first_tick <= tick < @first_tick + @tick_count or tick + lap < @first_tick + @tick_count
+}
+
+pub spec fn cover_once(arcs: [Arc]) -> Bool {
+  every tick in 0..lap { is_in_just_one(arcs, tick) }
+}
+
+spec fn is_in_just_one(arcs: [Arc], tick: Ticks) -> Bool {
+  (any i in 0..arcs.size { arcs[i].has_tick(tick) }) and every j in 0..arcs.size {
+    every i in 0..j { not (arcs[i].has_tick(tick) and arcs[j].has_tick(tick)) }
+  }
+}
+
+// Returns an arc for each part of the route.
+pub fn along(route: Route, parts: Partition) -> List<Arc> {
+  claim result.size == parts.count() and cover_once(result)
+
+  arcs = List.filled_by(parts.count(), index => leg(route, parts.start(index), parts.end(index)))
+  prove every tick in 0..lap { is_in_just_one(arcs, tick) } by {
+    prove arcs[parts.part_at(ticks_before(route, tick))].has_tick(tick)
+  }
+
+  arcs
+}
+
+fn leg(route: Route, from: Ticks, to: Ticks) -> Arc {
+  require from <= to
+  claim every tick in 0..lap {
+    result.has_tick(tick) == (from <= ticks_before(route, tick) < to)
+  }
+
+  Arc {
+    first_tick: route.tick_after(if route.is_backward { to } else { from }),
+    tick_count: to - from,
+  }
+}
+
+// A backward route comes to a tick from its far end.
+spec fn ticks_before(route: Route, tick: Ticks) -> Int {
+  route.distance_to(if route.is_backward { tick + 1 } else { tick })
+}

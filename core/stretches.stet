@@ -1,0 +1,62 @@
+// Joins a fit's pieces into stretches that a person would point at. A finely drawn curve has
+// hundreds of tiny pieces, and none of them alone would stand out.
+
+import ./fit { Fit, Piece, squared_gap }
+import ./ticks { Ticks }
+
+// A gap is slight if it's within this share of the distance. So all of the slight gaps together
+// make up at most a ninth of the squared distance.
+const slight = 1.0 / 3.0
+
+// Which way the candidate heads, as seen from the query.
+type Veer = left | level | right
+
+fn veer_of(piece: Piece, distance: F64) -> Veer {
+  if piece.gap.abs() <= slight * distance {
+    :level
+  } else if piece.gap > 0.0 {
+    :left
+  } else {
+    :right
+  }
+}
+
+// It begins at a tick of the query, and ends where the next begins.
+pub data Stretch { start: Ticks, share: F64 }
+
+// Returns the longest stretches that veer one way, with their shares of the squared distance.
+pub fn of(best: Fit, blur: F64) -> List<Stretch> {
+  if best.squared_distance <= best.noise { return [Stretch { start: 0, share: 0.0 }] }
+
+  firsts = changes_of_veer(best, blur)
+  if firsts.is_empty() { return [Stretch { start: 0, share: 1.0 }] }
+
+  pieces = best.pieces
+  List.filled_by(firsts.size, index => {
+    first = firsts[index]
+    total = if index + 1 < firsts.size {
+      squared_gap(pieces[first..firsts[index + 1]])
+    } else {
+      squared_gap(pieces[first..]) + squared_gap(pieces[..firsts[0]])
+    }
+
+    Stretch { start: pieces[first].start, share: total / best.squared_distance }
+  })
+}
+
+// Returns the indexes of the pieces that veer differently from the one before. Where two corners
+// meet, rounding leaves a sliver between them, which is passed over.
+fn changes_of_veer(best: Fit, blur: F64) -> List<Size> {
+  last = best.pieces.last_where(piece => piece.length() > blur) else return []
+
+  var changes = List<Size>(), before = veer_of(last, best.distance())
+  for index, piece in best.pieces {
+    veer = veer_of(piece, best.distance())
+    if piece.length() > blur and veer != before {
+      changes.push(index)
+      before = veer
+    }
+  }
+
+  changes
+}

@@ -1,0 +1,60 @@
+import outlines { Outline, compare }
+import random
+import ./coverage
+import ./shapes
+
+test "the arcs cover each boundary once" (seed: u32, try_mirror: Bool) {
+  var rng = random.new(seed)
+  a = shapes.disguised(shapes.any_shape(edit rng), edit rng)
+  b = shapes.any_shape(edit rng)
+  coverage.expect_sound_arcs(compare(Outline(a), Outline(b), try_mirror), a, b)
+}
+
+// Returns the points along each main difference, rounded and sorted.
+fn marked_lines(query: Outline, candidate: Outline) -> List<List<(F64, F64)>> {
+  lines = compare(query, candidate).main_differences().map(pair => query.points_along(pair.query))
+  lines.map(line => line.map(point => (point.x.round_to(6), point.y.round_to(6)))).sorted()
+}
+
+test "a nick differs from a burr on just its two sides, wherever the outline starts" {
+  nicked = Outline(shapes.started_at(shapes.nicked_plate(), each(0..7)))
+  var burred = shapes.nicked_plate()
+  burred[2].y = -0.2
+  expect marked_lines(nicked, Outline(burred)) == [[(3, 0), (3.2, 0.2)], [(3.2, 0.2), (3.4, 0)]]
+}
+
+test "a nick lengthens the boundary, which also puts corners out of step" {
+  extra = 0.4 * 2.0.sqrt() - 0.4
+  bottom = (extra * 16.0 / 32.0).round_to(6)
+  side = (6.0 - extra * 10.0 / 32.0).round_to(6)
+  expect marked_lines(Outline(shapes.nicked_plate()), Outline(shapes.rectangle(10, 6)))
+    == [[(0, 0), (bottom, 0)], [(0, 6), (0, side)], [(3, 0), (3.2, 0.2)], [(3.2, 0.2), (3.4, 0)]]
+}
+
+test "the main differences are the fewest that reach the portion" (seed: u32) {
+  var rng = random.new(seed)
+  found = compare(Outline(shapes.star(edit rng, 9)), Outline(shapes.any_shape(edit rng)))
+  portion = 0.01 + 0.98 * rng.float()
+  shares = found.main_differences(portion).map(pair => pair.share)
+  expect shares == found.arcs.map(pair => pair.share).sorted().reversed().first_items(shares.size)
+  expect shares[..shares.size - 1].sum() < portion <= shares.sum()
+}
+
+test "rounding isn't reported as a difference" (seed: u32) {
+  var rng = random.new(seed)
+  shape = shapes.any_shape(edit rng)
+  found = compare(Outline(shape), Outline(shapes.disguised(shape, edit rng)))
+  expect found.arcs.size == 1 and found.main_differences(1.0).is_empty()
+}
+
+test "a disguise doesn't change how the boundary is cut" (seed: u32) {
+  var rng = random.new(seed)
+  shape = shapes.star(edit rng, 8)
+  other = Outline(shapes.star(edit rng, 6))
+  before = compare(Outline(shape), other).main_differences(1.0)
+  after = compare(Outline(shapes.disguised(shape, edit rng)), other).main_differences(1.0)
+  expect after.size == before.size
+  for i, pair in before {
+    expect after[i].query.length().is_near(pair.query.length(), 1e-9)
+  }
+}
