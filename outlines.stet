@@ -10,7 +10,7 @@ import vectors { Vec2 }
 import ./core/arcs
 import ./core/boundary { Boundary }
 import ./core/matching
-import ./core/profile { Profile }
+import ./core/smoothing { profile_of }
 import ./core/ticks
 
 pub type Point = Vec2<F64>
@@ -18,6 +18,11 @@ pub type Refusal = boundary.Refusal
 pub type Match = matching.Match
 pub type ArcPair = matching.ArcPair
 pub type Arc = arcs.Arc
+
+// The share of the perimeter that each point is averaged over before outlines are compared. Notches
+// and bumps fade if the way around them is well under that. 0 is no smoothing, and 0.05 is a good
+// start.
+pub type Smoothing = F64 where 0.0 <= it <= 0.5
 
 // A polygon that doesn't cross or touch itself.
 pub type Outline { boundary: Boundary }
@@ -52,8 +57,17 @@ pub fn Outline.points_along(self, arc: Arc) -> List<Point> { @boundary.points_al
 // takes grows with the product of their numbers of corners.
 //
 // With `try_mirror`, the query's mirror image is tried too, and is used if it's closer.
-pub fn compare(query: Outline, candidate: Outline, try_mirror: Bool = false) -> Match {
+pub fn compare(
+  query: Outline,
+  candidate: Outline,
+  try_mirror: Bool = false,
+  smoothing: Smoothing = 0.0,
+) -> Match {
   claim try_mirror or not result.is_mirrored
 
-  matching.best_match(Profile.of(query.boundary), Profile.of(candidate.boundary), try_mirror)
+  matching.best_match(
+    profile_of(query.boundary, smoothing),
+    profile_of(candidate.boundary, smoothing),
+    try_mirror,
+  )
 }

@@ -63,14 +63,15 @@ fn edge_starts(points: [GridPoint]) -> List<Size> {
   kept.reversed()
 }
 
-fn edge_lengths(ring: [GridPoint]) -> List<Int> {
-  List.filled_by(ring.size, i => grid.whole_units(ring[i].distance_to(ring[(i + 1) % ring.size])))
+fn edge_lengths(ring: [GridPoint]) -> List<F64> {
+  List.filled_by(ring.size, i => ring[i].distance_to(ring[(i + 1) % ring.size]))
 }
 
-// An estimate. Besides straying, a vertex is moved along by the errors in the edges before it.
-fn blur_of(lengths: [Int]) -> F64 {
-  unit = max(1.0 / lengths.sum(length => F64(length)), ticks.to_share(1))
-  unit * (F64(grid.stray) + F64(lengths.size).sqrt())
+// An estimate. A vertex that strays on both axes can lengthen its two edges by nearly three times
+// as much, and smaller errors in the other edges add up like a random walk.
+fn blur_of(lengths: [F64]) -> F64 {
+  unit = max(1.0 / lengths.sum(), ticks.to_share(1))
+  unit * (F64(3 * grid.stray) + F64(lengths.size).sqrt())
 }
 
 pub fn Boundary.point_at(self, tick: Ticks) -> Vec2<F64> {
@@ -86,13 +87,15 @@ pub fn Boundary.points_along(self, arc: Arc) -> List<Vec2<F64>> {
   start = arc.first_tick
   end = start + arc.tick_count
   first_edge = @edges.part_at(start)
+  margin = @blur * F64(lap)  // An end this near to a vertex stands for it.
 
   var line: List<Vec2<F64>> = [@point_at(start)]
   for index in first_edge + 1..=first_edge + @points.size {
     vertex = index % @points.size
     laps = index / @points.size
-    if @edges.start(vertex) + laps * lap >= end { break }
-    line.push(@points[vertex])
+    at = @edges.start(vertex) + laps * lap
+    if F64(end - at) <= margin { break }
+    if F64(at - start) > margin { line.push(@points[vertex]) }
   }
 
   line + [@point_at(end % lap)]

@@ -39,6 +39,3 @@ pub fn side(from: GridPoint, to: GridPoint, point: GridPoint) -> i128 {
 pub fn GridPoint.distance_to(self, other: GridPoint) -> F64 {
   F64(other.x - @x).hypot(F64(other.y - @y))
 }
-
-// Rounds a length that's no more than the grid's diagonal.
-pub fn whole_units(length: F64) -> Int { length.round().to_int() else panic("it fits on the grid") }

@@ -10,6 +10,8 @@ pub fn Direction.between(from: GridPoint, to: GridPoint) -> Direction {
   Direction { x: to.x - from.x, y: to.y - from.y }
 }
 
+pub fn Direction.length(self) -> F64 { F64(@x).hypot(F64(@y)) }
+
 fn Direction.angle(self) -> F64 { F64(@y).atan2(F64(@x)) }
 
 fn Direction.is_left_of(self, other: Direction) -> Bool {

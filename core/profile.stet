@@ -30,7 +30,12 @@ pub fn Profile.of(boundary: Boundary) -> Profile {
 
   steps = Partition { cuts: cuts + [lap] }
   as_given = Profile { steps, headings, route: Route {}, sources: steps, blur: boundary.blur }
-  if heading.radians > before { as_given } else { as_given.backward(angle => angle + pi) }
+  as_given.counterclockwise(lap_turn: heading.radians - before)
+}
+
+// Finishes a profile that follows the vertices as they were given, and turned this far in a lap.
+pub fn Profile.counterclockwise(take self, lap_turn: F64) -> Profile {
+  if lap_turn > 0.0 { self } else { @backward(angle => angle + pi) }
 }
 
 // Returns the profile of the outline with every x negated. That makes a heading into pi minus it,

@@ -11,14 +11,12 @@ const slight = 1.0 / 3.0
 // Which way the candidate heads, as seen from the query.
 type Veer = left | level | right
 
-fn veer_of(piece: Piece, distance: F64) -> Veer {
-  if piece.gap.abs() <= slight * distance {
-    :level
-  } else if piece.gap > 0.0 {
-    :left
-  } else {
-    :right
-  }
+// Returns none if rounding could have decided it. Rounding leaves a sliver where two corners meet,
+// and swings the heading of a very short edge.
+fn veer_of(piece: Piece, distance: F64, blur: F64) -> Veer? {
+  excess = piece.gap.abs() - slight * distance
+  if piece.length() <= blur or excess.abs() * piece.length() <= blur { return none }
+  if excess < 0.0 { :level } else if piece.gap > 0.0 { :left } else { :right }
 }
 
 // It begins at a tick of the query, and ends where the next begins.
@@ -44,15 +42,12 @@ pub fn of(best: Fit, blur: F64) -> List<Stretch> {
   })
 }
 
-// Returns the indexes of the pieces that veer differently from the one before. Where two corners
-// meet, rounding leaves a sliver between them, which is passed over.
+// Returns the indexes of the pieces that veer differently from the one before.
 fn changes_of_veer(best: Fit, blur: F64) -> List<Size> {
-  last = best.pieces.last_where(piece => piece.length() > blur) else return []
-
-  var changes = List<Size>(), before = veer_of(last, best.distance())
-  for index, piece in best.pieces {
-    veer = veer_of(piece, best.distance())
-    if piece.length() > blur and veer != before {
+  veers = best.pieces.map(piece => veer_of(piece, best.distance(), blur))
+  var changes = List<Size>(), before: Veer? = veers.filter_map(veer => veer).last()
+  for index, veer in veers {
+    if veer is not none and veer != before {
       changes.push(index)
       before = veer
     }

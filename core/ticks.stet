@@ -21,13 +21,18 @@ pub fn from_share(share: F64) -> Ticks {
 pub data Partition { cuts: List<Ticks> }
   where cuts.size >= 2 and cuts[0] == 0 and cuts[cuts.size - 1] == lap and cuts.is_sorted()
 
-// Gives each length its share of the lap. The sums are exact, so that errors don't pile up.
-pub fn Partition.proportional_to(lengths: [Int]) -> Partition {
-  total = lengths.sum(length => i128(length))
+// Gives each length its share of the lap. They're added up in whole fractions of a tick, so that
+// errors don't pile up.
+pub fn Partition.proportional_to(lengths: [F64]) -> Partition {
+  scale = F64(lap << 10) / lengths.sum()
+  weights =
+    lengths.map(length => (length * scale).round().to_int() else panic("some length isn't 0"))
+  total = weights.sum()
+
   var cuts: List<Ticks> = [0], so_far: i128 = 0
-  for length in lengths {
-    so_far += length
-    cuts.push(Int(so_far.mul_div(lap, total, :half_even) else panic("the lengths aren't all zero")))
+  for weight in weights {
+    so_far += weight
+    cuts.push(Int((so_far * lap + total / 2) / total))
   }
 
   Partition { cuts }

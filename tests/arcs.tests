@@ -40,14 +40,22 @@ test "the main differences are the fewest that reach the portion" (seed: u32) {
   expect shares[..shares.size - 1].sum() < portion <= shares.sum()
 }
 
-test "rounding isn't reported as a difference" (seed: u32) {
+test "rounding isn't reported as a difference" (seed: u32) { expect_no_difference(seed) }
+
+test "nor is a corner that's merged with a vertex beside it" { expect_no_difference(3683117800) }
+
+fn expect_no_difference(seed: u32) {
   var rng = random.new(seed)
   shape = shapes.any_shape(edit rng)
   found = compare(Outline(shape), Outline(shapes.disguised(shape, edit rng)))
   expect found.arcs.size == 1 and found.main_differences(1.0).is_empty()
 }
 
-test "a disguise doesn't change how the boundary is cut" (seed: u32) {
+test "a disguise doesn't change how the boundary is cut" (seed: u32) { expect_same_cuts(seed) }
+
+test "nor does an edge so short that its heading is unsure" { expect_same_cuts(4198585901) }
+
+fn expect_same_cuts(seed: u32) {
   var rng = random.new(seed)
   shape = shapes.star(edit rng, 8)
   other = Outline(shapes.star(edit rng, 6))

@@ -52,3 +52,27 @@ pub fn squared_distance(query: [Vec2<F64>], candidate: [Vec2<F64>]) -> F64 {
   shifts = a.flat_map(p => b.map(q => q.start - p.start)) + List.filled_by(50, i => F64(i) / 50.0)
   shifts.map(shift => variance_at(a, b, shift)).min() else panic("there are shifts to try")
 }
+
+// Takes a thousand evenly spaced points, and replaces each with the mean of those in its window.
+pub fn averaged(shape: [Vec2<F64>], width: F64) -> List<Vec2<F64>> {
+  count = 1000
+  edges = List.filled_by(shape.size, i => shape[(i + 1) % shape.size] - shape[i])
+  spacing = edges.sum(edge => edge.length()) / F64(count)
+
+  var samples = List<Vec2<F64>>(), along = spacing / 2.0
+  for i, edge in edges {
+    while along < edge.length() {
+      samples.push(shape[i] + edge.scale(along / edge.length()))
+      along += spacing
+    }
+
+    along -= edge.length()
+  }
+
+  window = (width * F64(count)).round().to_int() else panic("the width is finite")
+  List.filled_by(count, i => {
+    var sum = Vec2<F64>.zero()
+    for j in i..i + window { sum += samples[j % count] }
+    sum.scale(1.0 / F64(window))
+  })
+}

@@ -1,0 +1,101 @@
+import outlines { Outline, Point, Smoothing, compare }
+import random
+import ./coverage
+import ./model
+import ./shapes { Disguise }
+
+fn distance(a: [Point], b: [Point], smoothing: Smoothing) -> F64 {
+  compare(Outline(a), Outline(b), smoothing: smoothing).distance
+}
+
+const widths: List<F64> = [1e-300, 1e-15, 2e-12, 6e-8, 1e-6, 0.01, 0.05, 0.1, 0.125, 0.25, 0.5]
+
+fn any_width(edit rng: random.Rng) -> Smoothing { widths[rng.below(widths.size)] }
+
+fn slotted_plate(width: F64, depth: F64) -> List<Point> {
+  slot = shapes.points([(0, 0), (3, 0), (3, depth), (3.0 + width, depth), (3.0 + width, 0)])
+  slot + shapes.rectangle(10, 6)[1..]
+}
+
+test "smoothing fades a notch, and keeps a change of proportion" {
+  plate = shapes.rectangle(10, 6)
+  notched = slotted_plate(0.2, 0.2)
+  wider = shapes.rectangle(10.2, 6)
+  expect distance(plate, notched, 0.0) > distance(plate, wider, 0.0)
+  expect distance(plate, notched, 0.1) < distance(plate, notched, 0.0) / 10.0
+  expect distance(plate, notched, 0.1) < distance(plate, wider, 0.1)
+}
+
+test "it agrees with averaging points along the boundary" {
+  var rng = random.new(each(0..6))
+  a = shapes.any_shape(edit rng)
+  b = shapes.any_shape(edit rng)
+  expected = distance(model.averaged(a, 0.1), model.averaged(b, 0.1), 0.0)
+  expect distance(a, b, 0.1).is_near(expected, 0.003)
+}
+
+test "no disguise changes a smoothed distance" (seed: u32) {
+  var rng = random.new(seed)
+  shape = shapes.any_shape(edit rng)
+  other = shapes.any_shape(edit rng)
+  width = any_width(edit rng)
+  expected = distance(shape, other, width).powi(2)
+  for disguise in Disguise.all {
+    changed = disguise.apply(shape, edit rng)
+    expect distance(shape, changed, width) < 1e-5
+    expect distance(changed, other, width).powi(2).is_near(expected, 1e-10)
+  }
+}
+
+test "two added vertices that nearly coincide aren't a corner" {
+  plate = shapes.rectangle(10, 6)
+  split = plate[..1] + shapes.points([(1, 0), (1.000000000001, 1e-15)]) + plate[1..]
+  expect distance(plate, split, 0.1) < 1e-6
+}
+
+test "a vertex that's added just beside a corner isn't another corner" {
+  plate = shapes.rectangle(10, 6)
+  split = plate[..1] + shapes.points([(1e-9, 2e-14)]) + plate[1..]
+  expect compare(Outline(plate), Outline(split), smoothing: 0.1).main_differences().is_empty()
+}
+
+test "a hairline slit is smoothed like a thin one" {
+  angle = each(0.0, 0.3, 1.0, 2.5)
+  tip = shapes.points([(0, 0), (3, 0), (3, 4)])
+  rest = shapes.rectangle(10, 6)[1..]
+  hairline = shapes.rotated(tip + [Point { x: 3.0 + 1e-14, y: 0 }] + rest, angle)
+  expect distance(hairline, tip + [Point { x: 3.0 + 1e-6, y: 0 }] + rest, each(0.0, 0.001, 0.1))
+    < 0.002
+}
+
+test "smoothed arcs cover the original boundaries once" (seed: u32, try_mirror: Bool) {
+  var rng = random.new(seed)
+  a = shapes.disguised(shapes.any_shape(edit rng), edit rng)
+  b = shapes.any_shape(edit rng)
+  coverage.expect_sound_arcs(compare(Outline(a), Outline(b), try_mirror, any_width(edit rng)), a, b)
+}
+
+test "a smoothed match gives positions on the original outlines" {
+  query = Outline(shapes.bracket())
+  images = shapes.rotated(shapes.mirrored(shapes.bracket()), 1.0)
+  candidate = Outline(shapes.started_at(images, 3))
+  found = compare(query, candidate, try_mirror: true, smoothing: 0.1)
+  expect found.is_mirrored and found.rotation.is_near(1.0, 1e-9)
+  for vertex, image in images {
+    position = query.position_of(vertex) else panic("it has as many vertices as its image")
+    expect (candidate.point_at(found.on_candidate(position)) - image).length() < 1e-9
+  }
+}
+
+test "with smoothing, rounding is neither a difference nor a reason to mirror" (seed: u32) {
+  var rng = random.new(seed)
+  shape = shapes.regular(3 + rng.below(6))
+  symmetric = Outline(shapes.disguised(shape, edit rng))
+  width = any_width(edit rng)
+  expect compare(symmetric, Outline(shape), smoothing: width).main_differences().is_empty()
+  expect not compare(symmetric, Outline(shapes.any_shape(edit rng)), true, width).is_mirrored
+}
+
+test "a width from outside can be checked" {
+  expect Smoothing.of(each(-0.1, 0.6, F64.nan())) is none
+}
