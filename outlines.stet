@@ -10,6 +10,8 @@ import vectors { Vec2 }
 import ./core/arcs
 import ./core/boundary { Boundary }
 import ./core/matching
+import ./core/profile { Profile }
+import ./core/ranking
 import ./core/smoothing { profile_of }
 import ./core/ticks
 
@@ -70,4 +72,40 @@ pub fn compare(
     profile_of(candidate.boundary, smoothing),
     try_mirror,
   )
+}
+
+// Outlines to search, each under an id of yours. They and the queries are all smoothed alike.
+pub type Catalog<Id: Key + Copy + Owned> { smoothing: Smoothing, entries: Map<Id, Profile> }
+
+pub data Ranked<Id: Owned> { id: Id, comparison: Match }
+
+pub fn Catalog.new(smoothing: Smoothing = 0.0) -> Catalog<Id> {
+  Catalog { smoothing, entries: Map() }
+}
+
+pub fn Catalog.size(self) -> Size { @entries.size }
+
+// Adds an outline, or replaces the one that has this id.
+pub fn Catalog.put(edit self, take id: Id, outline: Outline) {
+  @entries.put(id, profile_of(outline.boundary, @smoothing))
+}
+
+// Returns whether there was an outline with this id. It takes time in proportion to the catalog's
+// size.
+pub fn Catalog.remove(edit self, id: Id) -> Bool {
+  if not @entries.has(id) { return false }
+  @entries.retain((other, _) => other != id)
+  true
+}
+
+// Returns the `limit` outlines that are closest to the query, or all of them if there are fewer.
+// The closest is first, and equal distances are in the order that their ids were added.
+pub fn Catalog.rank(
+  self,
+  query: Outline,
+  limit: Size,
+  try_mirror: Bool = false,
+) -> List<Ranked<Id>> {
+  hits = ranking.closest(profile_of(query.boundary, @smoothing), @entries, limit, try_mirror)
+  hits.map(hit => Ranked { id: @entries.key_at(hit.index), comparison: hit.comparison })
 }
