@@ -13,6 +13,13 @@ import math { tau }
 import ./profile { Corner }
 import ./ticks { Ticks, lap, to_share }
 
+// More bins give tighter floors, which jagged outlines need, but each bin has a cost of its own.
+const most_bins_per_corner = 4
+const fewest_meetings_per_bin = 32
+
+// Neighboring bins are sorted together, to share the search for their meetings.
+const bins_per_sort = 64
+
 // At this shift, the cost's slope jumps by `kink`.
 data Meeting { shift: Ticks, kink: F64 }
 
@@ -51,17 +58,14 @@ fn cheapest_shift(a: [Corner], b: [Corner]) -> Ticks {
     if end.cost < best.cost { best = end }
   }
 
-  var promising = List<Size>()
-  for index, floor in floors {
-    if floor < best.cost { promising.push(index) }
-  }
+  var next = 0
+  for first, floor in floors {
+    if first < next or floor >= best.cost { continue }
+    next = first + 1
+    while next < min(first + bins_per_sort, bins.size) and floors[next] < best.cost { next += 1 }
 
-  promising.sort_by(index => floors[index])
-
-  for index in promising {
-    if floors[index] >= best.cost { break }
-    var sample = ends[index]
-    for meeting in meetings_between(a, b, sample.shift, ends[index + 1].shift) {
+    var sample = ends[first]
+    for meeting in meetings_between(a, b, sample.shift, ends[next].shift) {
       sample.move_to(meeting.shift)
       sample.slope += meeting.kink
       if sample.cost < best.cost { best = sample }
@@ -71,19 +75,24 @@ fn cheapest_shift(a: [Corner], b: [Corner]) -> Ticks {
   best.shift
 }
 
-// Divides the lap into a power of two of equal bins, with at least one for each corner.
+// Divides the lap into a power of two of equal bins.
 fn fill_bins(a: [Corner], b: [Corner]) -> List<Bin> {
+  wanted = min((a.size + b.size) * most_bins_per_corner, a.size * b.size / fewest_meetings_per_bin)
   var width_bits = ticks.lap_bits
-  while lap >> width_bits < a.size + b.size { width_bits -= 1 }
+  while lap >> width_bits < wanted { width_bits -= 1 }
 
   var bins = List.filled(lap >> width_bits, Bin {})
-  for p in a {
-    for q in b {
-      meeting = Meeting.of(p, q)
-      edit bin = bins[meeting.shift >> width_bits]
-      bin.kink += meeting.kink
-      bin.upward_kink += 0.5 * (meeting.kink + meeting.kink.abs())
-      bin.moment += meeting.kink * to_share(meeting.shift & ((1 << width_bits) - 1))
+
+  // Nearby corners land in nearby bins, so taking them in chunks keeps those in the cache.
+  for chunk in b.chunks(256) {
+    for p in a {
+      for q in chunk {
+        meeting = Meeting.of(p, q)
+        edit bin = bins[meeting.shift >> width_bits]
+        bin.kink += meeting.kink
+        bin.upward_kink += 0.5 * (meeting.kink + meeting.kink.abs())
+        bin.moment += meeting.kink * to_share(meeting.shift & ((1 << width_bits) - 1))
+      }
     }
   }
 
@@ -122,7 +131,7 @@ fn meetings_between(a: [Corner], b: [Corner], low: Ticks, high: Ticks) -> List<M
   for p in a {
     first = b.partition_point(q => q.at < (p.at + low) % lap)
     for index in first..first + b.size {
-      meeting = Meeting.of(p, b[index % b.size])
+      meeting = Meeting.of(p, b[if index < b.size { index } else { index - b.size }])
       if not (low <= meeting.shift < high) { break }
       meetings.push(meeting)
     }

@@ -18,14 +18,30 @@ fn cost_at(a: [Corner], b: [Corner], shift: Int) -> F64 {
   }))
 }
 
+test "the best shift is found with more bins than one sort takes" {
+  var rng = random.new(each(0..3))
+  is_even = each(false, true)
+  ring = List.filled_by(2, side => {
+    count = 50 + side
+    turns =
+      List.filled_by(count, _ => if is_even { 1.0 + 1e-4 * rng.float() } else { rng.float() - 0.4 })
+    List.filled_by(count, i => Corner { at: lap / count * i, turn: tau * turns[i] / turns.sum() })
+  })
+
+  expect_cheapest(ring[0], ring[1])
+}
+
 test "no meeting of two corners costs less than the best shift" (seed: u32) {
   var rng = random.new(seed)
   for slots in [8, 30, lap] {
     a = random_corners(edit rng, slots)
-    b = random_corners(edit rng, slots)
-    best = cost_at(a, b, best_shift(a, b))
-    for p in a {
-      for q in b { expect best <= cost_at(a, b, q.at - p.at) + 1e-12 }
-    }
+    expect_cheapest(a, random_corners(edit rng, slots))
+  }
+}
+
+fn expect_cheapest(a: [Corner], b: [Corner]) {
+  best = cost_at(a, b, best_shift(a, b))
+  for p in a {
+    for q in b { expect best <= cost_at(a, b, q.at - p.at) + 1e-12 }
   }
 }

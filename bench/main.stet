@@ -1,0 +1,67 @@
+// Times large comparisons, and searches of a large catalog.
+
+import math { tau }
+import outlines { Catalog, Outline, Point, Smoothing, compare }
+import random { Rng }
+
+fn radial(count: Size, radius_at: fn(F64) -> F64) -> Outline {
+  Outline(List.filled_by(count, i => {
+    angle = tau * F64(i) / F64(count)
+    Point { x: angle.cos(), y: angle.sin() }.scale(radius_at(angle))
+  }))
+}
+
+data Lobes { count: F64, height: F64, phase: F64 }
+
+fn blob(edit rng: Rng, count: Size) -> Outline {
+  waves = List.filled_by(6, i => {
+    Lobes { count: F64(i + 2), height: 0.15 * rng.float(), phase: tau * rng.float() }
+  })
+
+  radial(
+    count,
+    angle => 1.0 + waves.sum(wave => wave.height * (wave.count * angle + wave.phase).sin()),
+  )
+}
+
+// Its teeth are a few times as tall as they are wide.
+fn rough_disk(edit rng: Rng, count: Size) -> Outline {
+  radial(count, _ => 1.0 + 30.0 * rng.float() / F64(count))
+}
+
+fn report(job: Str, distance_of: fn() -> F64) {
+  start = Clock.monotonic()
+  distance = distance_of()
+  elapsed = Clock.monotonic() - start
+  Console.print("{job}: {(elapsed.float_seconds() * 1000.0).to_fixed(2)} ms, distance {distance}")
+}
+
+fn main() {
+  var rng = random.new(1)
+  for count in [100, 1000, 10_000] {
+    pairs = [
+      ("blobs", blob(edit rng, count), blob(edit rng, count)),
+      ("rough disks", rough_disk(edit rng, count), rough_disk(edit rng, count)),
+      // Every shift is as good as any other here, which is the slowest case.
+      ("circles", radial(count, _ => 1.0), radial(count + 1, _ => 1.0)),
+    ]
+
+    for (name, a, b) in pairs {
+      report("{name} of {count} vertices", () => compare(a, b).distance)
+      report("  smoothed", () => compare(a, b, smoothing: 0.05).distance)
+    }
+  }
+
+  time_catalog(edit rng, 0.0)
+  time_catalog(edit rng, 0.05)
+}
+
+fn time_catalog(edit rng: Rng, smoothing: Smoothing) {
+  var catalog = Catalog<Int>.new(smoothing)
+  for id in 0..20_000 { catalog.put(id, blob(edit rng, 100)) }
+
+  query = blob(edit rng, 100)
+  report("the best 10 of 20,000 blobs, with smoothing {smoothing}", () => {
+    catalog.rank(query, 10, try_mirror: true)[9].comparison.distance
+  })
+}
