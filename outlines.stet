@@ -10,8 +10,7 @@ import vectors { Vec2 }
 import ./core/arcs
 import ./core/boundary { Boundary }
 import ./core/matching
-import ./core/profile { Profile }
-import ./core/ranking
+import ./core/ranking { Candidate }
 import ./core/smoothing { profile_of }
 import ./core/ticks
 
@@ -75,7 +74,7 @@ pub fn compare(
 }
 
 // Outlines to search, each under an id of yours. They and the queries are all smoothed alike.
-pub type Catalog<Id: Key + Copy + Owned> { smoothing: Smoothing, entries: Map<Id, Profile> }
+pub type Catalog<Id: Key + Copy + Owned> { smoothing: Smoothing, entries: Map<Id, Candidate> }
 
 pub data Ranked<Id: Owned> { id: Id, comparison: Match }
 
@@ -87,7 +86,7 @@ pub fn Catalog.size(self) -> Size { @entries.size }
 
 // Adds an outline, or replaces the one that has this id.
 pub fn Catalog.put(edit self, take id: Id, outline: Outline) {
-  @entries.put(id, profile_of(outline.boundary, @smoothing))
+  @entries.put(id, Candidate.new(profile_of(outline.boundary, @smoothing)))
 }
 
 // Returns whether there was an outline with this id. It takes time in proportion to the catalog's
@@ -106,6 +105,14 @@ pub fn Catalog.rank(
   limit: Size,
   try_mirror: Bool = false,
 ) -> List<Ranked<Id>> {
+  claim result.size == min(limit, @size())
+  claim every ranked in result { try_mirror or not ranked.comparison.is_mirrored }
+  claim every j in 0..result.size {
+    every i in 0..j {
+      not (result[j].comparison.distance < result[i].comparison.distance)
+    }
+  }
+
   hits = ranking.closest(profile_of(query.boundary, @smoothing), @entries, limit, try_mirror)
   hits.map(hit => Ranked { id: @entries.key_at(hit.index), comparison: hit.comparison })
 }
