@@ -31,6 +31,16 @@ test "a nick lengthens the boundary, which also puts corners out of step" {
     == [[(0, 0), (bottom, 0)], [(0, 6), (0, side)], [(3, 0), (3.2, 0.2)], [(3.2, 0.2), (3.4, 0)]]
 }
 
+test "an arc's share is its length times its squared gap" {
+  // The gap is 75 degrees on two twelfths of the way, and 15 degrees on the rest.
+  found = compare(Outline(shapes.rectangle(1, 1)), Outline(shapes.rectangle(2, 1)))
+  twelfths = found.main_differences(1.0).map(pair => {
+    ((12.0 * pair.query.length()).round_to(9), (12.0 * pair.share).round_to(9))
+  })
+
+  expect twelfths == [(1, 5), (1, 5), (5, 1), (5, 1)]
+}
+
 test "the main differences are the fewest that reach the portion" (seed: u32) {
   var rng = random.new(seed)
   found = compare(Outline(shapes.star(edit rng, 9)), Outline(shapes.any_shape(edit rng)))
