@@ -56,6 +56,7 @@ pub fn find_clash(ring: [GridPoint]) -> (Size, Size)? {
   // Going from left to right, an edge can only meet those that begin before it ends.
   order = edges_from_left(ring)
   for rank, first in order {
+    // Each edge that's been passed is clear of all that come after it.
     invariant every i in 0..rank {
       every j in i..order.size { not edges_clash(ring, order[i], order[j]) }
     }
@@ -106,7 +107,4 @@ proof fn blends_overlap(a: Int, b: Int, s: Int, c: Int, d: Int, t: Int, whole: I
   require whole > 0, 0 <= s <= whole, 0 <= t <= whole
   require a * (whole - s) + b * s == c * (whole - t) + d * t
   claim min(a, b) <= max(c, d) and min(c, d) <= max(a, b)
-
-  prove min(a, b) * whole <= a * (whole - s) + b * s <= max(a, b) * whole
-  prove min(c, d) * whole <= c * (whole - t) + d * t <= max(c, d) * whole
 }

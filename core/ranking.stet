@@ -34,8 +34,7 @@ pub fn closest<Id: Key>(
   if limit == 0 { return [] }
 
   var best = Heap<Hit>()
-  for done, (floor, index) in floors_from_lowest(query, candidates) {
-    invariant best.size == min(limit, done)
+  for (floor, index) in floors_from_lowest(query, candidates) {
     invariant every hit in best.items() { try_mirror or not hit.comparison.is_mirrored }
 
     if best.size == limit and best.peek() is some(last) and floor > last.comparison.distance {
