@@ -72,6 +72,11 @@ pub fn mirrored(shape: [Point]) -> List<Point> {
 
 pub fn started_at(shape: [Point], vertex: Size) -> List<Point> { shape[vertex..] + shape[..vertex] }
 
+// Turns a shape, and starts it at any vertex.
+pub fn any_pose(shape: [Point], edit rng: Rng) -> List<Point> {
+  started_at(rotated(shape, tau * rng.float()), rng.below(shape.size))
+}
+
 pub type Disguise = move | resize | rotate | restart | turn_back | add_vertex
 
 pub fn Disguise.apply(self, shape: [Point], edit rng: Rng) -> List<Point> {

@@ -1,0 +1,117 @@
+// Lays two shapes over each other as a match says to, with none of the package's code. The package
+// turns a clockwise shape around, but this follows each in the order of its vertices.
+
+import math { pi, tau }
+import vectors { Vec2 }
+
+// One lap of a curve. Each list has an item for the start of each edge, and `positions` and
+// `lengths` have one more for the end of the last.
+pub data Curve {
+  positions: List<F64>,  // The places on the caller's outline that the points stand for.
+  lengths: List<F64>,    // The shares of the curve's own perimeter.
+  headings: List<F64>,   // These point counterclockwise.
+  sense: F64,            // 1 if the points run counterclockwise, and -1 if they don't.
+}
+
+pub fn Curve.of(shape: [Vec2<F64>]) -> Curve { Curve.through(shape, lengths_along(shape)) }
+
+pub fn Curve.through(points: [Vec2<F64>], positions: [F64]) -> Curve {
+  var area = 0.0
+  for i, edge in edges_of(points) { area += (points[i] - points[0]).cross(edge) }
+
+  var headings = List<F64>(), heading = 0.0, before = Vec2<F64> { x: 1, y: 0 }
+  for edge in edges_of(points) {
+    if edge.length() > 0.0 {
+      heading += before.cross(edge).atan2(before.dot(edge))
+      before = edge
+    }
+
+    headings.push(if area > 0.0 { heading } else { heading + pi })
+  }
+
+  sense = if area > 0.0 { 1.0 } else { -1.0 }
+  Curve { positions, lengths: lengths_along(points), headings, sense }
+}
+
+fn edges_of(points: [Vec2<F64>]) -> List<Vec2<F64>> {
+  List.filled_by(points.size, i => points[(i + 1) % points.size] - points[i])
+}
+
+pub fn lengths_along(points: [Vec2<F64>]) -> List<F64> {
+  var lengths: List<F64> = [0.0]
+  for i, edge in edges_of(points) { lengths.push(lengths[i] + edge.length()) }
+  lengths.map(length => length / lengths[points.size])
+}
+
+// Splits a value into whole laps and the index of the last mark that isn't past the rest.
+fn locate(marks: [F64], value: F64) -> (F64, Size) {
+  laps = (value - marks[0]).floor()
+  (laps, marks[1..marks.size - 1].partition_point(mark => mark <= value - laps))
+}
+
+fn Curve.heading_at(self, length: F64) -> F64 {
+  (laps, edge) = locate(@lengths, length)
+  @headings[edge] + @sense * tau * laps
+}
+
+fn Curve.length_at(self, position: F64) -> F64 {
+  (laps, edge) = locate(@positions, position)
+  past = position - laps - @positions[edge]
+  span = @positions[edge + 1] - @positions[edge]
+  part = if span > 0.0 { past / span } else { 0.0 }
+  laps + @lengths[edge] + part * (@lengths[edge + 1] - @lengths[edge])
+}
+
+// Ranges and pieces are measured in the query's lengths. A range may be in any lap.
+pub data Range { start: F64, end: F64 }
+pub data Piece { length: F64, gap: F64 }
+
+pub data Overlay { query: Curve, candidate: Curve, shift: F64, rotation: F64 }
+
+pub fn Overlay.new(query: Curve, candidate: Curve, shift: F64, rotation: F64) -> Overlay {
+  // A rotation doesn't say how many whole turns it stands for.
+  var laid = Overlay { query, candidate, shift, rotation }
+  laid.rotation += tau * (laid.mean_gap() / tau).round()
+  laid
+}
+
+fn Overlay.sense(self) -> F64 { @query.sense * @candidate.sense }
+
+// Where the start of the query's curve falls on the candidate's.
+fn Overlay.offset(self) -> F64 {
+  @candidate.length_at(@shift) - @sense() * @query.length_at(0.0)
+}
+
+fn Overlay.from_candidate(self, length: F64) -> F64 { @sense() * (length - @offset()) }
+
+pub fn Overlay.query_range(self, start: F64, end: F64) -> Range {
+  Range { start: @query.length_at(start), end: @query.length_at(end) }
+}
+
+pub fn Overlay.candidate_range(self, start: F64, end: F64) -> Range {
+  first = @from_candidate(@candidate.length_at(start))
+  second = @from_candidate(@candidate.length_at(end))
+  Range { start: min(first, second), end: max(first, second) }
+}
+
+// Cuts a range at the corners of both curves.
+pub fn Overlay.pieces(self, range: Range = Range { start: 0, end: 1 }) -> List<Piece> {
+  offset = @offset()
+  corners = @query.lengths + @candidate.lengths.map(length => @sense() * (length - offset))
+  inside = corners
+    .map(corner => range.start + (corner - range.start).floor_mod(1.0))
+    .filter(corner => corner < range.end)
+
+  cuts = (inside + [range.start, range.end]).sorted()
+  List.filled_by(cuts.size - 1, i => {
+    middle = (cuts[i] + cuts[i + 1]) / 2.0
+    gap = @candidate.heading_at(offset + @sense() * middle) - @query.heading_at(middle) - @rotation
+    Piece { length: cuts[i + 1] - cuts[i], gap }
+  })
+}
+
+pub fn Overlay.mean_gap(self) -> F64 { @pieces().sum(piece => piece.length * piece.gap) }
+
+pub fn squared_gap(pieces: [Piece]) -> F64 {
+  pieces.sum(piece => piece.length * piece.gap * piece.gap)
+}
