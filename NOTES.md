@@ -17,6 +17,6 @@
 - Coordinates are rounded to a grid that's as fine as an F64 is at the outline's largest coordinate. Crossing is decided exactly on that grid.
 - Consecutive vertices within 32 grid units of each other are one vertex, so a closing vertex needn't equal the first exactly.
 - If a mirror image is no closer than rounding could explain, the match isn't mirrored. Without smoothing, a tie between shifts likewise goes to the one that sets the first vertices together. Other ties between shifts may go either way.
-- An arc is a longest stretch on which the candidate heads to the left of the query, heads to its right, or is level with it. Level means within a third of the distance.
+- An arc is a longest stretch on which the candidate heads to the left of the query, heads to its right, or is level with it. Level means within 0.333334 of the distance, so that a gap of exactly a third is level.
 - Smoothing below 2^-24 of the perimeter is the same as none.
 - Equal distances are ranked in the order that their ids were added, and replacing an outline keeps its place.

@@ -5,8 +5,9 @@ import ./fit { Fit, Piece, squared_gap }
 import ./ticks { Ticks }
 
 // A gap is slight if it's within this share of the distance. So all of the slight gaps together
-// make up at most a ninth of the squared distance.
-const slight = 1.0 / 3.0
+// make up at most about a ninth of the squared distance. It's just over a third, since everyday
+// shapes have long gaps of exactly a third, which would otherwise be too close to call.
+const slight = 0.333_334
 
 // Which way the candidate heads, as seen from the query.
 type Veer = left | level | right

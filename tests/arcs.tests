@@ -41,6 +41,17 @@ test "an arc's share is its length times its squared gap" {
   expect twelfths == [(1, 5), (1, 5), (5, 1), (5, 1)]
 }
 
+test "a gap of just a third of the distance is level" {
+  // The gap is 81 degrees on two twentieths of the way, and 9 on the rest. The distance is 27.
+  plate = shapes.rotated(shapes.rectangle(3, 2), each(0.0, 0.3, 2.0))
+  found = compare(Outline(shapes.rectangle(1, 1)), Outline(plate))
+  twentieths = found.main_differences(1.0).map(pair => {
+    ((20.0 * pair.query.length()).round_to(9), (20.0 * pair.share).round_to(9))
+  })
+
+  expect twentieths == [(1, 9), (1, 9), (9, 1), (9, 1)]
+}
+
 test "the main differences are the fewest that reach the portion" (seed: u32) {
   var rng = random.new(seed)
   found = compare(Outline(shapes.star(edit rng, 9)), Outline(shapes.any_shape(edit rng)))

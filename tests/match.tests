@@ -2,7 +2,7 @@
 
 import outlines { Match, Outline, compare }
 import random
-import ./overlay { Curve, Overlay, squared_gap }
+import ./overlay { Curve, Overlay, Piece, squared_gap }
 import ./shapes
 
 fn matched(seed: u32, try_mirror: Bool) -> (Match, Overlay) {
@@ -40,5 +40,29 @@ test "a pair's arcs lie on each other, and hold its share" (seed: u32, try_mirro
     there = laid.candidate_range(pair.candidate.start(), pair.candidate.end())
     expect is_whole(here.start - there.start) and pair.query.length() == pair.candidate.length()
     expect squared_gap(laid.pieces(here)).is_near(pair.share * found.distance.powi(2), 1e-11)
+  }
+}
+
+type Veer = left | level | right
+
+// Leaves out the slivers that rounding makes where two corners meet.
+fn veers_of(pieces: [Piece], distance: F64) -> List<Veer> {
+  slight = 0.333_334 * distance
+  pieces.filter(piece => piece.length > 1e-12).map(piece => {
+    if piece.gap > slight { Veer.left } else if piece.gap < -slight { :right } else { :level }
+  })
+}
+
+test "each arc is a longest stretch that veers one way" (seed: u32, try_mirror: Bool) {
+  (found, laid) = matched(seed, try_mirror)
+  if found.distance < 1e-5 { return }
+
+  veers = found.arcs.map(pair => {
+    veers_of(laid.pieces(laid.query_range(pair.query.start(), pair.query.end())), found.distance)
+  })
+
+  for i, on_arc in veers {
+    expect on_arc.size > 0 and on_arc.all(veer => veer == on_arc[0])
+    expect veers[(i + 1) % veers.size].first() != on_arc[0]
   }
 }
