@@ -43,6 +43,11 @@ pub fn lengths_along(points: [Vec2<F64>]) -> List<F64> {
   lengths.map(length => length / lengths[points.size])
 }
 
+// Rounding moves every corner a little, which adds to a squared distance in proportion to this.
+pub fn Curve.total_turn(self) -> F64 {
+  List.filled_by(@headings.size - 1, i => (@headings[i + 1] - @headings[i]).abs()).sum()
+}
+
 // Splits a value into whole laps and the index of the last mark that isn't past the rest.
 fn locate(marks: [F64], value: F64) -> (F64, Size) {
   laps = (value - marks[0]).floor()
@@ -66,23 +71,21 @@ fn Curve.length_at(self, position: F64) -> F64 {
 pub data Range { start: F64, end: F64 }
 pub data Piece { length: F64, gap: F64 }
 
-pub data Overlay { query: Curve, candidate: Curve, shift: F64, rotation: F64 }
+// The offset is the length along the candidate at which the query's curve starts.
+pub data Overlay { query: Curve, candidate: Curve, offset: F64, rotation: F64 = 0.0 }
 
 pub fn Overlay.new(query: Curve, candidate: Curve, shift: F64, rotation: F64) -> Overlay {
+  offset = candidate.length_at(shift) - query.sense * candidate.sense * query.length_at(0.0)
+  var laid = Overlay { query, candidate, offset, rotation }
+
   // A rotation doesn't say how many whole turns it stands for.
-  var laid = Overlay { query, candidate, shift, rotation }
   laid.rotation += tau * (laid.mean_gap() / tau).round()
   laid
 }
 
 fn Overlay.sense(self) -> F64 { @query.sense * @candidate.sense }
 
-// Where the start of the query's curve falls on the candidate's.
-fn Overlay.offset(self) -> F64 {
-  @candidate.length_at(@shift) - @sense() * @query.length_at(0.0)
-}
-
-fn Overlay.from_candidate(self, length: F64) -> F64 { @sense() * (length - @offset()) }
+fn Overlay.from_candidate(self, length: F64) -> F64 { @sense() * (length - @offset) }
 
 pub fn Overlay.query_range(self, start: F64, end: F64) -> Range {
   Range { start: @query.length_at(start), end: @query.length_at(end) }
@@ -96,8 +99,7 @@ pub fn Overlay.candidate_range(self, start: F64, end: F64) -> Range {
 
 // Cuts a range at the corners of both curves.
 pub fn Overlay.pieces(self, range: Range = Range { start: 0, end: 1 }) -> List<Piece> {
-  offset = @offset()
-  corners = @query.lengths + @candidate.lengths.map(length => @sense() * (length - offset))
+  corners = @query.lengths + @candidate.lengths.map(length => @from_candidate(length))
   inside = corners
     .map(corner => range.start + (corner - range.start).floor_mod(1.0))
     .filter(corner => corner < range.end)
@@ -105,7 +107,7 @@ pub fn Overlay.pieces(self, range: Range = Range { start: 0, end: 1 }) -> List<P
   cuts = (inside + [range.start, range.end]).sorted()
   List.filled_by(cuts.size - 1, i => {
     middle = (cuts[i] + cuts[i + 1]) / 2.0
-    gap = @candidate.heading_at(offset + @sense() * middle) - @query.heading_at(middle) - @rotation
+    gap = @candidate.heading_at(@offset + @sense() * middle) - @query.heading_at(middle) - @rotation
     Piece { length: cuts[i + 1] - cuts[i], gap }
   })
 }

@@ -43,18 +43,50 @@ fn skyline(edit rng: Rng, bars: Size) -> List<Point> {
   vertices
 }
 
-// A band that winds outward, by a radian at each step.
-fn spiral(steps: Size) -> List<Point> {
-  outer = List.filled_by(steps, i => polar(F64(i) + 4.0, F64(i)))
-  inner = List.filled_by(steps, i => polar(F64(i) + 3.0, F64(i)))
+// A band that winds outward, by this many radians at each step. A long one needs short steps, or it
+// would cut into itself.
+fn spiral(steps: Size, turn: F64) -> List<Point> {
+  outer = List.filled_by(steps, i => polar(turn * F64(i) + 4.0, turn * F64(i)))
+  inner = List.filled_by(steps, i => polar(turn * F64(i) + 3.0, turn * F64(i)))
   outer + inner.reversed()
+}
+
+// Kinds of shape that can have any number of vertices. Each is hard for the shift search in its own
+// way, by its large turns, its near ties or its exact ones.
+pub type Family = blob | rough_disk | star | skyline | spiral | near_circle | flawed_gear
+
+pub fn Family.draw(self, edit rng: Rng, count: Size) -> List<Point> {
+  match self {
+    :blob => {
+      (first, second) = (tau * rng.float(), tau * rng.float())
+      radial(count, angle => 4.0 + (2.0 * angle + first).sin() + (5.0 * angle + second).sin())
+    }
+    :rough_disk => radial(count, _ => 1.0 + 30.0 * rng.float() / F64(count))
+    :star => star(edit rng, count)
+    :skyline => skyline(edit rng, count / 2)
+    :spiral => spiral(count / 2, 0.05 + 0.05 * rng.float())
+    :near_circle => radial(count, _ => 1.0 + rng.float() / F64(count * count))
+    :flawed_gear => {
+      var gear = regular(count / 2 * 2)
+      for i in 0..gear.size by 2 { gear[i] = gear[i].scale(1.0 + 6.0 / F64(count)) }
+      gear[0] = gear[0].scale(1.0 + 1.0 / F64(count))
+      gear
+    }
+  }
+}
+
+pub fn radial(count: Size, radius_at: fn(F64) -> F64) -> List<Point> {
+  List.filled_by(count, i => {
+    angle = tau * F64(i) / F64(count)
+    polar(radius_at(angle), angle)
+  })
 }
 
 pub fn any_shape(edit rng: Rng) -> List<Point> {
   size = 3 + rng.below(10)
   shape = match rng.below(6) {
     0 => regular(size)
-    1 => spiral(size)
+    1 => spiral(size, 1.0)
     2 | 3 => skyline(edit rng, size / 2)
     else => star(edit rng, size)
   }

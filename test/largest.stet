@@ -1,0 +1,32 @@
+// Checks the best shift against the sweep model, for outlines of 10,000 vertices.
+
+import cores
+import outlines { Outline, compare }
+import random
+import /tests/overlay { Curve, Overlay, squared_gap }
+import /tests/shapes { Family }
+import /tests/sweep
+
+const size = 10_000
+
+// Returns what's wrong with the match of two shapes of this family, if anything is.
+fn fault_in(family: Family) -> Text? {
+  var rng = random.new(1)
+  a = shapes.any_pose(family.draw(edit rng, size), edit rng)
+  b = shapes.any_pose(family.draw(edit rng, size), edit rng)
+  found = compare(Outline(a), Outline(b))
+  reported = found.distance.powi(2)
+
+  laid = Overlay.new(Curve.of(a), Curve.of(b), found.shift(), found.rotation)
+  measured = squared_gap(laid.pieces())
+  least = sweep.squared_distance(laid.query, laid.candidate)
+  tolerance = 1e-13 * (laid.query.total_turn() + laid.candidate.total_turn())
+  if reported.is_near(measured, tolerance) and reported.is_near(least, tolerance) { return none }
+  "{family}: the squared distance is {reported}, its shift gives {measured}, and the least is {least}"
+}
+
+fn main() -> u8 {
+  faults = cores.map(Family.all, family => fault_in(family)).filter_map(fault => fault)
+  for fault in faults { Log.line("{fault}") }
+  if faults.is_empty() { 0 } else { 1 }
+}
