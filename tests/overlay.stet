@@ -15,7 +15,43 @@ pub data Curve {
 
 pub fn Curve.of(shape: [Vec2<F64>]) -> Curve { Curve.through(shape, lengths_along(shape)) }
 
-pub fn Curve.through(points: [Vec2<F64>], positions: [F64]) -> Curve {
+const steps_per_window = 200
+
+// Replaces each point with the exact mean of the boundary around it. That's straight unless a
+// vertex is in the window, so it's drawn in fine steps only there.
+pub fn Curve.smoothed(shape: [Vec2<F64>], width: F64) -> Curve {
+  marks = lengths_along(shape)
+  count = (F64(steps_per_window) / width).round()
+  var numbers = marks.flat_map(mark => {
+    first = (mark * count - F64(steps_per_window) / 2.0).floor()
+    List.filled_by(steps_per_window + 2, i => (first + F64(i)).floor_mod(count))
+  })
+
+  numbers.sort()
+  numbers.dedup()
+  centers = numbers.map(number => number / count)
+  points =
+    centers.map(center => mean_between(shape, marks, center - width / 2.0, center + width / 2.0))
+  Curve.through(points, centers + [centers[0] + 1.0])
+}
+
+fn mean_between(shape: [Vec2<F64>], marks: [F64], low: F64, high: F64) -> Vec2<F64> {
+  var sum = Vec2<F64>.zero(), weight = 0.0
+  for i, vertex in shape {
+    for laps in [-1.0, 0.0, 1.0] {
+      from = max(low + laps, marks[i])
+      to = min(high + laps, marks[i + 1])
+      if to <= from { continue }
+      along = ((from + to) / 2.0 - marks[i]) / (marks[i + 1] - marks[i])
+      sum += vertex.mix(shape[(i + 1) % shape.size], along).scale(to - from)
+      weight += to - from
+    }
+  }
+
+  sum.scale(1.0 / weight)
+}
+
+fn Curve.through(points: [Vec2<F64>], positions: [F64]) -> Curve {
   var area = 0.0
   for i, edge in edges_of(points) { area += (points[i] - points[0]).cross(edge) }
 
@@ -37,7 +73,7 @@ fn edges_of(points: [Vec2<F64>]) -> List<Vec2<F64>> {
   List.filled_by(points.size, i => points[(i + 1) % points.size] - points[i])
 }
 
-pub fn lengths_along(points: [Vec2<F64>]) -> List<F64> {
+fn lengths_along(points: [Vec2<F64>]) -> List<F64> {
   var lengths: List<F64> = [0.0]
   for i, edge in edges_of(points) { lengths.push(lengths[i] + edge.length()) }
   lengths.map(length => length / lengths[points.size])

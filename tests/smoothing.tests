@@ -2,7 +2,9 @@ import outlines { Outline, Point, Smoothing, compare }
 import random
 import ./coverage
 import ./model
+import ./overlay { Curve }
 import ./shapes { Disguise }
+import ./sweep
 
 fn distance(a: [Point], b: [Point], smoothing: Smoothing) -> F64 {
   compare(Outline(a), Outline(b), smoothing: smoothing).distance
@@ -32,6 +34,24 @@ test "it agrees with averaging points along the boundary" {
   b = shapes.any_shape(edit rng)
   expected = distance(model.averaged(a, 0.1), model.averaged(b, 0.1), 0.0)
   expect distance(a, b, 0.1).is_near(expected, 0.003)
+}
+
+// Half of these are over 0.1, where a window holds several corners.
+fn drawn_width(edit rng: random.Rng) -> Smoothing { 0.5 * (-12.0 * rng.float().powi(3)).exp() }
+
+test "it agrees with the exact average at any width" (seed: u32) {
+  set_time_limit(120s)
+  var rng = random.new(seed)
+  a = shapes.any_pose(shapes.any_shape(edit rng), edit rng)
+  b = shapes.any_pose(shapes.any_shape(edit rng), edit rng)
+  width = if rng.chance(0.2) { any_width(edit rng) } else { drawn_width(edit rng) }
+  expected = if width < 1e-7 {
+    model.squared_distance(a, b)
+  } else {
+    sweep.squared_distance(Curve.smoothed(a, width), Curve.smoothed(b, width))
+  }
+
+  expect distance(a, b, width).is_near(max(expected, 0.0).sqrt(), 0.02)
 }
 
 test "no disguise changes a smoothed distance" (seed: u32) {
