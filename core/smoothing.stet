@@ -6,7 +6,8 @@
 // profile.
 
 import ./boundary { Boundary }
-import ./heading { Direction, Heading }
+import ./heading { Heading }
+import ./path { Path, Place }
 import ./profile { Profile }
 import ./ticks { Partition, Route, Ticks, lap }
 
@@ -17,9 +18,6 @@ const step_turn = 2.0.sqrt() / 30.0
 
 // A vertex that turns by fewer radians than this doesn't affect where the steps fall.
 const straight = 1e-5
-
-// A point along an edge has this many bits below the grid, which is all that fit in an i128.
-const fraction_bits = 72
 
 // With fewer ticks than this on each side, a window's chord can't be measured to within a
 // boundary's blur. Such a window is under a ten-millionth of a lap, and is treated as none.
@@ -32,11 +30,12 @@ pub fn profile_of(boundary: Boundary, width: F64) -> Profile {
   reach = ticks.from_share(width / 2.0)
   if reach < shortest_reach { return Profile.of(boundary) }
 
-  stops = step_ends(boundary, reach)
-  var window = Window.new(boundary, stops[0], reach)
+  actual = Path { ring: boundary.ring, edges: boundary.edges }
+  stops = step_ends(actual, corners(actual, boundary.blur, reach), reach)
+  var window = Window.new(actual, stops[0], reach)
   var headings = List<F64>(), lengths = List<F64>()
   for step in 1..stops.size {
-    window.slide_to(boundary, (stops[step - 1] + stops[step]) / 2)
+    window.slide_to(actual, (stops[step - 1] + stops[step]) / 2)
     headings.push(window.heading.radians)
     lengths.push(window.heading.direction.length() * F64(stops[step] - stops[step - 1]))
   }
@@ -49,25 +48,25 @@ pub fn profile_of(boundary: Boundary, width: F64) -> Profile {
     blur: boundary.blur,
   }
 
-  window.slide_to(boundary, (stops[0] + stops[1]) / 2 + lap)
+  window.slide_to(actual, (stops[0] + stops[1]) / 2 + lap)
   as_given.counterclockwise(lap_turn: window.heading.radians - as_given.headings[0])
 }
 
 // Returns the window's center at the start of each step, and then the first again a lap later.
-fn step_ends(boundary: Boundary, reach: Ticks) -> List<Int> {
+fn step_ends(path: Path, corner_ticks: [Ticks], reach: Ticks) -> List<Int> {
   // The chord changes evenly until one of its ends passes a corner.
-  var bends = corners(boundary, reach)
-    .flat_map(corner => { [(corner - reach).floor_mod(lap), (corner + reach) % lap] })
+  var bends =
+    corner_ticks.flat_map(corner => { [(corner - reach).floor_mod(lap), (corner + reach) % lap] })
 
   bends.sort()
   bends.dedup()
   bends.push(bends[0] + lap)
 
-  var window = Window.new(boundary, bends[0], reach), stops: List<Int> = [bends[0]]
+  var window = Window.new(path, bends[0], reach), stops: List<Int> = [bends[0]]
   for index in 1..bends.size {
     (from, to) = (bends[index - 1], bends[index])
     before = window.heading.radians
-    window.slide_to(boundary, to)
+    window.slide_to(path, to)
     count = steps_for(window.heading.radians - before)
     for step in 1..=count { stops.push(from + Int(i128(to - from) * step / count)) }
   }
@@ -80,79 +79,46 @@ fn steps_for(turn: F64) -> Int {
 }
 
 // Returns the ticks of the vertices that aren't along a straight edge.
-fn corners(boundary: Boundary, reach: Ticks) -> List<Ticks> {
-  clear = ticks.from_share(min(boundary.blur / straight, ticks.to_share(reach)))
-  turning = boundary.edges.cuts.filter(vertex => {
+fn corners(path: Path, blur: F64, reach: Ticks) -> List<Ticks> {
+  clear = ticks.from_share(min(blur / straight, ticks.to_share(reach)))
+  turning = path.edges.cuts.filter(vertex => {
     // Beside a very short edge, rounding can make a vertex seem to turn. So the turn is measured
     // from further off, and a fair part of it has to be this vertex's own and not a neighbor's.
-    turn = turn_at(boundary, vertex, clear)
-    turn > straight and turn_at(boundary, vertex, 1) > turn / 10.0
+    turn = turn_at(path, vertex, clear)
+    turn > straight and turn_at(path, vertex, 1) > turn / 10.0
   })
 
   // A circle can be drawn so finely that none of its vertices stands out.
-  if turning.is_empty() { boundary.edges.cuts } else { turning }
+  if turning.is_empty() { path.edges.cuts } else { turning }
 }
 
 // Returns the angle between the chords that reach this far to each side of a vertex.
-fn turn_at(boundary: Boundary, vertex: Ticks, reach: Ticks) -> F64 {
-  here = Place.at(boundary, vertex)
-  var heading = Heading.new(chord(boundary, Place.at(boundary, vertex - reach), here))
+fn turn_at(path: Path, vertex: Ticks, reach: Ticks) -> F64 {
+  var heading = Heading.new(path.chord_between(vertex - reach, vertex))
   before = heading.radians
-  heading.turn_to(chord(boundary, here, Place.at(boundary, vertex + reach)))
+  heading.turn_to(path.chord_between(vertex, vertex + reach))
   (heading.radians - before).abs()
-}
-
-// Both numbers run on from one lap to the next. The tick alone wouldn't do, since an edge may be
-// shorter than a tick.
-data Place { edge: Int, tick: Int }
-
-fn Place.at(boundary: Boundary, tick: Int) -> Place {
-  edges = boundary.edges
-  Place { edge: edges.part_at(tick.floor_mod(lap)) + tick.floor_div(lap) * edges.count(), tick }
-}
-
-fn Place.edge_end(self, boundary: Boundary) -> Int {
-  count = boundary.edges.count()
-  boundary.edges.end(@edge.floor_mod(count)) + @edge.floor_div(count) * lap
-}
-
-// The point is exactly on its edge, so that the two sides of a hairline slit never change places.
-fn Place.point(self, boundary: Boundary) -> (i128, i128) {
-  ring = boundary.ring
-  edge = @edge.floor_mod(ring.size)
-  (from, to) = (ring[edge], ring[(edge + 1) % ring.size])
-
-  whole = i128(1) << fraction_bits
-  ticks_left = @edge_end(boundary) - @tick
-  left: i128 = if ticks_left == 0 { 0 } else { whole * ticks_left / boundary.edges.length(edge) }
-  (left * from.x + (whole - left) * to.x, left * from.y + (whole - left) * to.y)
-}
-
-fn chord(boundary: Boundary, tail: Place, head: Place) -> Direction {
-  (tail_x, tail_y) = tail.point(boundary)
-  (head_x, head_y) = head.point(boundary)
-  Direction { x: head_x - tail_x, y: head_y - tail_y }
 }
 
 type Window { reach: Ticks, tail: Place, head: Place, heading: Heading }
 
-fn Window.new(boundary: Boundary, center: Int, reach: Ticks) -> Window {
-  tail = Place.at(boundary, center - reach)
-  head = Place.at(boundary, center + reach)
-  Window { reach, tail, head, heading: Heading.new(chord(boundary, tail, head)) }
+fn Window.new(path: Path, center: Int, reach: Ticks) -> Window {
+  tail = path.place_at(center - reach)
+  head = path.place_at(center + reach)
+  Window { reach, tail, head, heading: Heading.new(path.chord(tail, head)) }
 }
 
 // Stops at each vertex on the way, since between those the chord makes less than half a turn.
-fn Window.slide_to(edit self, boundary: Boundary, center: Int) {
+fn Window.slide_to(edit self, path: Path, center: Int) {
   loop {
     to_center = center - @reach - @tail.tick
-    tail_room = @tail.edge_end(boundary) - @tail.tick
-    head_room = @head.edge_end(boundary) - @head.tick
+    tail_room = path.tick_of(@tail.edge + 1) - @tail.tick
+    head_room = path.tick_of(@head.edge + 1) - @head.tick
     advance = min(to_center, min(tail_room, head_room))
 
     @tail.tick += advance
     @head.tick += advance
-    @heading.turn_to(chord(boundary, @tail, @head))
+    @heading.turn_to(path.chord(@tail, @head))
 
     if advance == to_center { return }
     if advance == head_room { @head.edge += 1 } else { @tail.edge += 1 }
