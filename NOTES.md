@@ -18,5 +18,6 @@
 - Consecutive vertices within 32 grid units of each other are one vertex, so a closing vertex needn't equal the first exactly.
 - If a mirror image is no closer than rounding could explain, the match isn't mirrored. Without smoothing, a tie between shifts likewise goes to the one that sets the first vertices together. Other ties between shifts may go either way.
 - An arc is a longest stretch on which the candidate heads to the left of the query, heads to its right, or is level with it. Level means within 0.333334 of the distance, so that a gap of exactly a third is level.
+- With smoothing, vertices that lengthen a straight edge by less than 5e-6 of the window aren't corners, so they don't move the steps that follow the average. They still count toward the headings.
 - Smoothing below 2^-24 of the perimeter is the same as none.
 - Equal distances are ranked in the order that their ids were added, and replacing an outline keeps its place.

@@ -25,6 +25,11 @@ pub fn Path.tick_of(self, number: Int) -> Int {
   @edges.start(number.floor_mod(@ring.size)) + number.floor_div(@ring.size) * lap
 }
 
+// This is in grid units.
+pub fn Path.perimeter(self) -> F64 {
+  List.filled_by(@ring.size, number => @ring[number].distance_to(@vertex(number + 1))).sum()
+}
+
 // The point is exactly on its edge, so that the two sides of a hairline slit never change places.
 fn Path.point(self, place: Place) -> (i128, i128) {
   (from, to) = (@vertex(place.edge), @vertex(place.edge + 1))

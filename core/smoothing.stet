@@ -9,15 +9,13 @@ import ./boundary { Boundary }
 import ./heading { Heading }
 import ./path { Path, Place }
 import ./profile { Profile }
+import ./skeleton { Skeleton }
 import ./ticks { Partition, Route, Ticks, lap }
 
 // The average is curved, and is followed in straight steps that turn by about this many radians.
 // It's not round in radians or degrees, so that rounding can't change how many steps a common angle
 // takes.
 const step_turn = 2.0.sqrt() / 30.0
-
-// A vertex that turns by fewer radians than this doesn't affect where the steps fall.
-const straight = 1e-5
 
 // With fewer ticks than this on each side, a window's chord can't be measured to within a
 // boundary's blur. Such a window is under a ten-millionth of a lap, and is treated as none.
@@ -30,14 +28,19 @@ pub fn profile_of(boundary: Boundary, width: F64) -> Profile {
   reach = ticks.from_share(width / 2.0)
   if reach < shortest_reach { return Profile.of(boundary) }
 
+  // The skeleton only says where the steps are. It may cross itself, so their headings come from
+  // the actual boundary.
   actual = Path { ring: boundary.ring, edges: boundary.edges }
-  stops = step_ends(actual, corners(actual, boundary.blur, reach), reach)
+  layout = Skeleton.of(actual, boundary.blur, reach)
+  stops = step_ends(layout.path, layout.corners, reach)
   var window = Window.new(actual, stops[0], reach)
   var headings = List<F64>(), lengths = List<F64>()
   for step in 1..stops.size {
-    window.slide_to(actual, (stops[step - 1] + stops[step]) / 2)
+    center = (stops[step - 1] + stops[step]) / 2
+    window.slide_to(actual, center)
     headings.push(window.heading.radians)
-    lengths.push(window.heading.direction.length() * F64(stops[step] - stops[step - 1]))
+    speed = layout.path.chord_between(center - reach, center + reach).length()
+    lengths.push(speed * F64(stops[step] - stops[step - 1]))
   }
 
   as_given = Profile {
@@ -76,28 +79,6 @@ fn step_ends(path: Path, corner_ticks: [Ticks], reach: Ticks) -> List<Int> {
 
 fn steps_for(turn: F64) -> Int {
   1 + ((turn.abs() / step_turn).floor().to_int() else panic("a heading is finite"))
-}
-
-// Returns the ticks of the vertices that aren't along a straight edge.
-fn corners(path: Path, blur: F64, reach: Ticks) -> List<Ticks> {
-  clear = ticks.from_share(min(blur / straight, ticks.to_share(reach)))
-  turning = path.edges.cuts.filter(vertex => {
-    // Beside a very short edge, rounding can make a vertex seem to turn. So the turn is measured
-    // from further off, and a fair part of it has to be this vertex's own and not a neighbor's.
-    turn = turn_at(path, vertex, clear)
-    turn > straight and turn_at(path, vertex, 1) > turn / 10.0
-  })
-
-  // A circle can be drawn so finely that none of its vertices stands out.
-  if turning.is_empty() { path.edges.cuts } else { turning }
-}
-
-// Returns the angle between the chords that reach this far to each side of a vertex.
-fn turn_at(path: Path, vertex: Ticks, reach: Ticks) -> F64 {
-  var heading = Heading.new(path.chord_between(vertex - reach, vertex))
-  before = heading.radians
-  heading.turn_to(path.chord_between(vertex, vertex + reach))
-  (heading.radians - before).abs()
 }
 
 type Window { reach: Ticks, tail: Place, head: Place, heading: Heading }

@@ -138,6 +138,27 @@ pub fn disguised(shape: [Point], edit rng: Rng) -> List<Point> {
   changed
 }
 
+// Adds vertices along the edges, as they'd be read from a file that keeps this many decimals.
+pub fn with_rounded_vertices(
+  shape: [Point],
+  count: Size,
+  decimals: Size,
+  edit rng: Rng,
+) -> List<Point> {
+  var places = List.filled_by(count, _ => (rng.below(shape.size), rng.float()))
+  var changed = copy shape
+  places.sort()
+  for (vertex, along) in reverse places {
+    added = shape[vertex].mix(shape[(vertex + 1) % shape.size], along)
+    changed.insert(vertex + 1, Point {
+      x: added.x.round_to(decimals),
+      y: added.y.round_to(decimals),
+    })
+  }
+
+  changed
+}
+
 pub fn edges(shape: [Point]) -> List<Point> {
   List.filled_by(shape.size, i => shape[(i + 1) % shape.size] - shape[i])
 }

@@ -3,7 +3,7 @@ import random
 import ./coverage
 import ./model
 import ./overlay { Curve }
-import ./shapes { Disguise }
+import ./shapes { Disguise, Family }
 import ./sweep
 
 fn distance(a: [Point], b: [Point], smoothing: Smoothing) -> F64 {
@@ -65,6 +65,56 @@ test "no disguise changes a smoothed distance" (seed: u32) {
     expect distance(shape, changed, width) < 1e-5
     expect distance(changed, other, width).powi(2).is_near(expected, 1e-10)
   }
+}
+
+test "nor one between larger shapes" (seed: u32, family: Family) {
+  set_time_limit(120s)
+  var rng = random.new(seed)
+
+  // A star has some sixty steps for each vertex.
+  shape = family.draw(edit rng, 20 + rng.below(if family == :star { 20 } else { 200 }))
+  expect distance(shape, shapes.disguised(shape, edit rng), drawn_width(edit rng)) < 1e-5
+}
+
+test "a vertex that's written to a few decimals counts for less with smoothing than without" {
+  triangle = shapes.points([(0, 0), (3, 1), (0, 2)])
+  added = Point { x: 0.2, y: each(0.067, 0.0667, 0.06667, 0.066667, 0.0666667) }
+  split = triangle[..1] + [added] + triangle[1..]
+  expect distance(triangle, split, each(0.01, 0.1, 0.5)) < distance(triangle, split, 0.0)
+}
+
+// Returns how far some added vertices move a shape, without smoothing and with it.
+fn moved_by_rounding(edit rng: random.Rng) -> (F64, F64) {
+  shape = if rng.chance(0.8) { shapes.any_shape(edit rng) } else { Family.blob.draw(edit rng, 100) }
+  posed = shapes.any_pose(shape, edit rng)
+  count = if rng.chance(0.5) { 1 } else { rng.below(40) }
+  split = shapes.with_rounded_vertices(posed, count, 3 + rng.below(10), edit rng)
+
+  // Rounding can carry a vertex past its neighbor, and that's a crossing.
+  _ = Outline(split) catch :crosses_itself(_, _) { return (0.0, 0.0) }
+  (distance(posed, split, 0.0), distance(posed, split, drawn_width(edit rng)))
+}
+
+// The exception is a vertex so near to a shallow corner that either could be the corner, which is
+// about one draw in 40,000. It's held to the accuracy of the steps.
+test "smoothing doesn't blow up the rounding in added vertices" (seed: u32) {
+  set_time_limit(120s)
+  var rng = random.new(seed)
+  moves = List.filled_by(8, _ => moved_by_rounding(edit rng))
+  expect moves.count(((plain, smoothed)) => smoothed > 10.0 * plain + 1e-6) <= 1
+  expect moves.all(((plain, smoothed)) => smoothed < 10.0 * plain + 0.02)
+}
+
+test "a vertex that could be taken for a shallow corner only moves the steps" {
+  var rng = random.new(each(32868, 41334, 80100, 121488))
+  (_, smoothed) = moved_by_rounding(edit rng)
+  expect smoothed < 0.01
+}
+
+test "a faint bend still counts for what it is" {
+  plate = shapes.rectangle(10, 6)
+  bent = plate[..1] + [Point { x: 5, y: each(1e-5, 1e-3) }] + plate[1..]
+  expect 0.3 < distance(plate, bent, 0.1) / distance(plate, bent, 0.0) < 1.0
 }
 
 test "two added vertices that nearly coincide aren't a corner" {

@@ -1,0 +1,121 @@
+// Picks out an outline's corners, and straightens the edges between them.
+//
+// Smoothing lays its steps out on this. A vertex that counted as a corner would move the steps
+// around it, and so the distance, however little it turned. One that was added along an edge and
+// then written to a few decimals mustn't do that.
+
+import ./grid { GridPoint }
+import ./heading { Heading }
+import ./path { Path }
+import ./ticks { Ticks, to_share }
+
+// A vertex that turns by fewer radians than this is on a straight edge.
+const straight = 1e-5
+
+// A run of vertices has *slack*, which is the share of a lap by which it's longer than its chord.
+// Straightening it would change an unsmoothed profile by the square root of twice that. At this
+// share of the window's reach, that's comparable to what another corner does to the steps.
+const most_slack_per_reach = 1e-5
+
+// Less slack than this is too near to rounding for two copies of a shape to agree on it.
+const least_slack = 1e-11
+
+// The path has all of the outline's vertices, at the same ticks.
+pub data Skeleton { path: Path, corners: List<Ticks> }
+
+pub fn Skeleton.of(actual: Path, blur: F64, reach: Ticks) -> Skeleton {
+  most_slack = most_slack_per_reach * to_share(reach)
+  gauge = Gauge { path: actual, perimeter: actual.perimeter() }
+
+  // A vertex beside a corner would pass for the end of the next edge, if given enough slack. So
+  // each is first tried with little.
+  var corners = turning_vertices(actual, blur, reach), slack = least_slack
+  while slack < most_slack {
+    slack = min(10.0 * slack, most_slack)
+    corners = gauge.run_ends(corners, slack)
+  }
+
+  var ring = copy actual.ring
+  for index, from in corners {
+    to = number_at(actual, corners, index + 1)
+    if gauge.slack(from, to) > most_slack { continue }
+    for number in from + 1..to {
+      ring[number % ring.size] = on_chord(actual, from, to, number)
+    }
+  }
+
+  Skeleton {
+    path: Path { ring, edges: actual.edges },
+    corners: corners.map(corner => actual.edges.start(corner)),
+  }
+}
+
+// Returns the vertices that aren't along an edge to nearly the last bit.
+fn turning_vertices(path: Path, blur: F64, reach: Ticks) -> List<Size> {
+  clear = ticks.from_share(min(blur / straight, to_share(reach)))
+  all = List<Size>.filled_by(path.ring.size, vertex => vertex)
+  turning = all.filter(vertex => {
+    // Beside a very short edge, rounding can make a vertex seem to turn. So the turn is measured
+    // from further off, and a fair part of it has to be this vertex's own and not a neighbor's.
+    turn = turn_at(path, path.tick_of(vertex), clear)
+    turn > straight and turn_at(path, path.tick_of(vertex), 1) > turn / 10.0
+  })
+
+  // A circle can be drawn so finely that none of its vertices stands out.
+  if turning.is_empty() { all } else { turning }
+}
+
+// Returns the angle between the chords that reach this far to each side of a tick.
+fn turn_at(path: Path, tick: Int, reach: Ticks) -> F64 {
+  var heading = Heading.new(path.chord_between(tick - reach, tick))
+  before = heading.radians
+  heading.turn_to(path.chord_between(tick, tick + reach))
+  (heading.radians - before).abs()
+}
+
+type Gauge { path: read Path, perimeter: F64 }
+
+fn Gauge.slack(self, from: Int, to: Int) -> F64 {
+  along = F64(@path.tick_of(to) - @path.tick_of(from)) / F64(ticks.lap)
+  along - @path.vertex(from).distance_to(@path.vertex(to)) / @perimeter
+}
+
+// Returns the vertices at which some longest run with no more than this slack begins or ends. The
+// runs may overlap, so there are no ties to break, and the first vertex makes no difference. On an
+// evenly drawn curve, every vertex is kept.
+fn Gauge.run_ends(self, vertices: [Size], slack: F64) -> List<Size> {
+  var is_end = List.filled(vertices.size, false), last = 0
+
+  // The run from -1 only shows whether the one from 0 is part of it.
+  for first in -1..vertices.size {
+    from = number_at(@path, vertices, first)
+    reached = last
+    last = max(last, first + 1)
+    while @slack(from, number_at(@path, vertices, last + 1)) <= slack { last += 1 }
+    if first >= 0 and last > reached {
+      is_end[first] = true
+      is_end[last % vertices.size] = true
+    }
+  }
+
+  List
+    .filled_by(vertices.size, index => index)
+    .filter(index => is_end[index])
+    .map(index => vertices[index])
+}
+
+// Takes an index in any lap, and returns the vertex's number in that lap.
+fn number_at(path: Path, vertices: [Size], index: Int) -> Int {
+  vertices[index.floor_mod(vertices.size)] + index.floor_div(vertices.size) * path.ring.size
+}
+
+// Returns where a vertex would be if the run that it's in were straight.
+fn on_chord(path: Path, from: Int, to: Int, number: Int) -> GridPoint {
+  (start, end) = (path.vertex(from), path.vertex(to))
+  done = i128(path.tick_of(number) - path.tick_of(from))
+  whole = max(1, path.tick_of(to) - path.tick_of(from))
+  GridPoint {
+    x: start.x + Int(done * (end.x - start.x) / whole),
+    y: start.y + Int(done * (end.y - start.y) / whole),
+  }
+}
