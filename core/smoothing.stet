@@ -17,6 +17,11 @@ import ./ticks { Partition, Route, Ticks, lap }
 // takes.
 const step_turn = 2.0.sqrt() / 30.0
 
+// A position is carried through a step as if the average kept one speed. Along a spike it slows
+// down without turning, so a step is also limited to about this share of a change in speed. Like
+// the turn, it's a number that no common shape would give.
+const step_speedup = (-2.0).exp()
+
 // With fewer ticks than this on each side, a window's chord can't be measured to within a
 // boundary's blur. Such a window is under a ten-millionth of a lap, and is treated as none.
 const shortest_reach = 1 << 27
@@ -68,17 +73,25 @@ fn step_ends(path: Path, corner_ticks: [Ticks], reach: Ticks) -> List<Int> {
   var window = Window.new(path, bends[0], reach), stops: List<Int> = [bends[0]]
   for index in 1..bends.size {
     (from, to) = (bends[index - 1], bends[index])
-    before = window.heading.radians
+    before = window.heading
     window.slide_to(path, to)
-    count = steps_for(window.heading.radians - before)
+    count = steps_between(before, window.heading)
     for step in 1..=count { stops.push(from + Int(i128(to - from) * step / count)) }
   }
 
   stops
 }
 
-fn steps_for(turn: F64) -> Int {
-  1 + ((turn.abs() / step_turn).floor().to_int() else panic("a heading is finite"))
+fn steps_between(before: Heading, after: Heading) -> Int {
+  for_turn = (after.radians - before.radians).abs() / step_turn
+  (first, last) = (before.direction.length(), after.direction.length())
+  for_speed = if first == last {
+    0.0
+  } else {
+    (last - first).abs() / max(first, last) / step_speedup
+  }
+
+  1 + (max(for_turn, for_speed).floor().to_int() else panic("a heading is finite"))
 }
 
 type Window { reach: Ticks, tail: Place, head: Place, heading: Heading }

@@ -1,6 +1,6 @@
 // Checks all that a match reports about two different shapes against the overlay that it describes.
 
-import outlines { Match, Outline, compare }
+import outlines { Match, Outline, Point, Smoothing, compare }
 import random
 import ./overlay { Curve, Overlay, Piece, squared_gap }
 import ./shapes
@@ -31,7 +31,7 @@ test "corresponding positions are equally far from the shift" (seed: u32, try_mi
   }
 }
 
-fn is_whole(laps: F64) -> Bool { laps.is_near(laps.round(), 1e-12) }
+fn is_whole(laps: F64, within: F64 = 1e-12) -> Bool { laps.is_near(laps.round(), within) }
 
 test "a pair's arcs lie on each other, and hold its share" (seed: u32, try_mirror: Bool) {
   (found, laid) = matched(seed, try_mirror)
@@ -65,4 +65,40 @@ test "each arc is a longest stretch that veers one way" (seed: u32, try_mirror: 
     expect on_arc.size > 0 and on_arc.all(veer => veer == on_arc[0])
     expect veers[(i + 1) % veers.size].first() != on_arc[0]
   }
+}
+
+// The tolerances are the error of following the average in steps.
+fn expect_smoothed_match(a: [Point], b: [Point], try_mirror: Bool, width: Smoothing) {
+  found = compare(Outline(a), Outline(b), try_mirror, width)
+  query = Curve.smoothed(if found.is_mirrored { shapes.mirrored(a) } else { copy a }, width)
+  laid = Overlay.new(query, Curve.smoothed(b, width), found.shift(), found.rotation)
+  expect squared_gap(laid.pieces()).sqrt().is_near(found.distance, 0.02)
+  expect laid.mean_gap().abs() < 0.02
+
+  for pair in found.arcs {
+    here = laid.query_range(pair.query.start(), pair.query.end())
+    there = laid.candidate_range(pair.candidate.start(), pair.candidate.end())
+    expect is_whole(here.start - there.start, 0.003) and is_whole(here.end - there.end, 0.003)
+    expect squared_gap(laid.pieces(here)).sqrt().is_near(pair.share.sqrt() * found.distance, 0.03)
+  }
+}
+
+test "a smoothed match describes the exact averages" (seed: u32, try_mirror: Bool) {
+  set_time_limit(120s)
+  var rng = random.new(seed)
+  a = shapes.any_pose(shapes.any_shape(edit rng), edit rng)
+  b = shapes.any_pose(shapes.any_shape(edit rng), edit rng)
+  expect_smoothed_match(a, b, try_mirror, shapes.drawn_width(edit rng))
+}
+
+test "it does where the average slows down along a spike" {
+  spiked = shapes.points([(0, 0), (2, 0), (2, 1), (1.05, 1), (1, 5), (0.95, 1), (0, 1)])
+  expect_smoothed_match(spiked, shapes.bracket(), false, each(0.2, 0.3, 0.4, 0.5))
+}
+
+test "and where two copies of a shape turn sharply" {
+  var rng = random.new(832068542)
+  a = shapes.any_pose(shapes.any_shape(edit rng), edit rng)
+  b = shapes.any_pose(shapes.any_shape(edit rng), edit rng)
+  expect_smoothed_match(a, b, false, shapes.drawn_width(edit rng))
 }

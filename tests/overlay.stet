@@ -15,12 +15,11 @@ pub data Curve {
 
 pub fn Curve.of(shape: [Vec2<F64>]) -> Curve { Curve.through(shape, lengths_along(shape)) }
 
-const steps_per_window = 200
-
 // Replaces each point with the exact mean of the boundary around it. That's straight unless a
 // vertex is in the window, so it's drawn in fine steps only there.
 pub fn Curve.smoothed(shape: [Vec2<F64>], width: F64) -> Curve {
   marks = lengths_along(shape)
+  steps_per_window = if width < 0.2 { 200 } else { 500 }
   count = (F64(steps_per_window) / width).round()
   var numbers = marks.flat_map(mark => {
     first = (mark * count - F64(steps_per_window) / 2.0).floor()

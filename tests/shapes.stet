@@ -1,7 +1,7 @@
 // Shapes for the other tests, and ways to disguise them.
 
 import math { tau }
-import outlines { Point }
+import outlines { Point, Smoothing }
 import random { Rng }
 
 pub fn points(pairs: [(F64, F64)]) -> List<Point> { pairs.map(((x, y)) => Point { x, y }) }
@@ -108,6 +108,9 @@ pub fn started_at(shape: [Point], vertex: Size) -> List<Point> { shape[vertex..]
 pub fn any_pose(shape: [Point], edit rng: Rng) -> List<Point> {
   started_at(rotated(shape, tau * rng.float()), rng.below(shape.size))
 }
+
+// Half of these are over 0.1, where a window holds several corners.
+pub fn drawn_width(edit rng: Rng) -> Smoothing { 0.5 * (-12.0 * rng.float().powi(3)).exp() }
 
 pub type Disguise = move | resize | rotate | restart | turn_back | add_vertex
 

@@ -3,7 +3,7 @@ import random
 import ./coverage
 import ./model
 import ./overlay { Curve }
-import ./shapes { Disguise, Family }
+import ./shapes { Disguise, Family, drawn_width }
 import ./sweep
 
 fn distance(a: [Point], b: [Point], smoothing: Smoothing) -> F64 {
@@ -35,9 +35,6 @@ test "it agrees with averaging points along the boundary" {
   expected = distance(model.averaged(a, 0.1), model.averaged(b, 0.1), 0.0)
   expect distance(a, b, 0.1).is_near(expected, 0.003)
 }
-
-// Half of these are over 0.1, where a window holds several corners.
-fn drawn_width(edit rng: random.Rng) -> Smoothing { 0.5 * (-12.0 * rng.float().powi(3)).exp() }
 
 test "it agrees with the exact average at any width" (seed: u32) {
   set_time_limit(120s)
