@@ -30,13 +30,29 @@ pub type Match {
   query: Profile,
   candidate: Profile,
   shift_ticks: Ticks,
-}
+} where 0.0 <= distance < F64.infinity()
   claim cover_once(@arcs.map(pair => pair.query))
   claim cover_once(@arcs.map(pair => pair.candidate))
+
+internal spec fn Match.reports(self, best: Fit, query: Profile, candidate: Profile) -> Bool {
+  identical(@query, query)
+    and identical(@candidate, candidate)
+    and @distance == best.distance()
+    and identical(@rotation, best.rotation)
+    and @shift_ticks == best.shift
+}
 
 pub fn best_match(query: Profile, candidate: Profile, try_mirror: Bool) -> Match {
   claim if not try_mirror { Profile.mirrored never called }
   claim try_mirror or not result.is_mirrored
+
+  // The label says which of the two was fitted, and that's the mirror image just if it's closer.
+  spec laid = if result.is_mirrored { query.mirrored() } else { query }
+  claim result.reports(Fit.best(laid, candidate), laid, candidate)
+  claim if try_mirror {
+    result.is_mirrored
+      == Fit.best(query.mirrored(), candidate).clearly_beats(Fit.best(query, candidate))
+  }
 
   direct = Fit.best(query, candidate)
   if try_mirror {

@@ -40,7 +40,17 @@ pub fn Profile.counterclockwise(take self, lap_turn: F64) -> Profile {
 
 // Returns the profile of the outline with every x negated. That makes a heading into pi minus it,
 // and the route clockwise, so it's taken backward, which turns each heading by pi again.
-pub fn Profile.mirrored(self) -> Profile { @backward(angle => -angle) }
+pub fn Profile.mirrored(self) -> Profile {
+  claim result.route == Route { ..@route, is_backward: not @route.is_backward }
+  claim result.headings.size == @headings.size
+  claim every step, angle in @headings {
+    opposite = @headings.size - 1 - step
+    identical(result.headings[opposite], -angle)
+      and result.steps.length(opposite) == @steps.length(step)
+  }
+
+  @backward(angle => -angle)
+}
 
 // Takes the same steps in the opposite order.
 fn Profile.backward(self, new_heading: fn(F64) -> F64) -> Profile {
