@@ -86,12 +86,27 @@ pub fn Catalog.size(self) -> Size { @entries.size }
 
 // Adds an outline, or replaces the one that has this id.
 pub fn Catalog.put(edit self, take id: Id, outline: Outline) {
+  claim @entries.get(id) is some(entry)
+    and identical(entry.profile, profile_of(outline.boundary, @smoothing))
+  claim every other: Id {
+    other == id or identical(@entries.get(other), (old @entries).get(other))
+  }
+
+  claim identical(@smoothing, old @smoothing)
+
   @entries.put(id, Candidate.new(profile_of(outline.boundary, @smoothing)))
 }
 
 // Returns whether there was an outline with this id. It takes time in proportion to the catalog's
 // size.
 pub fn Catalog.remove(edit self, id: Id) -> Bool {
+  claim result == (old @entries).has(id) and not @entries.has(id)
+  claim every other: Id {
+    other == id or identical(@entries.get(other), (old @entries).get(other))
+  }
+
+  claim identical(@smoothing, old @smoothing)
+
   if not @entries.has(id) { return false }
   @entries.retain((other, _) => other != id)
   true
@@ -109,10 +124,40 @@ pub fn Catalog.rank(
   claim every ranked in result { try_mirror or not ranked.comparison.is_mirrored }
   claim every j in 0..result.size {
     every i in 0..j {
-      not (result[j].comparison.distance < result[i].comparison.distance)
+      result[i].comparison.distance <= result[j].comparison.distance
+    }
+  }
+
+  // Each id is listed once, with the match of its own outline.
+  spec wanted = profile_of(query.boundary, @smoothing)
+  claim result.all_distinct(ranked => ranked.id)
+  claim every ranked in result {
+    @entries.get(ranked.id) is some(entry)
+      and identical(ranked.comparison, matching.best_match(wanted, entry.profile, try_mirror))
+  }
+
+  // Nothing closer is left out, as long as its floor is no more than its distance.
+  claim every id, entry in @entries {
+    distance = matching.best_match(wanted, entry.profile, try_mirror).distance
+    if entry.floor_from(wanted) <= distance and not result.any(ranked => ranked.id == id) {
+      every ranked in result { ranked.comparison.distance <= distance }
     }
   }
 
   hits = ranking.closest(profile_of(query.boundary, @smoothing), @entries, limit, try_mirror)
-  hits.map(hit => Ranked { id: @entries.key_at(hit.index), comparison: hit.comparison })
+  listed =
+    hits.map(hit => Ranked<Id> { id: @entries.key_at(hit.index), comparison: hit.comparison })
+  prove every i, hit in hits { listed[i].id == @entries.key_at(hit.index) }
+  prove every index in 0..@entries.size {
+    entry = @entries.value_at(index)
+    distance = matching.best_match(wanted, entry.profile, try_mirror).distance
+    if entry.floor_from(wanted) <= distance
+        and not listed.any(ranked => ranked.id == @entries.key_at(index)) {
+      every ranked in listed { ranked.comparison.distance <= distance }
+    }
+  } by {
+    prove every hit in hits { hit.index != index }
+  }
+
+  listed
 }

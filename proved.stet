@@ -1,7 +1,7 @@
 // Rules about several calls. Each function makes them as a caller would, and returns whether its
 // rule held.
 
-import ./outlines { Outline, Smoothing, compare }
+import ./outlines { Catalog, Outline, Smoothing, compare }
 
 // A match without the label owes nothing to the mirror image.
 pub fn unlabeled_match_is_direct(
@@ -14,4 +14,37 @@ pub fn unlabeled_match_is_direct(
   either = compare(query, candidate, true, smoothing)
   direct = compare(query, candidate, false, smoothing)
   proof_only(either.is_mirrored or identical(either, direct))
+}
+
+// An id is ranked with the match that `compare` gives for the outline that was last put under it.
+pub fn ranking_agrees_with_compare(
+  smoothing: Smoothing,
+  earlier: [(Int, Outline)],
+  id: Int,
+  outline: Outline,
+  query: Outline,
+  limit: Size,
+  try_mirror: Bool,
+) -> ProofOnly<Bool> {
+  claim result
+
+  var catalog = Catalog<Int>.new(smoothing)
+  for (other, its_outline) in earlier { catalog.put(other, its_outline) }
+  catalog.put(id, outline)
+  ranking = catalog.rank(query, limit, try_mirror)
+  alone = compare(query, outline, try_mirror, smoothing)
+  proof_only(every ranked in ranking { ranked.id != id or identical(ranked.comparison, alone) })
+}
+
+pub fn removed_id_is_not_ranked(
+  take catalog: Catalog<Text>,
+  id: Text,
+  query: Outline,
+  limit: Size,
+) -> Bool {
+  claim result
+
+  var rest = catalog
+  _ = rest.remove(id)
+  rest.rank(query, limit).all(ranked => ranked.id != id)
 }

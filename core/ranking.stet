@@ -1,21 +1,21 @@
 // Finds the profiles that are closest to a query.
 
-import ./matching { Match, best_match }
+import ./matching { best_match }
 import ./profile { Profile }
+import ./shortlist { Hit, is_further, is_placed, offer }
 import ./spectrum { Spectrum }
 
-pub type Candidate { profile: Profile, spectrum: Spectrum }
+pub type Candidate { pub readonly profile: Profile, spectrum: Spectrum }
+  claim identical(@spectrum, Spectrum.of(@profile))
 
 pub fn Candidate.new(take outline: Profile) -> Candidate {
   Candidate { spectrum: Spectrum.of(outline), profile: outline }
 }
 
-pub data Hit { index: Size, comparison: Match }
-
-// The earlier of two candidates wins a tie.
-fn Hit.order(self) -> (F64, Int) { (@comparison.distance, @index) }
-
-fn is_further(a: Hit, b: Hit) -> Bool { a.order() > b.order() }
+// The least that its distance from the query could be. That it's no more than that is only tested.
+pub fn Candidate.floor_from(self, query: Profile) -> F64 {
+  Spectrum.of(query).distance_floor(@spectrum)
+}
 
 pub fn closest<Id: Key>(
   query: Profile,
@@ -26,28 +26,81 @@ pub fn closest<Id: Key>(
   claim result.size == min(limit, candidates.size)
   claim every hit in result { try_mirror or not hit.comparison.is_mirrored }
   claim every j in 0..result.size {
-    every i in 0..j {
-      not (result[j].comparison.distance < result[i].comparison.distance)
-    }
+    every i in 0..j { result[i].order() < result[j].order() }
+  }
+
+  claim result.all_distinct(hit => hit.index)
+  claim every hit in result {
+    hit.index < candidates.size
+      and identical(
+        hit.comparison,
+        best_match(query, candidates.value_at(hit.index).profile, try_mirror),
+      )
+  }
+
+  // A candidate that's left out ranks behind all the rest, unless its floor was wrong.
+  claim every index in 0..candidates.size {
+    candidate = candidates.value_at(index)
+    distance = best_match(query, candidate.profile, try_mirror).distance
+    if candidate.floor_from(query) <= distance { is_placed(result, limit, distance, index) }
   }
 
   if limit == 0 { return [] }
 
   var best = Heap<Hit>()
-  for (floor, index) in floors_from_lowest(query, candidates) {
+  floors = floors_from_lowest(query, candidates)
+  for rank, (floor, index) in floors {
+    invariant best.size == min(rank, limit) and is_heap(best.items(), is_further)
+    invariant best.items().all_distinct(hit => hit.index)
     invariant every hit in best.items() { try_mirror or not hit.comparison.is_mirrored }
+    invariant every hit in best.items() {
+      any k in 0..rank { floors[k].1 == hit.index }
+    }
+
+    invariant every hit in best.items() {
+      hit.index < candidates.size
+        and identical(
+          hit.comparison,
+          best_match(query, candidates.value_at(hit.index).profile, try_mirror),
+        )
+    }
+
+    invariant every k in 0..rank {
+      is_placed(
+        best.items(),
+        limit,
+        best_match(query, candidates.value_at(floors[k].1).profile, try_mirror).distance,
+        floors[k].1,
+      )
+    }
 
     if best.size == limit and best.peek() is some(last) and floor > last.comparison.distance {
+      prove is_strict_weak_order(best.items(), is_further)
+      proof heap_root_is_minimum(best.items(), is_further)
+      prove every hit in best.items() { hit.comparison.distance < floor }
+      prove every k in rank..floors.size { not (floors[k].0 < floor) }
       break
     }
 
     comparison = best_match(query, candidates.value_at(index).profile, try_mirror)
-    best.push(Hit { index, comparison }, is_further)
-    if best.size > limit { best.pop(is_further) }
+    offer(edit best, Hit { index, comparison }, limit)
   }
 
   var hits = best.into_list()
+  spec unsorted = hits
+  prove every k in 0..floors.size {
+    distance = best_match(query, candidates.value_at(floors[k].1).profile, try_mirror).distance
+    if floors[k].0 <= distance { is_placed(unsorted, limit, distance, floors[k].1) }
+  }
+
   hits.sort_by(hit => hit.order())
+  proof permutation_has_same_items(hits, unsorted)
+  prove every distance: F64 {
+    every index: Size {
+      if is_placed(unsorted, limit, distance, index) { is_placed(hits, limit, distance, index) }
+    }
+  }
+
   hits
 }
 
@@ -56,7 +109,18 @@ fn floors_from_lowest<Id: Key>(
   query: Profile,
   candidates: Map<Id, Candidate>,
 ) -> List<(F64, Size)> {
-  claim result.size == candidates.size
+  claim result.size == candidates.size and result.all_distinct(entry => entry.1)
+  claim every index in 0..candidates.size {
+    any entry in result { entry.1 == index }
+  }
+
+  claim every entry in result {
+    entry.1 < candidates.size and identical(entry.0, candidates.value_at(entry.1).floor_from(query))
+  }
+
+  claim every j in 0..result.size {
+    every i in 0..j { not (result[j].0 < result[i].0) }
+  }
 
   wanted = Spectrum.of(query)
   List<(F64, Size)>
