@@ -1,6 +1,8 @@
 import random
 import ./boundary { Boundary }
 import ./matching { best_match }
+import ./smoothing { profile_of }
+import /tests/shapes { Family }
 
 fn radial(count: Size, radius_at: fn(F64) -> F64) -> Profile {
   Profile.of(Boundary.new(List.filled_by(count, i => {
@@ -17,6 +19,27 @@ test "the floor is never above the distance" (seed: u32) {
   b = radial(3 + rng.below(20), _ => 0.1 + rng.float())
   for other in [a, a.mirrored(), b] {
     expect floor_between(a, other) <= best_match(a, other, try_mirror: true).distance
+  }
+}
+
+test "nor is it for large, smoothed or nearly equal outlines" (seed: u32, family: Family) {
+  set_time_limit(120s)
+  var rng = random.new(seed)
+  width = if family != :star and rng.chance(0.3) { shapes.drawn_width(edit rng) } else { 0.0 }
+  size = 8 + rng.below(if width > 0.0 { 40 } else { 400 })
+  shape = family.draw(edit rng, size)
+  stretch = 1.0 + (-30.0 * rng.float()).exp()
+  others = [
+    family.draw(edit rng, size),
+    shapes.any_shape(edit rng),
+    shapes.disguised(shape, edit rng),
+    shape.map(point => Vec2 { ..point, x: -stretch * point.x }),
+  ]
+
+  a = profile_of(Boundary.new(shape), width)
+  for other in others {
+    b = profile_of(Boundary.new(other), width)
+    expect floor_between(a, b) <= best_match(a, b, try_mirror: true).distance
   }
 }
 

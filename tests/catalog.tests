@@ -1,4 +1,4 @@
-import outlines { Catalog, Outline, Smoothing, compare }
+import outlines { Catalog, Match, Outline, Smoothing, compare }
 import random
 import ./shapes
 
@@ -62,4 +62,87 @@ test "a ranking is the start of every comparison in order" (seed: u32, try_mirro
   })
 
   expect ranking == expected.sorted().first_items(limit)
+}
+
+fn summary(id: Int, found: Match) -> (F64, Int, Bool, F64, F64, Size) {
+  (found.distance, id, found.is_mirrored, found.rotation, found.shift(), found.arcs.size)
+}
+
+fn expect_full_search(
+  catalog: Catalog<Int>,
+  entries: [(Int, Outline)],
+  query: Outline,
+  limits: [Size],
+  try_mirror: Bool,
+  smoothing: Smoothing,
+) {
+  // The sort is stable, so ties stay in the order of the entries.
+  expected = entries
+    .map(((id, outline)) => summary(id, compare(query, outline, try_mirror, smoothing)))
+    .sorted_by(found => found.0)
+
+  for limit in limits {
+    ranking =
+      catalog.rank(query, limit, try_mirror).map(ranked => summary(ranked.id, ranked.comparison))
+    expect ranking == expected.first_items(limit)
+  }
+}
+
+type Few = Int where 0 <= it <= 5
+type Change = put(Few, Few) | remove(Few)
+type Changes = List<Change> where it.size <= 20
+
+test "a catalog agrees with a plain list after each change" (changes: Changes, try_mirror: Bool) {
+  // With so few outlines, many entries tie.
+  stock = [
+    shapes.rectangle(1, 1),
+    shapes.rectangle(2, 1),
+    shapes.bracket(),
+    shapes.mirrored(shapes.bracket()),
+    shapes.regular(3),
+    shapes.nicked_plate(),
+  ]
+  var catalog = Catalog<Int>.new(), entries = List<(Int, Outline)>()
+  for change in changes {
+    match change {
+      :put(id, shape) => {
+        outline = Outline(stock[shape])
+        catalog.put(id, outline)
+        if entries.find_where(entry => entry.0 == id) is some(at) {
+          entries[at] = (id, outline)
+        } else {
+          entries.push((id, outline))
+        }
+      }
+      :remove(id) => {
+        expect catalog.remove(id) == entries.any(entry => entry.0 == id)
+        entries.retain(entry => entry.0 != id)
+      }
+    }
+
+    expect catalog.size() == entries.size
+    expect_full_search(catalog, entries, Outline(shapes.bracket()), [1, 3, 9], try_mirror, 0.0)
+  }
+}
+
+test "a search of many near copies skips none that would rank" (seed: u32, try_mirror: Bool) {
+  set_time_limit(120s)
+  var rng = random.new(seed)
+  smoothing: Smoothing = if rng.chance(0.2) { 0.05 } else { 0.0 }
+  size = 8 + rng.below(40)
+  var catalog = Catalog<Int>.new(smoothing)
+  entries = List.filled_by(
+    if smoothing > 0.0 { 30 } else { 200 },
+    id => (id, Outline(shapes.rippled_disk(edit rng, size))),
+  )
+  for (id, outline) in entries { catalog.put(id, outline) }
+  query = Outline(shapes.rippled_disk(edit rng, size))
+  expect_full_search(
+    catalog,
+    entries,
+    query,
+    [1, 2, 10, 1 + rng.below(entries.size)],
+    try_mirror,
+    smoothing,
+  )
 }

@@ -82,6 +82,16 @@ pub fn radial(count: Size, radius_at: fn(F64) -> F64) -> List<Point> {
   })
 }
 
+// These differ mostly in the height of one wave, so a search's floors are nearly their distances,
+// and one that's slightly too high changes a ranking.
+pub fn rippled_disk(edit rng: Rng, count: Size) -> List<Point> {
+  (first, second) = (0.1 * rng.float(), 0.002 * rng.float())
+  any_pose(
+    radial(count, angle => 1.0 + first * (3.0 * angle).sin() + second * (2.0 * angle + 1.0).sin()),
+    edit rng,
+  )
+}
+
 pub fn any_shape(edit rng: Rng) -> List<Point> {
   size = 3 + rng.below(10)
   shape = match rng.below(6) {

@@ -10,7 +10,7 @@ test "the sweep agrees with the slow model" (seed: u32) {
   expect squared_distance(Curve.of(a), Curve.of(b)).is_near(model.squared_distance(a, b), 1e-11)
 }
 
-// test/largest.stet does the same at 10,000 vertices.
+// test/largest_outlines.stet does the same at 10,000 vertices.
 test "the distance is the sweep's for hundreds of vertices" (seed: u32, family: Family) {
   var rng = random.new(seed)
   size = 20 + rng.below(400)
