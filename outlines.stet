@@ -65,6 +65,7 @@ pub fn compare(
   smoothing: Smoothing = 0.0,
 ) -> Match {
   claim try_mirror or not result.is_mirrored
+  claim if smoothing == 0.0 { matching.is_unsmoothed(result) }
 
   matching.best_match(
     profile_of(query.boundary, smoothing),

@@ -20,7 +20,7 @@ pub fn Arc.has(self, position: F64) -> Bool {
   @has_tick(from_share(position))
 }
 
-fn Arc.has_tick(self, tick: Ticks) -> Bool {
+internal fn Arc.has_tick(self, tick: Ticks) -> Bool {
   @first_tick <= tick < @first_tick + @tick_count or tick + lap < @first_tick + @tick_count
 }
 
@@ -34,9 +34,16 @@ spec fn is_in_just_one(arcs: [Arc], tick: Ticks) -> Bool {
   }
 }
 
+// Whether the arc is the part of a route between these two distances along it.
+internal spec fn Arc.follows(self, route: Route, from: Int, to: Int) -> Bool {
+  first = if route.is_backward { route.origin - to } else { route.origin + from }
+  @first_tick == first.floor_mod(lap) and @tick_count == to - from
+}
+
 // Returns an arc for each part of the route.
 pub fn along(route: Route, parts: Partition) -> List<Arc> {
   claim result.size == parts.count() and cover_once(result)
+  claim every index, arc in result { arc.follows(route, parts.start(index), parts.end(index)) }
 
   arcs = List.filled_by(parts.count(), index => leg(route, parts.start(index), parts.end(index)))
   prove every tick in 0..lap { is_in_just_one(arcs, tick) } by {
@@ -48,6 +55,7 @@ pub fn along(route: Route, parts: Partition) -> List<Arc> {
 
 fn leg(route: Route, from: Ticks, to: Ticks) -> Arc {
   require from <= to
+  claim result.follows(route, from, to)
   claim every tick in 0..lap {
     result.has_tick(tick) == (from <= ticks_before(route, tick) < to)
   }

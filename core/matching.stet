@@ -4,10 +4,22 @@ import ./arcs { Arc, cover_once }
 import ./fit { Fit }
 import ./profile { Profile }
 import ./stretches
-import ./ticks { Ticks }
+import ./ticks { Route, Ticks, from_share, lap, to_share }
 
 // Two arcs that correspond, and their share of the squared distance.
 pub data ArcPair { query: Arc, candidate: Arc, share: F64 }
+
+// Whether its arcs are the same part of two routes, once the candidate's is shifted.
+spec fn ArcPair.lines_up(self, query: Route, candidate: Route, shift: Ticks) -> Bool {
+  to_first = if query.is_backward {
+    query.origin - @query.first_tick - @query.tick_count
+  } else {
+    @query.first_tick - query.origin
+  }
+
+  @query.follows(query, to_first, to_first + @query.tick_count)
+    and @candidate.follows(candidate, to_first + shift, to_first + shift + @query.tick_count)
+}
 
 // How a query and a candidate agree best.
 pub type Match {
@@ -33,6 +45,13 @@ pub type Match {
 } where 0.0 <= distance < F64.infinity()
   claim cover_once(@arcs.map(pair => pair.query))
   claim cover_once(@arcs.map(pair => pair.candidate))
+  claim if @query.is_unsmoothed() and @candidate.is_unsmoothed() {
+    every pair in @arcs { pair.lines_up(@query.route, @candidate.route, @shift_ticks) }
+  }
+
+pub spec fn is_unsmoothed(found: Match) -> Bool {
+  found.query.is_unsmoothed() and found.candidate.is_unsmoothed()
+}
 
 internal spec fn Match.reports(self, best: Fit, query: Profile, candidate: Profile) -> Bool {
   identical(@query, query)
@@ -49,6 +68,7 @@ pub fn best_match(query: Profile, candidate: Profile, try_mirror: Bool) -> Match
   // The label says which of the two was fitted, and that's the mirror image just if it's closer.
   spec laid = if result.is_mirrored { query.mirrored() } else { query }
   claim result.reports(Fit.best(laid, candidate), laid, candidate)
+  claim identical(result.arcs, arc_pairs(Fit.best(laid, candidate), laid, candidate))
   claim if try_mirror {
     result.is_mirrored
       == Fit.best(query.mirrored(), candidate).clearly_beats(Fit.best(query, candidate))
@@ -81,6 +101,28 @@ fn describe(best: Fit, query: Profile, candidate: Profile, is_mirrored: Bool) ->
 }
 
 fn arc_pairs(best: Fit, query: Profile, candidate: Profile) -> List<ArcPair> {
+  // There's a pair for each stretch, and its arcs begin and end at corresponding ticks.
+  spec cuts = stretches.of(best, query.blur + candidate.blur)
+  claim result.size == cuts.size
+  claim every index, pair in result {
+    (start, end) = (cuts[index].start, cuts[(index + 1) % cuts.size].start)
+    laps = if index + 1 == cuts.size { lap } else { 0 }
+    pair.query.follows(query.route, query.traveled(start), query.traveled(end) + laps)
+      and pair.candidate.follows(
+        candidate.route,
+        candidate.traveled(start + best.shift),
+        candidate.traveled(end + best.shift) + laps,
+      )
+      and identical(pair.share, cuts[index].share)
+  }
+
+  claim if query.is_unsmoothed() and candidate.is_unsmoothed() {
+    every pair in result { pair.lines_up(query.route, candidate.route, best.shift) }
+  }
+
+  claim cover_once(result.map(pair => pair.query))
+    and cover_once(result.map(pair => pair.candidate))
+
   parts = stretches.of(best, query.blur + candidate.blur)
   on_query = query.arcs_between(parts.map(stretch => Int(stretch.start)))
   on_candidate = candidate.arcs_between(parts.map(stretch => stretch.start + best.shift))
@@ -96,14 +138,30 @@ pub fn Match.shift(self) -> F64 { @on_candidate(0.0) }
 pub fn Match.on_candidate(self, query_position: F64) -> F64 {
   require query_position.is_finite()
 
-  @candidate.position_of(@query.tick_at(query_position) + @shift_ticks)
+  to_share(@candidate_tick(from_share(query_position)))
+}
+
+fn Match.candidate_tick(self, query_tick: Ticks) -> Ticks {
+  // A tick inside an arc goes to its partner. Its first may go to just past the partner's end.
+  claim if is_unsmoothed(self) {
+    every pair in @arcs {
+      if query_tick < lap
+          and pair.query.has_tick(query_tick)
+          and query_tick != pair.query.first_tick {
+        pair.candidate.has_tick(result)
+      }
+    }
+  }
+
+  @candidate.to_boundary(@query.from_boundary(query_tick) + @shift_ticks)
 }
 
 // Returns the position on the query that corresponds to one on the candidate.
 pub fn Match.on_query(self, candidate_position: F64) -> F64 {
   require candidate_position.is_finite()
 
-  @query.position_of(@candidate.tick_at(candidate_position) - @shift_ticks)
+  across = @candidate.from_boundary(from_share(candidate_position))
+  to_share(@query.to_boundary(across - @shift_ticks))
 }
 
 // Returns the fewest arcs that make up this portion of the difference, with the largest first.

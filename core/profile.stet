@@ -16,7 +16,11 @@ pub data Profile {
   blur: F64,
 } where headings.size == steps.count() and sources.count() == steps.count()
 
+pub spec fn Profile.is_unsmoothed(self) -> Bool { identical(@steps, @sources) }
+
 pub fn Profile.of(boundary: Boundary) -> Profile {
+  claim result.is_unsmoothed()
+
   ring = boundary.ring
   var heading = Heading.new(Direction.between(ring[ring.size - 1], ring[0]))
   var cuts = List<Ticks>(), headings = List<F64>()
@@ -43,6 +47,7 @@ pub fn Profile.counterclockwise(take self, lap_turn: F64) -> Profile {
 pub fn Profile.mirrored(self) -> Profile {
   claim result.route == Route { ..@route, is_backward: not @route.is_backward }
   claim result.headings.size == @headings.size
+  claim if @is_unsmoothed() { result.is_unsmoothed() }
   claim every step, angle in @headings {
     opposite = @headings.size - 1 - step
     identical(result.headings[opposite], -angle)
@@ -63,21 +68,23 @@ fn Profile.backward(self, new_heading: fn(F64) -> F64) -> Profile {
   }
 }
 
-// These two convert between the profile's ticks and the caller's positions on the boundary.
-pub fn Profile.position_of(self, tick: Int) -> F64 {
-  ticks.to_share(@route.tick_after(@traveled(tick)))
-}
+// These two convert between the profile's ticks and the boundary's.
+pub fn Profile.to_boundary(self, tick: Int) -> Ticks { @route.tick_after(@traveled(tick)) }
 
-pub fn Profile.tick_at(self, position: F64) -> Ticks {
-  require position.is_finite()
+pub fn Profile.from_boundary(self, tick: Ticks) -> Ticks {
+  claim if @is_unsmoothed() { result == @route.distance_to(tick) }
 
-  @sources.carry(@route.distance_to(ticks.from_share(position)), @steps)
+  @sources.carry(@route.distance_to(tick), @steps)
 }
 
 // Cuts the boundary at these ticks of the profile, which rise, and may go on into a second lap.
 pub fn Profile.arcs_between(self, cuts: [Int]) -> List<Arc> {
   require cuts.size > 0
   claim result.size == cuts.size and arcs.cover_once(result)
+  claim every index, arc in result {
+    end = if index + 1 < cuts.size { @traveled(cuts[index + 1]) } else { @traveled(cuts[0]) + lap }
+    arc.follows(@route, @traveled(cuts[index]), end)
+  }
 
   first = @traveled(cuts[0])
   route = Route { ..@route, origin: @route.tick_after(first) }
@@ -86,7 +93,9 @@ pub fn Profile.arcs_between(self, cuts: [Int]) -> List<Arc> {
 }
 
 // Returns how far along the route a tick of the profile is, including whole laps.
-fn Profile.traveled(self, tick: Int) -> Int {
+pub fn Profile.traveled(self, tick: Int) -> Int {
+  claim if @is_unsmoothed() { result == tick }
+
   @steps.carry(tick.floor_mod(lap), @sources) + tick.floor_div(lap) * lap
 }
 

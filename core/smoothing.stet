@@ -29,9 +29,10 @@ const shortest_reach = 1 << 27
 // The window's width is a share of the perimeter.
 pub fn profile_of(boundary: Boundary, width: F64) -> Profile {
   require 0.0 <= width <= 0.5
+  claim if width == 0.0 { result.is_unsmoothed() }
 
+  if width < 2.0 * ticks.to_share(shortest_reach) { return Profile.of(boundary) }
   reach = ticks.from_share(width / 2.0)
-  if reach < shortest_reach { return Profile.of(boundary) }
 
   // The skeleton only says where the steps are. It may cross itself, so their headings come from
   // the actual boundary.

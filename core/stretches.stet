@@ -25,9 +25,23 @@ pub data Stretch { start: Ticks, share: F64 }
 
 // Returns the longest stretches that veer one way, with their shares of the squared distance.
 pub fn of(best: Fit, blur: F64) -> List<Stretch> {
+  // Unless the outlines are the same shape, pieces that veer differently are in different
+  // stretches.
+  spec veers = best.pieces.map(piece => veer_of(piece, best.distance(), blur))
+  claim if not (best.squared_distance <= best.noise) {
+    every j in 0..best.pieces.size {
+      every i in 0..j {
+        if differ(veers[i], veers[j]) {
+          result.size >= 2
+            and any k in i + 1..=j { result.any(stretch => stretch.start == best.pieces[k].start) }
+        }
+      }
+    }
+  }
+
   if best.squared_distance <= best.noise { return [Stretch { start: 0, share: 0.0 }] }
 
-  firsts = changes_of_veer(best, blur)
+  firsts = changes_of_veer(best.pieces.map(piece => veer_of(piece, best.distance(), blur)))
   if firsts.is_empty() { return [Stretch { start: 0, share: 1.0 }] }
 
   pieces = best.pieces
@@ -43,11 +57,42 @@ pub fn of(best: Fit, blur: F64) -> List<Stretch> {
   })
 }
 
-// Returns the indexes of the pieces that veer differently from the one before.
-fn changes_of_veer(best: Fit, blur: F64) -> List<Size> {
-  veers = best.pieces.map(piece => veer_of(piece, best.distance(), blur))
+// Returns the indexes of the veers that differ from the last one that was clear, going around.
+fn changes_of_veer(veers: [Veer?]) -> List<Size> {
+  claim every j in 0..veers.size {
+    every i in 0..j {
+      if differ(veers[i], veers[j]) {
+        result.size >= 2 and any change in result { i < change <= j }
+      }
+    }
+  }
+
+  spec last = veers.filter_map(veer => veer).last()
   var changes = List<Size>(), before: Veer? = veers.filter_map(veer => veer).last()
   for index, veer in veers {
+    invariant every change in changes { change < index }
+    invariant every i in 0..index {
+      if veers[i] is not none and veers[i] != before {
+        any change in changes { i < change }
+      }
+    }
+
+    invariant every j in 0..index {
+      every i in 0..j {
+        if differ(veers[i], veers[j]) {
+          any change in changes { i < change <= j }
+        }
+      }
+    }
+
+    invariant before == veers[..index].filter_map(veer => veer).last()
+      or (before == last and changes.is_empty() and every i in 0..index { veers[i] is none })
+    invariant if changes.is_empty() {
+      before == last and every i in 0..index { veers[i] is none or veers[i] == last }
+    }
+
+    invariant if changes.size == 1 { before != last }
+
     if veer is not none and veer != before {
       changes.push(index)
       before = veer
@@ -56,3 +101,5 @@ fn changes_of_veer(best: Fit, blur: F64) -> List<Size> {
 
   changes
 }
+
+spec fn differ(a: Veer?, b: Veer?) -> Bool { a is not none and b is not none and a != b }

@@ -58,6 +58,7 @@ pub fn Partition.reversed(self) -> Partition {
 // Returns the tick that's as far through its part of `other` as this one is through its own.
 pub fn Partition.carry(self, tick: Ticks, other: Partition) -> Ticks {
   require @count() == other.count()
+  claim if identical(self, other) { result == tick }
 
   if tick == 0 or tick == lap { return tick }
   index = @part_at(tick)
