@@ -60,10 +60,11 @@ A comparison takes time in proportion to the product of the two numbers of corne
 | Two outlines of 100 vertices | 0.2 ms | 3 ms |
 | Two of 1,000 | 3 ms | 20 ms |
 | Two of 10,000 | 0.3 s | 1.1 s |
-| Two circles of 10,000, where every shift ties | 2.3 s | 11 s |
+| Two circles of 10,000 | 2.3 s | 11 s |
+| A circle and an ellipse of 10,000 | 4.7 s | 17 s |
 | The best 10 of 20,000 outlines of 100 vertices, with mirroring | 25 ms | 1.6 s |
 
-Smoothing is far slower if an outline is all spikes that are too tall for it to fade. Two of those with 10,000 vertices take minutes.
+Against an evenly drawn circle, every shift nearly ties and none can be skipped, whatever the other outline is. The ellipse is the slowest such case that's been measured, and isn't a bound. Mirroring doubles a comparison's time. Smoothing is far slower if an outline is all spikes that are too tall for it to fade. Two of those with 10,000 vertices take minutes.
 
 ## What's proved
 These hold for every call that returns.

@@ -11,6 +11,13 @@ fn radial(count: Size, radius_at: fn(F64) -> F64) -> Outline {
   }))
 }
 
+fn ellipse(count: Size, stretch: F64) -> Outline {
+  Outline(List.filled_by(count, i => {
+    angle = tau * F64(i) / F64(count)
+    Point { x: stretch * angle.cos(), y: angle.sin() }
+  }))
+}
+
 data Lobes { count: F64, height: F64, phase: F64 }
 
 fn blob(edit rng: Rng, count: Size) -> Outline {
@@ -42,8 +49,10 @@ fn main() {
     pairs = [
       ("blobs", blob(edit rng, count), blob(edit rng, count)),
       ("rough disks", rough_disk(edit rng, count), rough_disk(edit rng, count)),
-      // Every shift is as good as any other here, which is the slowest case.
+      // Against an evenly drawn circle, every shift is nearly as good as any other, so all of them
+      // are sorted. That's slowest when the other outline isn't even too.
       ("circles", radial(count, _ => 1.0), radial(count + 1, _ => 1.0)),
+      ("a circle and an ellipse", radial(count, _ => 1.0), ellipse(count, 1.5)),
     ]
 
     for (name, a, b) in pairs {
