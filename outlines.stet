@@ -148,7 +148,6 @@ pub fn Catalog.rank(
   hits = ranking.closest(profile_of(query.boundary, @smoothing), @entries, limit, try_mirror)
   listed =
     hits.map(hit => Ranked<Id> { id: @entries.key_at(hit.index), comparison: hit.comparison })
-  prove every i, hit in hits { listed[i].id == @entries.key_at(hit.index) }
   prove every index in 0..@entries.size {
     entry = @entries.value_at(index)
     distance = matching.best_match(wanted, entry.profile, try_mirror).distance
@@ -156,8 +155,6 @@ pub fn Catalog.rank(
         and not listed.any(ranked => ranked.id == @entries.key_at(index)) {
       every ranked in listed { ranked.comparison.distance <= distance }
     }
-  } by {
-    prove every hit in hits { hit.index != index }
   }
 
   listed

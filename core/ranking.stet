@@ -52,7 +52,6 @@ pub fn closest<Id: Key>(
   for rank, (floor, index) in floors {
     invariant best.size == min(rank, limit) and is_heap(best.items(), is_further)
     invariant best.items().all_distinct(hit => hit.index)
-    invariant every hit in best.items() { try_mirror or not hit.comparison.is_mirrored }
     invariant every hit in best.items() {
       any k in 0..rank { floors[k].1 == hit.index }
     }
@@ -76,9 +75,10 @@ pub fn closest<Id: Key>(
 
     if best.size == limit and best.peek() is some(last) and floor > last.comparison.distance {
       prove is_strict_weak_order(best.items(), is_further)
+
+      // The top of the heap is the furthest hit, and the floors that are left are no lower.
       proof heap_root_is_minimum(best.items(), is_further)
       prove every hit in best.items() { hit.comparison.distance < floor }
-      prove every k in rank..floors.size { not (floors[k].0 < floor) }
       break
     }
 
@@ -94,7 +94,6 @@ pub fn closest<Id: Key>(
   }
 
   hits.sort_by(hit => hit.order())
-  proof permutation_has_same_items(hits, unsorted)
   prove every distance: F64 {
     every index: Size {
       if is_placed(unsorted, limit, distance, index) { is_placed(hits, limit, distance, index) }

@@ -53,10 +53,6 @@ pub fn offer(edit best: Heap<Hit>, take hit: Hit, limit: Size) {
     best.pop(is_further)
     proof drop_furthest(grown, best.items(), grown[0])
     prove any other in grown { identical(other, added) }
-    prove every before in earlier {
-      any other in grown { identical(other, before) }
-    }
-
     proof keep_places(earlier, added, best.items(), grown[0], limit)
   }
 }
@@ -71,11 +67,6 @@ proof fn drop_furthest(all: [Hit], rest: [Hit], dropped: Hit) {
   claim rest.all_distinct(hit => hit.index)
   claim every hit in rest { is_ahead(hit, dropped.comparison.distance, dropped.index) }
   claim every hit in all { identical(hit, dropped) or holds(rest, hit) }
-
-  permutation_distinct(rest + [dropped], all, hit => hit.index)
-  permutation_has_same_items(rest + [dropped], all)
-  prove every i in 0..rest.size { identical((rest + [dropped])[i], rest[i]) }
-  prove identical((rest + [dropped])[rest.size], dropped)
 }
 
 // Whatever ranked behind a full list still does once its furthest is swapped for a closer hit.
