@@ -4,6 +4,7 @@
 - **Does touching count as crossing?** The spec only names outlines that cross themselves. One that touches itself or doubles back along an edge is refused too, since there's no telling which way it turns there.
 - **What is a small notch?** The caller says, as a share of the perimeter. Smoothing averages the boundary over that length, so it fades bumps and rounds corners too. It doesn't delete vertices, because ties in choosing them would make the distance depend on the starting vertex.
 - **Are the reported arcs all of the boundary, or only where it differs?** The spec asks for both. A match lists arcs that cover both boundaries, and picks out those that hold most of the difference.
+- **How far off its edge may an added vertex be?** The spec says "within rounding", and doesn't say whose. Rounding to a file's few decimals is taken to count, so smoothing mustn't make much more of it than a plain comparison does. That can still happen beside a corner so shallow that either vertex could be the corner.
 
 ## Rules that must always hold
 1. Moving, resizing or rotating an outline, starting it at another vertex or adding a vertex along a straight edge doesn't change a distance, beyond rounding. That holds with smoothing too.

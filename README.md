@@ -50,7 +50,7 @@ A *position* is a share of an outline's perimeter, from 0 up to 1, measured from
 
 **Rounding.** The distance is a square root, so rounding shows in it more than you might expect. Two copies of a shape are usually under 1e-5 apart. That grows if they're very jagged, or far from the origin for their size.
 
-**Smoothing.** Without it, even a small notch counts for a lot. Its sides point the wrong way, and its extra length puts distant corners out of step, so those can be among the main differences. `smoothing: 0.05` first averages each point over 5% of the perimeter, which fades any notch or bump whose way around is well under that. The most is 0.5. Positions and arcs still refer to your own outlines. The average is followed in steps of about 3 degrees, so smoothed distances are good to about 0.02.
+**Smoothing.** Without it, even a small notch counts for a lot. Its sides point the wrong way, and its extra length puts distant corners out of step, so those can be among the main differences. `smoothing: 0.05` first averages each point over 5% of the perimeter, which fades any notch or bump whose way around is well under that. The most is 0.5. Positions and arcs still refer to your own outlines. The average is followed in steps of about 3 degrees, so smoothed distances are good to about 0.02, and corresponding positions to about 0.003 of the smoothed perimeter. A vertex that's added along an edge and written to a few decimals doesn't move those steps, so it usually counts for less with smoothing than without. It can move them, and the distance by up to that 0.02, if it's far enough off the edge to be a corner or is very near a shallow one.
 
 ## Speed
 A comparison takes time in proportion to the product of the two numbers of corners. A search skips the outlines that a quick bound rules out, so it's fastest with a small limit and a close match. These times are from bench/main.stet, on one core.
@@ -67,17 +67,38 @@ A comparison takes time in proportion to the product of the two numbers of corne
 Against an evenly drawn circle, every shift nearly ties and none can be skipped, whatever the other outline is. The ellipse is the slowest such case that's been measured, and isn't a bound. Mirroring doubles a comparison's time. Smoothing is far slower if an outline is all spikes that are too tall for it to fade. Two of those with 10,000 vertices take minutes.
 
 ## What's proved
-These hold for every call that returns.
-- A match's arcs cover each boundary once: every position is in one arc, and in no other. That rests on the cuts being in order, which is checked on every call.
-- No two edges of an accepted outline have a point in common, unless they're neighbors. That's about its vertices after they're rounded to a grid and repeats are dropped. Those two steps are only tested.
-- Unless you ask for mirroring, no mirror image is tried and no match is labeled as mirrored.
-- A ranking is in order of distance, and is as long as the limit and the catalog allow. This is proved for ids that are Ints.
+These hold for every call that returns. The proofs count positions in whole ticks, of 2^-52 of a lap, and converting those to and from floats is only tested.
 
-The rest is only tested, mostly on generated shapes:
-- The distance is the least over all shifts and rotations, and a mirror image is used and labeled just when it's closer. Both are compared with a slow model.
-- Moving, resizing, rotating, reversing, restarting or adding a vertex on an edge changes no distance beyond rounding, with or without smoothing.
-- A ranking leaves out nothing that's closer than what it lists.
-- Sound outlines are accepted, and those that double back are refused.
-- Rotations, corresponding positions, the arcs' shares and smoothing are right, and odd input causes no panic.
+**Outlines**
+- No two edges of an accepted outline have a point in common, unless they're neighbors. That's about its vertices after they're rounded to a grid and repeats are dropped. Those two steps are only tested.
+
+**Mirroring**
+- Unless you ask for mirroring, no mirror image is tried and no match is labeled as mirrored.
+- If you do ask, a match without the label is exactly the one that you'd get without asking.
+- A match has the label just when the mirror image's fit is closer, by more than the allowance for rounding. Its distance, rotation, shift and arcs then all come from that fit. The size of the allowance is only tested.
+
+**Arcs**
+- A match's arcs cover each boundary once: every position is in one arc, and in no other.
+- A pair's two arcs begin and end at places that the shift sets against each other. Without smoothing they're equally long, and `on_candidate` takes any position past the start of one into the other.
+- Unless the outlines are the same shape within rounding, two pieces that clearly veer differently are in different arcs, so one arc can't stand for both. Telling which way a piece veers is only tested, as is that no cut is needless.
+
+**Rankings,** for ids that are Ints or Texts
+- A ranking is in order of distance, and is as long as the limit and the catalog allow.
+- It lists no id twice, and none that was removed. Each id has just the match that `compare` gives for the outline that was last put under it. `put` and `remove` leave the other ids alone.
+- It leaves out nothing that's closer than what it lists, as long as the quick bound by which it skips an outline is no more than that outline's distance. That bound is only tested.
+
+**Checked on every call,** with a panic if it fails
+- A distance is finite and isn't negative, so it's never NaN.
+- The cuts between arcs are in order, which the proofs about arcs rest on.
+
+**Only tested,** mostly on generated shapes
+- The distance is the least over all shifts and rotations. It's compared with a slow model on small shapes, and with a sweep of every shift on seven kinds of larger ones: drawn at up to 400 vertices, and one pair of each kind at 10,000.
+- The reported label, shift and rotation give the reported distance, and each arc's share is the part of the difference that lies on it. Those, `on_query` and the cuts between arcs are compared with a model.
+- Smoothed distances, shifts, rotations and shares agree with the exact average, at drawn widths up to 0.5, on shapes of up to 24 vertices.
+- Moving, resizing, rotating, reversing, restarting or adding a vertex on an edge changes no distance beyond rounding, with or without smoothing. With smoothing, added vertices are also tried at 3 to 12 decimals.
+- The quick bound is no more than the distance, and a ranking equals a full search, for up to 20,000 outlines. Ties keep the order that their ids were added in.
+- Sound outlines are accepted, those that double back are refused, and odd input causes no panic.
+
+`stet test --scripts` includes the largest cases, which are in test/.
 
 A position that isn't finite, or a limit, smoothing or portion that's out of range, is the caller's mistake, and panics. `Smoothing.of(x)` checks a number from outside.
