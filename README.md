@@ -82,7 +82,7 @@ These hold for every call that returns. The proofs count positions in whole tick
 - A pair's two arcs begin and end at places that the shift sets against each other. Without smoothing they're equally long, and `on_candidate` takes any position past the start of one into the other.
 - Unless the outlines are the same shape within rounding, two pieces that clearly veer differently are in different arcs, so one arc can't stand for both. Telling which way a piece veers is only tested, as is that no cut is needless.
 
-**Rankings,** for ids that are Ints or Texts
+**Rankings,** for ids that are Ints
 - A ranking is in order of distance, and is as long as the limit and the catalog allow.
 - It lists no id twice, and none that was removed. Each id has just the match that `compare` gives for the outline that was last put under it. `put` and `remove` leave the other ids alone.
 - It leaves out nothing that's closer than what it lists, as long as the quick bound by which it skips an outline is no more than that outline's distance. That bound is only tested.
@@ -92,7 +92,7 @@ These hold for every call that returns. The proofs count positions in whole tick
 - The cuts between arcs are in order, which the proofs about arcs rest on.
 
 **Only tested,** mostly on generated shapes
-- The distance is the least over all shifts and rotations. It's compared with a slow model on small shapes, and with a sweep of every shift on seven kinds of larger ones: drawn at up to 400 vertices, and one pair of each kind at 10,000.
+- The distance is the least over all shifts and rotations. It's compared with a slow model on small shapes, and with a sweep of every shift on seven kinds of larger ones: drawn at up to about 400 vertices, and one pair of each kind at 10,000.
 - The reported label, shift and rotation give the reported distance, and each arc's share is the part of the difference that lies on it. Those, `on_query` and the cuts between arcs are compared with a model.
 - Smoothed distances, shifts, rotations and shares agree with the exact average, at drawn widths up to 0.5, on shapes of up to 24 vertices.
 - Moving, resizing, rotating, reversing, restarting or adding a vertex on an edge changes no distance beyond rounding, with or without smoothing. With smoothing, added vertices are also tried at 3 to 12 decimals.

@@ -37,8 +37,8 @@ pub fn ranking_agrees_with_compare(
 }
 
 pub fn removed_id_is_not_ranked(
-  take catalog: Catalog<Text>,
-  id: Text,
+  take catalog: Catalog<Int>,
+  id: Int,
   query: Outline,
   limit: Size,
 ) -> Bool {
