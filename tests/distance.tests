@@ -63,3 +63,9 @@ test "a jagged outline of a thousand vertices is recognized" {
   shape = shapes.star(edit rng, 1000)
   expect distance(shape, shapes.disguised(shape, edit rng)) < 1e-4
 }
+
+test "a closing vertex that just misses the first doesn't change a distance" {
+  sink = shapes.started_at(shapes.heat_sink(73, 115), 99)
+  closed = sink + [sink[0] + Point { x: 0, y: 1e-12 }]
+  expect distance(shapes.bracket(), closed).is_near(distance(shapes.bracket(), sink), 1e-9)
+}

@@ -26,6 +26,18 @@ pub fn nicked_plate() -> List<Point> {
 // An L with unequal arms, which isn't its own mirror image.
 pub fn bracket() -> List<Point> { points([(0, 0), (5, 0), (5, 1), (1, 1), (1, 3), (0, 3)]) }
 
+// A strip with upright fins that are 1 wide and 1 apart. Its perimeter is many times its size.
+pub fn heat_sink(fins: Size, height: F64) -> List<Point> {
+  var vertices = points([(0, 0), (F64(2 * fins - 1), 0)])
+  for fin in reverse 0..fins {
+    x = F64(2 * fin)
+    vertices.append(points([(x + 1.0, height), (x, height)]))
+    if fin > 0 { vertices.append(points([(x, 1), (x - 1.0, 1)])) }
+  }
+
+  vertices
+}
+
 pub fn star(edit rng: Rng, count: Size) -> List<Point> {
   List.filled_by(count, i => {
     polar(0.2 + rng.float(), tau * (F64(i) + 0.4 * rng.float()) / F64(count))
