@@ -1,9 +1,10 @@
 import random
 
 // Makes corners whose turns add up to one whole turn. With few slots, many of them coincide.
+// Some are at the very end of the lap, as they are when a profile's last step is empty.
 fn random_corners(edit rng: random.Rng, slots: Int) -> List<Corner> {
   var corners = List.filled_by(rng.between(2, 14), _ => {
-    Corner { at: rng.below(slots) * (lap / slots), turn: 6.0 * rng.float() - 3.0 }
+    Corner { at: rng.below(slots + 1) * (lap / slots), turn: 6.0 * rng.float() - 3.0 }
   })
 
   excess = (corners.sum(corner => corner.turn) - tau) / F64(corners.size)

@@ -69,3 +69,23 @@ test "a closing vertex that just misses the first doesn't change a distance" {
   closed = sink + [sink[0] + Point { x: 0, y: 1e-12 }]
   expect distance(shapes.bracket(), closed).is_near(distance(shapes.bracket(), sink), 1e-9)
 }
+
+// On so long a perimeter, the edge between the two is often too short to have a position of its
+// own.
+test "nor does a near repeat of any vertex, wherever the outline starts" (seed: u32) {
+  var rng = random.new(seed)
+  shape = shapes.any_pose(shapes.star(edit rng, 600), edit rng)
+  other = shapes.any_shape(edit rng)
+  miss =
+    Point { x: rng.float() - 0.5, y: rng.float() - 0.5 }.scale((-33.0 + 5.0 * rng.float()).exp())
+  repeated = shape + [shape[0] + miss]
+
+  // One that overshoots by more than rounding is a crossing.
+  _ = Outline(repeated) catch :crosses_itself(_, _) { return }
+  expected = distance(other, shape)
+  for first in [0, shape.size, rng.below(shape.size)] {
+    restarted = shapes.started_at(repeated, first)
+    expect distance(other, restarted).is_near(expected, 1e-9)
+    expect distance(restarted.reversed(), other).is_near(expected, 1e-9)
+  }
+}
