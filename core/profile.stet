@@ -99,7 +99,8 @@ pub fn Profile.traveled(self, tick: Int) -> Int {
   @steps.carry(tick.floor_mod(lap), @sources) + tick.floor_div(lap) * lap
 }
 
-// A turn is in radians, and is positive to the left.
+// A turn is in radians, and is positive to the left. A step may be empty, so corners may share a
+// tick, and the last may be at the very end of the lap.
 pub data Corner { at: Ticks, turn: F64 }
 
 // Returns the turn at the start of each step.

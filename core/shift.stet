@@ -129,7 +129,10 @@ fn floor_of(bin: Bin, start: Sample, end: Sample) -> F64 {
 fn meetings_between(a: [Corner], b: [Corner], low: Ticks, high: Ticks) -> List<Meeting> {
   var meetings = List<Meeting>()
   for p in a {
-    first = b.partition_point(q => q.at < (p.at + low) % lap)
+    // A corner at the end of the lap is in the same place as one at its start, and comes just
+    // before it. So the search is for the end, in place of the start.
+    from = (p.at + low - 1).floor_mod(lap) + 1
+    first = b.partition_point(q => q.at < from)
     for index in first..first + b.size {
       meeting = Meeting.of(p, b[if index < b.size { index } else { index - b.size }])
       if not (low <= meeting.shift < high) { break }
