@@ -184,6 +184,23 @@ pub fn with_rounded_vertices(
   changed
 }
 
+// Replaces each corner but the first with a curve of short edges, which begins this far from it.
+pub fn with_fillets(shape: [Point], setback: F64, pieces: Size) -> List<Point> {
+  var changed = copy shape[..1]
+  for i in 1..shape.size {
+    corner = shape[i]
+    (before, after) = (shape[i - 1], shape[(i + 1) % shape.size])
+    from = corner.mix(before, setback / (before - corner).length())
+    to = corner.mix(after, setback / (after - corner).length())
+    for piece in 0..=pieces {
+      along = F64(piece) / F64(pieces)
+      changed.push(from.mix(corner, along).mix(corner.mix(to, along), along))
+    }
+  }
+
+  changed
+}
+
 pub fn edges(shape: [Point]) -> List<Point> {
   List.filled_by(shape.size, i => shape[(i + 1) % shape.size] - shape[i])
 }

@@ -73,6 +73,12 @@ test "nor one between larger shapes" (seed: u32, family: Family) {
   expect distance(shape, shapes.disguised(shape, edit rng), drawn_width(edit rng)) < 1e-5
 }
 
+test "finely rounded corners are smoothed the same in map coordinates" {
+  part = shapes.with_fillets(shapes.bracket(), 0.002, 90)
+  on_map = part.map(point => point + Point { x: 500_000, y: 5_000_000 })
+  expect distance(part, on_map, 0.05) < 1e-4
+}
+
 test "a vertex that's written to a few decimals counts for less with smoothing than without" {
   triangle = shapes.points([(0, 0), (3, 1), (0, 2)])
   added = Point { x: 0.2, y: each(0.067, 0.0667, 0.06667, 0.066667, 0.0666667) }
