@@ -23,3 +23,15 @@ test "a finely drawn circle keeps every vertex" {
   angles = List.filled_by(count, i => tau * F64(i) / F64(count))
   expect corners_of(angles.map(angle => (angle.cos(), angle.sin()))).size == count
 }
+
+test "a wave has corners, even if each of its vertices hardly turns" {
+  count = each(100, 5000)
+  wave = List.filled_by(count + 1, i => {
+    along = F64(i) / F64(count)
+    (along, 0.001 * (tau * along).sin())
+  })
+
+  corners = corners_of(wave + [(1, 1), (0, 1)])
+  expect corners.any(vertex => 0 < vertex < count / 2)
+  expect corners.any(vertex => count / 2 < vertex < count)
+}

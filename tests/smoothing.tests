@@ -79,6 +79,30 @@ test "finely rounded corners are smoothed the same in map coordinates" {
   expect distance(part, on_map, 0.05) < 1e-4
 }
 
+// Returns how far apart a shape is from itself with fillets, and that from a far copy of it, each
+// without smoothing and with it.
+fn moved_by_fillets(edit rng: random.Rng) -> List<(F64, F64)> {
+  sharp = shapes.any_pose(shapes.star(edit rng, 3 + rng.below(5)), edit rng)
+  part = shapes.with_fillets(sharp, (-5.0 - 18.0 * rng.float()).exp(), 1 + rng.below(60))
+  offset = Point { x: 1, y: rng.float() }.scale((18.0 * rng.float()).exp())
+  far = part.map(point => point + offset)
+  width = drawn_width(edit rng)
+  var pairs = List<(F64, F64)>()
+  for other in [sharp, far] {
+    // Rounding can make a tight fillet cross itself.
+    plain = distance(part, other, 0.0) catch :crosses_itself(_, _) { continue }
+    pairs.push((plain, distance(part, other, width)))
+  }
+
+  pairs
+}
+
+test "smoothing sees a corner however finely it's rounded, and wherever it is" (seed: u32) {
+  set_time_limit(120s)
+  var rng = random.new(seed)
+  for (plain, smoothed) in moved_by_fillets(edit rng) { expect smoothed < 10.0 * plain + 1e-5 }
+}
+
 test "a vertex that's written to a few decimals counts for less with smoothing than without" {
   triangle = shapes.points([(0, 0), (3, 1), (0, 2)])
   added = Point { x: 0.2, y: each(0.067, 0.0667, 0.06667, 0.066667, 0.0666667) }
