@@ -27,9 +27,11 @@ pub fn Skeleton.of(actual: Path, blur: F64, reach: Ticks) -> Skeleton {
   most_slack = most_slack_per_reach * to_share(reach)
   gauge = Gauge { path: actual, perimeter: actual.perimeter() }
 
+  var corners = gauge.with_curves(turning_vertices(actual, blur, reach), blur)
+
   // A vertex beside a corner would pass for the end of the next edge, if given enough slack. So
   // each is first tried with little.
-  var corners = turning_vertices(actual, blur, reach), slack = least_slack
+  var slack = least_slack
   while slack < most_slack {
     slack = min(10.0 * slack, most_slack)
     corners = gauge.run_ends(corners, slack)
@@ -50,7 +52,7 @@ pub fn Skeleton.of(actual: Path, blur: F64, reach: Ticks) -> Skeleton {
   }
 }
 
-// Returns the vertices that aren't along an edge to nearly the last bit.
+// Returns the vertices that stand out as turning, by more than the last few bits.
 fn turning_vertices(path: Path, blur: F64, reach: Ticks) -> List<Size> {
   clear = ticks.from_share(min(blur / straight, to_share(reach)))
   all = List<Size>.filled_by(path.ring.size, vertex => vertex)
@@ -78,6 +80,31 @@ type Gauge { path: read Path, perimeter: F64 }
 fn Gauge.slack(self, from: Int, to: Int) -> F64 {
   along = F64(@path.tick_of(to) - @path.tick_of(from)) / F64(ticks.lap)
   along - @path.vertex(from).distance_to(@path.vertex(to)) / @perimeter
+}
+
+// Adds the vertices of each run between these that isn't straight. On a finely drawn curve, such as
+// a small fillet, no vertex stands out, though together they make a corner.
+fn Gauge.with_curves(self, vertices: [Size], blur: F64) -> List<Size> {
+  var kept = List<Size>()
+  for index, from in vertices {
+    to = number_at(@path, vertices, index + 1)
+    last = if @is_straight(from, to, blur) { from } else { to - 1 }
+    for number in from..=last { kept.push(number % @path.ring.size) }
+  }
+
+  kept.sorted()
+}
+
+// Whether each vertex of a run is on its chord as seen from both ends, give or take rounding.
+fn Gauge.is_straight(self, from: Int, to: Int, blur: F64) -> Bool {
+  for number in from + 1..to {
+    vertex = @path.vertex(number)
+    to_end = min(vertex.distance_to(@path.vertex(from)), vertex.distance_to(@path.vertex(to)))
+    off_chord = vertex.distance_to(on_chord(@path, from, to, number))
+    if off_chord > straight * to_end + blur * @perimeter { return false }
+  }
+
+  true
 }
 
 // Returns the vertices at which some longest run with no more than this slack begins or ends. The
