@@ -1,0 +1,29 @@
+// Checks that a ranking's memory doesn't grow with the query's size times the number of matches.
+// Memory depends on the machine, so this is run by hand.
+
+import outlines { Catalog, Outline }
+import random
+import unix
+import /tests/shapes { Family }
+
+const parts = 1000
+
+// A copy of the query in each match would take 240 MB.
+const most_bytes = 100_000_000
+
+fn main() -> u8 {
+  var rng = random.new(1), catalog = Catalog<Int>.new()
+  for id in 0..parts { catalog.put(id, Outline(shapes.star(edit rng, 4))) }
+
+  query = Outline(Family.blob.draw(edit rng, 10_000))
+  ranking = catalog.rank(query, parts, try_mirror: true)
+  mirrored = ranking.count(ranked => ranked.comparison.is_mirrored)
+  if not (parts / 3 < mirrored < 2 * parts / 3) {
+    Log.line("about half of the matches should be mirrored, and {mirrored} are")
+    return 1
+  }
+
+  :ok(_, _, peak) = Process.resource_usage() else panic("a process can see its own usage")
+  Console.print("ranking {parts} small outlines took {peak / 1_000_000} MB")
+  if peak <= most_bytes { 0 } else { 1 }
+}
