@@ -10,6 +10,7 @@ import vectors { Vec2 }
 import ./core/arcs
 import ./core/boundary { Boundary }
 import ./core/matching
+import ./core/query { Query }
 import ./core/ranking { Candidate }
 import ./core/smoothing { profile_of }
 import ./core/ticks
@@ -68,9 +69,8 @@ pub fn compare(
   claim if smoothing == 0.0 { matching.is_unsmoothed(result) }
 
   matching.best_match(
-    profile_of(query.boundary, smoothing),
+    Query.new(profile_of(query.boundary, smoothing), try_mirror),
     profile_of(candidate.boundary, smoothing),
-    try_mirror,
   )
 }
 
@@ -130,28 +130,30 @@ pub fn Catalog.rank(
   }
 
   // Each id is listed once, with the match of its own outline.
-  spec wanted = profile_of(query.boundary, @smoothing)
+  spec wanted = Query.new(profile_of(query.boundary, @smoothing), try_mirror)
   claim result.all_distinct(ranked => ranked.id)
   claim every ranked in result {
     @entries.get(ranked.id) is some(entry)
-      and identical(ranked.comparison, matching.best_match(wanted, entry.profile, try_mirror))
+      and identical(ranked.comparison, matching.best_match(wanted, entry.profile))
   }
 
   // Nothing closer is left out, as long as its floor is no more than its distance.
   claim every id, entry in @entries {
-    distance = matching.best_match(wanted, entry.profile, try_mirror).distance
-    if entry.floor_from(wanted) <= distance and not result.any(ranked => ranked.id == id) {
+    distance = matching.best_match(wanted, entry.profile).distance
+    if entry.floor_from(wanted.direct.value) <= distance
+        and not result.any(ranked => ranked.id == id) {
       every ranked in result { ranked.comparison.distance <= distance }
     }
   }
 
-  hits = ranking.closest(profile_of(query.boundary, @smoothing), @entries, limit, try_mirror)
+  sought = Query.new(profile_of(query.boundary, @smoothing), try_mirror)
+  hits = ranking.closest(sought, @entries, limit)
   listed =
     hits.map(hit => Ranked<Id> { id: @entries.key_at(hit.index), comparison: hit.comparison })
   prove every index in 0..@entries.size {
     entry = @entries.value_at(index)
-    distance = matching.best_match(wanted, entry.profile, try_mirror).distance
-    if entry.floor_from(wanted) <= distance
+    distance = matching.best_match(wanted, entry.profile).distance
+    if entry.floor_from(wanted.direct.value) <= distance
         and not listed.any(ranked => ranked.id == @entries.key_at(index)) {
       every ranked in listed { ranked.comparison.distance <= distance }
     }

@@ -3,6 +3,7 @@
 import ./arcs { Arc, cover_once }
 import ./fit { Fit }
 import ./profile { Profile }
+import ./query { Query }
 import ./stretches
 import ./ticks { Route, Ticks, from_share, lap, to_share }
 
@@ -39,45 +40,45 @@ pub type Match {
   // outlines are the same shape. Then there's one pair, whose share is 0.
   pub readonly arcs: List<ArcPair>,
 
-  query: Profile,
+  query: Frozen<Profile>,
   candidate: Profile,
   shift_ticks: Ticks,
 } where 0.0 <= distance < F64.infinity()
   claim cover_once(@arcs.map(pair => pair.query))
   claim cover_once(@arcs.map(pair => pair.candidate))
-  claim if @query.is_unsmoothed() and @candidate.is_unsmoothed() {
+  claim if @query.value.is_unsmoothed() and @candidate.is_unsmoothed() {
     every pair in @arcs { pair.lines_up(@query.route, @candidate.route, @shift_ticks) }
   }
 
 pub spec fn is_unsmoothed(found: Match) -> Bool {
-  found.query.is_unsmoothed() and found.candidate.is_unsmoothed()
+  found.query.value.is_unsmoothed() and found.candidate.is_unsmoothed()
 }
 
 internal spec fn Match.reports(self, best: Fit, query: Profile, candidate: Profile) -> Bool {
-  identical(@query, query)
+  identical(@query.value, query)
     and identical(@candidate, candidate)
     and @distance == best.distance()
     and identical(@rotation, best.rotation)
     and @shift_ticks == best.shift
 }
 
-pub fn best_match(query: Profile, candidate: Profile, try_mirror: Bool) -> Match {
-  claim if not try_mirror { Profile.mirrored never called }
-  claim try_mirror or not result.is_mirrored
+pub fn best_match(query: Query, candidate: Profile) -> Match {
+  claim Profile.mirrored never called
+  claim query.tries_mirror() or not result.is_mirrored
 
   // The label says which of the two was fitted, and that's the mirror image just if it's closer.
-  spec laid = if result.is_mirrored { query.mirrored() } else { query }
+  spec given = query.direct.value
+  spec laid = if result.is_mirrored { given.mirrored() } else { given }
   claim result.reports(Fit.best(laid, candidate), laid, candidate)
   claim identical(result.arcs, arc_pairs(Fit.best(laid, candidate), laid, candidate))
-  claim if try_mirror {
+  claim if query.tries_mirror() {
     result.is_mirrored
-      == Fit.best(query.mirrored(), candidate).clearly_beats(Fit.best(query, candidate))
+      == Fit.best(given.mirrored(), candidate).clearly_beats(Fit.best(given, candidate))
   }
 
-  direct = Fit.best(query, candidate)
-  if try_mirror {
-    image = query.mirrored()
-    mirrored = Fit.best(image, candidate)
+  direct = Fit.best(query.direct.value, candidate)
+  if query.image is some(image) {
+    mirrored = Fit.best(image.value, candidate)
 
     // A symmetric outline fits both ways, and rounding shouldn't get it labeled as mirrored.
     if mirrored.clearly_beats(direct) {
@@ -85,15 +86,15 @@ pub fn best_match(query: Profile, candidate: Profile, try_mirror: Bool) -> Match
     }
   }
 
-  describe(direct, query, candidate, is_mirrored: false)
+  describe(direct, query.direct, candidate, is_mirrored: false)
 }
 
-fn describe(best: Fit, query: Profile, candidate: Profile, is_mirrored: Bool) -> Match {
+fn describe(best: Fit, query: Frozen<Profile>, candidate: Profile, is_mirrored: Bool) -> Match {
   Match {
     distance: best.distance(),
     is_mirrored,
     rotation: best.rotation,
-    arcs: arc_pairs(best, query, candidate),
+    arcs: arc_pairs(best, query.value, candidate),
     query,
     candidate,
     shift_ticks: best.shift,
@@ -153,7 +154,7 @@ fn Match.candidate_tick(self, query_tick: Ticks) -> Ticks {
     }
   }
 
-  @candidate.to_boundary(@query.from_boundary(query_tick) + @shift_ticks)
+  @candidate.to_boundary(@query.value.from_boundary(query_tick) + @shift_ticks)
 }
 
 // Returns the position on the query that corresponds to one on the candidate.
@@ -161,7 +162,7 @@ pub fn Match.on_query(self, candidate_position: F64) -> F64 {
   require candidate_position.is_finite()
 
   across = @candidate.from_boundary(from_share(candidate_position))
-  to_share(@query.to_boundary(across - @shift_ticks))
+  to_share(@query.value.to_boundary(across - @shift_ticks))
 }
 
 // Returns the fewest arcs that make up this portion of the difference, with the largest first.

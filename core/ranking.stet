@@ -2,6 +2,7 @@
 
 import ./matching { best_match }
 import ./profile { Profile }
+import ./query { Query }
 import ./shortlist { Hit, is_further, is_placed, offer }
 import ./spectrum { Spectrum }
 
@@ -17,14 +18,9 @@ pub fn Candidate.floor_from(self, query: Profile) -> F64 {
   Spectrum.of(query).distance_floor(@spectrum)
 }
 
-pub fn closest<Id: Key>(
-  query: Profile,
-  candidates: Map<Id, Candidate>,
-  limit: Size,
-  try_mirror: Bool,
-) -> List<Hit> {
+pub fn closest<Id: Key>(query: Query, candidates: Map<Id, Candidate>, limit: Size) -> List<Hit> {
   claim result.size == min(limit, candidates.size)
-  claim every hit in result { try_mirror or not hit.comparison.is_mirrored }
+  claim every hit in result { query.tries_mirror() or not hit.comparison.is_mirrored }
   claim every j in 0..result.size {
     every i in 0..j { result[i].order() < result[j].order() }
   }
@@ -32,23 +28,22 @@ pub fn closest<Id: Key>(
   claim result.all_distinct(hit => hit.index)
   claim every hit in result {
     hit.index < candidates.size
-      and identical(
-        hit.comparison,
-        best_match(query, candidates.value_at(hit.index).profile, try_mirror),
-      )
+      and identical(hit.comparison, best_match(query, candidates.value_at(hit.index).profile))
   }
 
   // A candidate that's left out ranks behind all the rest, unless its floor was wrong.
   claim every index in 0..candidates.size {
     candidate = candidates.value_at(index)
-    distance = best_match(query, candidate.profile, try_mirror).distance
-    if candidate.floor_from(query) <= distance { is_placed(result, limit, distance, index) }
+    distance = best_match(query, candidate.profile).distance
+    if candidate.floor_from(query.direct.value) <= distance {
+      is_placed(result, limit, distance, index)
+    }
   }
 
   if limit == 0 { return [] }
 
   var best = Heap<Hit>()
-  floors = floors_from_lowest(query, candidates)
+  floors = floors_from_lowest(query.direct.value, candidates)
   for rank, (floor, index) in floors {
     invariant best.size == min(rank, limit) and is_heap(best.items(), is_further)
     invariant best.items().all_distinct(hit => hit.index)
@@ -58,17 +53,14 @@ pub fn closest<Id: Key>(
 
     invariant every hit in best.items() {
       hit.index < candidates.size
-        and identical(
-          hit.comparison,
-          best_match(query, candidates.value_at(hit.index).profile, try_mirror),
-        )
+        and identical(hit.comparison, best_match(query, candidates.value_at(hit.index).profile))
     }
 
     invariant every k in 0..rank {
       is_placed(
         best.items(),
         limit,
-        best_match(query, candidates.value_at(floors[k].1).profile, try_mirror).distance,
+        best_match(query, candidates.value_at(floors[k].1).profile).distance,
         floors[k].1,
       )
     }
@@ -82,14 +74,14 @@ pub fn closest<Id: Key>(
       break
     }
 
-    comparison = best_match(query, candidates.value_at(index).profile, try_mirror)
+    comparison = best_match(query, candidates.value_at(index).profile)
     offer(edit best, Hit { index, comparison }, limit)
   }
 
   var hits = best.into_list()
   spec unsorted = hits
   prove every k in 0..floors.size {
-    distance = best_match(query, candidates.value_at(floors[k].1).profile, try_mirror).distance
+    distance = best_match(query, candidates.value_at(floors[k].1).profile).distance
     if floors[k].0 <= distance { is_placed(unsorted, limit, distance, floors[k].1) }
   }
 

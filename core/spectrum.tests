@@ -1,6 +1,7 @@
 import random
 import ./boundary { Boundary }
 import ./matching { best_match }
+import ./query { Query }
 import ./smoothing { profile_of }
 import /tests/shapes { Family }
 
@@ -18,7 +19,7 @@ test "the floor is never above the distance" (seed: u32) {
   a = radial(3 + rng.below(20), _ => 0.1 + rng.float())
   b = radial(3 + rng.below(20), _ => 0.1 + rng.float())
   for other in [a, a.mirrored(), b] {
-    expect floor_between(a, other) <= best_match(a, other, try_mirror: true).distance
+    expect floor_between(a, other) <= best_match(Query.new(a, try_mirror: true), other).distance
   }
 }
 
@@ -39,12 +40,14 @@ test "nor is it for large, smoothed or nearly equal outlines" (seed: u32, family
   a = profile_of(Boundary.new(shape), width)
   for other in others {
     b = profile_of(Boundary.new(other), width)
-    expect floor_between(a, b) <= best_match(a, b, try_mirror: true).distance
+    expect floor_between(a, b) <= best_match(Query.new(a, try_mirror: true), b).distance
   }
 }
 
 test "the floor is nearly the distance when the outlines differ by one wave" {
   circle = radial(1000, _ => 1.0)
   wavy = radial(1000, angle => 1.0 + 0.05 * (3.0 * angle).sin())
-  expect 0.999 < floor_between(circle, wavy) / best_match(circle, wavy, false).distance <= 1.0
+  expect 0.999
+    < floor_between(circle, wavy) / best_match(Query.new(circle, false), wavy).distance
+    <= 1.0
 }
