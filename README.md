@@ -48,9 +48,9 @@ A *position* is a share of an outline's perimeter, from 0 up to 1, measured from
 | `arcs` | Pairs of corresponding arcs that cover each boundary once, each with its `share` of the squared distance. |
 | `main_differences(portion: 0.8)` | The fewest of those that make up that portion, with the largest first. |
 
-**Rounding.** The distance is a square root, so rounding shows in it more than you might expect. Two copies of a shape are usually under 1e-5 apart. That grows if they're very jagged, or far from the origin for their size.
+**Rounding.** The distance is a square root, so rounding shows in it more than you might expect. Two copies of a shape are usually under 1e-5 apart. That grows if they're very jagged, or far from the origin for their size. Copies that were written to a few decimals are further apart, and if they're symmetric, their match may be labeled as mirrored. Rounding also decides whether a vertex that's on a slanted edge touches it, and so whether that outline is refused.
 
-**Smoothing.** Without it, even a small notch counts for a lot. Its sides point the wrong way, and its extra length puts distant corners out of step, so those can be among the main differences. `smoothing: 0.05` first averages each point over 5% of the perimeter, which fades any notch or bump whose way around is well under that. The most is 0.5. Positions and arcs still refer to your own outlines. The average is followed in steps of about 3 degrees, so smoothed distances are good to about 0.02, and corresponding positions to about 0.003 of the smoothed perimeter. A vertex that's added along an edge and written to a few decimals doesn't move those steps, so it usually counts for less with smoothing than without. It can move them, and the distance by up to that 0.02, if it's far enough off the edge to be a corner or is very near a shallow one.
+**Smoothing.** Without it, even a small notch counts for a lot. Its sides point the wrong way, and its extra length puts distant corners out of step, so those can be among the main differences. `smoothing: 0.05` first averages each point over 5% of the perimeter, which fades any notch or bump whose way around is well under that. The most is 0.5. Positions and arcs still refer to your own outlines. The average is followed in steps of about 3 degrees, so smoothed distances are good to about 0.02, and corresponding positions to about 0.003 of the smoothed perimeter. A vertex that's added along an edge and written to a few decimals doesn't move those steps, so it usually counts for less with smoothing than without. It can move them, and the distance by up to that 0.02, if it's far enough off the edge to be a corner or is very near a shallow one. Now and then, so can a tiny fillet, or moving a finely drawn outline some 100,000 times its size from the origin.
 
 ## Speed
 A comparison takes time in proportion to the product of the two numbers of corners. A search skips the outlines that a quick bound rules out, so it's fastest with a small limit and a close match. These times are from bench/main.stet, on one core.
@@ -65,6 +65,8 @@ A comparison takes time in proportion to the product of the two numbers of corne
 | The best 10 of 20,000 outlines of 100 vertices, with mirroring | 25 ms | 1.6 s |
 
 Against an evenly drawn circle, every shift nearly ties and none can be skipped, whatever the other outline is. The ellipse is the slowest such case that's been measured, and isn't a bound. Mirroring doubles a comparison's time. Smoothing is far slower if an outline is all spikes that are too tall for it to fade. Two of those with 10,000 vertices take minutes.
+
+Making an outline is quick unless thousands of its edges span the same x. A comb of 100,000 vertices takes 15 ms with its teeth upright, and 20 s with them lying flat. `remove` takes time in proportion to the catalog's size, so emptying one of 20,000 an id at a time takes 10 s.
 
 ## What's proved
 These hold for every call that returns. The proofs count positions in whole ticks, of 2^-52 of a lap, and converting those to and from floats is only tested.
@@ -95,10 +97,10 @@ These hold for every call that returns. The proofs count positions in whole tick
 - The distance is the least over all shifts and rotations. It's compared with a slow model on small shapes, and with a sweep of every shift on seven kinds of larger ones: drawn at up to about 400 vertices, and one pair of each kind at 10,000.
 - The reported label, shift and rotation give the reported distance, and each arc's share is the part of the difference that lies on it. Those, `on_query` and the cuts between arcs are compared with a model.
 - Smoothed distances, shifts, rotations and shares agree with the exact average, at drawn widths up to 0.5, on shapes of up to 24 vertices.
-- Moving, resizing, rotating, reversing, restarting or adding a vertex on an edge changes no distance beyond rounding, with or without smoothing. With smoothing, added vertices are also tried at 3 to 12 decimals.
+- Moving, resizing, rotating, reversing, restarting or adding a vertex on an edge changes no distance beyond rounding, with or without smoothing. Nor does a near repeat of a vertex, without smoothing. With smoothing, added vertices are also tried at 3 to 12 decimals, and fine fillets far from the origin. Those two tests allow the rare exceptions that are described under Smoothing.
 - The quick bound is no more than the distance, and a ranking equals a full search, for up to 20,000 outlines. Ties keep the order that their ids were added in.
 - Sound outlines are accepted, those that double back are refused, and odd input causes no panic.
 
-`stet test --scripts` includes the largest cases, which are in test/.
+`stet test --scripts` includes the largest cases, which are in test/. bench/ranking_memory.stet checks a long ranking's memory, and is run by hand.
 
 A position that isn't finite, or a limit, smoothing or portion that's out of range, is the caller's mistake, and panics. `Smoothing.of(x)` checks a number from outside.
