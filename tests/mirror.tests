@@ -1,4 +1,4 @@
-import outlines { Outline, compare }
+import outlines { Outline, Point, compare }
 import random
 import ./model
 import ./shapes
@@ -33,4 +33,45 @@ test "the closer of the model's two distances is reported and labeled" (seed: u3
   found = compare(Outline(a), Outline(b), try_mirror: true)
   expect found.distance.powi(2).is_near(min(direct, mirrored), 1e-11)
   expect found.is_mirrored == (mirrored < direct - 1e-11)
+}
+
+fn ell() -> List<Point> {
+  shapes.points([(0, 0), (100, 0), (100, 20), (30, 20), (30, 60), (0, 60)])
+}
+
+// A 100 by 60 plate that was turned by 20 degrees, and written to three decimals.
+fn plate_from_file() -> Outline {
+  Outline.from_pairs([(0, 0), (93.969, 34.202), (73.448, 90.584), (-20.521, 56.382)])
+}
+
+test "a plate that's read from a file has no hand" {
+  found = compare(plate_from_file(), Outline(ell()), try_mirror: true)
+  expect not found.is_mirrored and found.distance.to_fixed(6) == "0.785403"
+  expect not compare(plate_from_file(), Outline(ell()), true, smoothing: 0.05).is_mirrored
+}
+
+test "nor do two copies of a T" {
+  first = Outline.from_pairs([
+    (37.588, 13.681),
+    (56.382, 20.521),
+    (35.86, 76.903),
+    (73.448, 90.584),
+    (66.608, 109.377),
+    (-27.362, 75.175),
+    (-20.521, 56.382),
+    (17.066, 70.062),
+  ])
+  second = Outline.from_pairs([
+    (25.712, 30.642),
+    (38.567, 45.963),
+    (-7.395, 84.53),
+    (18.316, 115.172),
+    (2.995, 128.027),
+    (-61.284, 51.423),
+    (-45.963, 38.567),
+    (-20.251, 69.209),
+  ])
+
+  found = compare(first, second, try_mirror: true)
+  expect not found.is_mirrored and found.distance.to_fixed(5) == "0.00638"
 }
