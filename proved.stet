@@ -16,6 +16,15 @@ pub fn unlabeled_match_is_direct(
   proof_only(either.is_mirrored or identical(either, direct))
 }
 
+// Nobody is told to turn a part over for a gain that's within the margin.
+pub fn labeled_match_wins_by_margin(query: Outline, candidate: Outline, smoothing: Smoothing) -> Bool {
+  claim result
+
+  either = compare(query, candidate, true, smoothing)
+  direct = compare(query, candidate, false, smoothing)
+  not either.is_mirrored or direct.distance - either.distance > 0.01
+}
+
 // An id is ranked with the match that `compare` gives for the outline that was last put under it.
 pub fn ranking_agrees_with_compare(
   smoothing: Smoothing,

@@ -23,6 +23,32 @@ test "a match with a symmetric outline is never labeled as mirrored" (seed: u32)
   expect not compare(other, symmetric, try_mirror: true).is_mirrored
 }
 
+test "nor is a match with one that was written to a few decimals" (seed: u32) {
+  var rng = random.new(seed)
+  shape = shapes.symmetric_star(edit rng, 2 + rng.below(4))
+  decimals = 6 + rng.below(7)
+  part = Outline(shapes.rounded(shapes.any_pose(shape, edit rng), decimals))
+  twin = Outline(shapes.rounded(shapes.any_pose(shape, edit rng), decimals))
+  for other in [twin, Outline(shapes.any_shape(edit rng))] {
+    expect not compare(part, other, try_mirror: true).is_mirrored
+    expect not compare(other, part, try_mirror: true).is_mirrored
+  }
+}
+
+test "the label is given just if the model's mirror image wins by the margin" (seed: u32) {
+  var rng = random.new(seed)
+  a = shapes.nearly_symmetric(edit rng)
+  b = if rng.chance(0.7) { shapes.mirrored(a) } else { shapes.any_shape(edit rng) }
+  direct = model.squared_distance(a, b)
+  mirrored = max(model.squared_distance(shapes.mirrored(a), b), 0.0)
+  gain = direct.sqrt() - mirrored.sqrt()
+
+  // The model's distances are only good to about 1e-6, so it can't call a closer contest.
+  found = compare(Outline(a), Outline(b), try_mirror: true)
+  expect found.is_mirrored == (gain > 0.01) or gain.is_near(0.01, 1e-6)
+  expect found.distance.powi(2).is_near(if found.is_mirrored { mirrored } else { direct }, 1e-11)
+}
+
 test "the closer of the model's two distances is reported and labeled" (seed: u32) {
   var rng = random.new(seed)
   a = shapes.any_shape(edit rng)

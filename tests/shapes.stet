@@ -1,6 +1,6 @@
 // Shapes for the other tests, and ways to disguise them.
 
-import math { tau }
+import math { pi, tau }
 import outlines { Point, Smoothing }
 import random { Rng }
 
@@ -42,6 +42,22 @@ pub fn star(edit rng: Rng, count: Size) -> List<Point> {
   List.filled_by(count, i => {
     polar(0.2 + rng.float(), tau * (F64(i) + 0.4 * rng.float()) / F64(count))
   })
+}
+
+// Its own mirror image, with this many vertices on each side of the y axis.
+pub fn symmetric_star(edit rng: Rng, count: Size) -> List<Point> {
+  right = List.filled_by(count, i => {
+    polar(0.2 + rng.float(), pi * ((F64(i) + 0.3 + 0.4 * rng.float()) / F64(count) - 0.5))
+  })
+
+  right + mirrored(right).reversed()
+}
+
+// A symmetric star with one vertex pulled out, so that its two hands are up to about 0.1 apart.
+pub fn nearly_symmetric(edit rng: Rng) -> List<Point> {
+  var shape = symmetric_star(edit rng, 2 + rng.below(4))
+  shape[0] = shape[0].scale(1.0 + (-5.0 - 7.0 * rng.float()).exp())
+  shape
 }
 
 // Bars of whole heights, which give ties, repeated vertices and vertices on straight edges.
@@ -161,6 +177,10 @@ pub fn disguised(shape: [Point], edit rng: Rng) -> List<Point> {
   var changed = copy shape
   for disguise in Disguise.all { changed = disguise.apply(changed, edit rng) }
   changed
+}
+
+pub fn rounded(shape: [Point], decimals: Size) -> List<Point> {
+  shape.map(point => Point { x: point.x.round_to(decimals), y: point.y.round_to(decimals) })
 }
 
 // Adds vertices along the edges, as they'd be read from a file that keeps this many decimals.
