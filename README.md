@@ -33,9 +33,9 @@ demo/main.stet is a longer example, with smoothing. Build it with `stet build de
 | Call | What it does |
 |-|-|
 | `Outline(points)`, `Outline.from_pairs(pairs)` | Makes an outline from vertices that run either way around. It fails with `:crosses_itself(edge, edge)`, `:no_area` or `:not_finite(vertex)`. |
-| `compare(query, candidate, try_mirror: false, smoothing: 0.0)` | Returns the best `Match` of two outlines. |
+| `compare(query, candidate, try_mirror: false, smoothing: 0.0, mirror_margin: 0.01)` | Returns the best `Match` of two outlines. |
 | `Catalog<Id>.new(smoothing: 0.0)`, `put`, `remove`, `size` | Keeps outlines under your own ids. |
-| `catalog.rank(query, limit, try_mirror: false)` | Returns the closest first, each with its `id`, and its Match as `comparison`. |
+| `catalog.rank(query, limit, try_mirror: false, mirror_margin: 0.01)` | Returns the closest first, each with its `id`, and its Match as `comparison`. |
 | `outline.position_of(vertex)`, `point_at(position)`, `points_along(arc)` | Relates positions and arcs to your vertices and coordinates. |
 
 A *position* is a share of an outline's perimeter, from 0 up to 1, measured from its first vertex in the order that you gave them. An `Arc` has a `start()`, an `end()` and a `length()` in the same terms, and `has(position)`.
@@ -48,7 +48,9 @@ A *position* is a share of an outline's perimeter, from 0 up to 1, measured from
 | `arcs` | Pairs of corresponding arcs that cover each boundary once, each with its `share` of the squared distance. |
 | `main_differences(portion: 0.8)` | The fewest of those that make up that portion, with the largest first. |
 
-**Rounding.** The distance is a square root, so rounding shows in it more than you might expect. Two copies of a shape are usually under 1e-5 apart. That grows if they're very jagged, or far from the origin for their size. Copies that were written to a few decimals are further apart, and if they're symmetric, their match may be labeled as mirrored. Rounding also decides whether a vertex that's on a slanted edge touches it, and so whether that outline is refused.
+**Rounding.** The distance is a square root, so rounding shows in it more than you might expect. Two copies of a shape are usually under 1e-5 apart. That grows if they're very jagged, or far from the origin for their size. Copies that were written to a few decimals are further apart. Rounding also decides whether a vertex that's on a slanted edge touches it, and so whether that outline is refused.
+
+**Mirroring.** With `try_mirror`, the query's mirror image is used only if it lessens the distance by more than `mirror_margin`. Otherwise the whole match is the one that you'd get without asking. The margin is 0.01 unless you give another, with or without smoothing. Coordinates can't tell rounding from a slight handedness, so a part whose two hands are within the margin counts as symmetric, and coarse files may need a larger margin. For a 100 by 60 plate, 0.01 is enough at two decimals, but not at one. A margin of 0 takes the mirror image whenever it's closer than an F64's rounding could explain.
 
 **Smoothing.** Without it, even a small notch counts for a lot. Its sides point the wrong way, and its extra length puts distant corners out of step, so those can be among the main differences. `smoothing: 0.05` first averages each point over 5% of the perimeter, which fades any notch or bump whose way around is well under that. The most is 0.5. Positions and arcs still refer to your own outlines. The average is followed in steps of about 3 degrees, so smoothed distances are good to about 0.02, and corresponding positions to about 0.003 of the smoothed perimeter. A vertex that's added along an edge and written to a few decimals doesn't move those steps, so it usually counts for less with smoothing than without. It can move them, and the distance by up to that 0.02, if it's far enough off the edge to be a corner or is very near a shallow one. Now and then, so can a tiny fillet, or moving a finely drawn outline some 100,000 times its size from the origin.
 
@@ -76,17 +78,18 @@ These hold for every call that returns. The proofs count positions in whole tick
 
 **Mirroring**
 - Unless you ask for mirroring, no mirror image is tried and no match is labeled as mirrored.
-- If you do ask, a match without the label is exactly the one that you'd get without asking.
-- A match has the label just when the mirror image's fit is closer, by more than the allowance for rounding. Its distance, rotation, shift and arcs then all come from that fit. The size of the allowance is only tested.
+- At any margin, a match without the label is exactly the one that you'd get without asking.
+- A match with the label is closer than that one by more than the margin.
+- If you ask, a match has the label just when the mirror image's fit is closer by more than the margin, and by more than the allowance for rounding. Its distance, rotation, shift and arcs then all come from that fit. The size of the allowance is only tested, as is that the usual margin is 0.01.
 
 **Arcs**
 - A match's arcs cover each boundary once: every position is in one arc, and in no other.
 - A pair's two arcs begin and end at places that the shift sets against each other. Without smoothing they're equally long, and `on_candidate` takes any position past the start of one into the other.
 - Unless the outlines are the same shape within rounding, two pieces that clearly veer differently are in different arcs, so one arc can't stand for both. Telling which way a piece veers is only tested, as is that no cut is needless.
 
-**Rankings,** for ids that are Ints
+**Rankings,** at any margin, for ids that are Ints
 - A ranking is in order of distance, and is as long as the limit and the catalog allow.
-- It lists no id twice, and none that was removed. Each id has just the match that `compare` gives for the outline that was last put under it. `put` and `remove` leave the other ids alone.
+- It lists no id twice, and none that was removed. Each id has just the match that `compare` gives, with the same margin, for the outline that was last put under it. `put` and `remove` leave the other ids alone.
 - It leaves out nothing that's closer than what it lists, as long as the quick bound by which it skips an outline is no more than that outline's distance. That bound is only tested.
 
 **Checked on every call,** with a panic if it fails
@@ -96,6 +99,7 @@ These hold for every call that returns. The proofs count positions in whole tick
 **Only tested,** mostly on generated shapes
 - The distance is the least over all shifts and rotations. It's compared with a slow model on small shapes, and with a sweep of every shift on seven kinds of larger ones: drawn at up to about 400 vertices, and one pair of each kind at 10,000.
 - The reported label, shift and rotation give the reported distance, and each arc's share is the part of the difference that lies on it. Those, `on_query` and the cuts between arcs are compared with a model.
+- The label agrees with a model on nearly symmetric shapes, at drawn margins. Symmetric shapes that are written to 6 to 12 decimals aren't labeled, nor are a plate and a T at 3.
 - Smoothed distances, shifts, rotations and shares agree with the exact average, at drawn widths up to 0.5, on shapes of up to 24 vertices.
 - Moving, resizing, rotating, reversing, restarting or adding a vertex on an edge changes no distance beyond rounding, with or without smoothing. Nor does a near repeat of a vertex, without smoothing. With smoothing, added vertices are also tried at 3 to 12 decimals, and fine fillets far from the origin. Those two tests allow the rare exceptions that are described under Smoothing.
 - The quick bound is no more than the distance, and a ranking equals a full search, for up to 20,000 outlines. Ties keep the order that their ids were added in.
@@ -103,4 +107,4 @@ These hold for every call that returns. The proofs count positions in whole tick
 
 `stet test --scripts` includes the largest cases, which are in test/. bench/ranking_memory.stet checks a long ranking's memory, and is run by hand.
 
-A position that isn't finite, or a limit, smoothing or portion that's out of range, is the caller's mistake, and panics. `Smoothing.of(x)` checks a number from outside.
+A position that isn't finite, or a limit, smoothing, margin or portion that's out of range, is the caller's mistake, and panics. A margin is finite, and 0 or more. `Smoothing.of(x)` and `MirrorMargin.of(x)` check a number from outside.

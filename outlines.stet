@@ -26,6 +26,13 @@ pub type Arc = arcs.Arc
 // start.
 pub type Smoothing = F64 where 0.0 <= it <= 0.5
 
+// A mirror image is used only if it lessens the distance by more than this. So a part whose two
+// hands are within the margin counts as symmetric, and coarsely rounded files may need a larger
+// one.
+pub type MirrorMargin = F64 where 0.0 <= it < F64.infinity()
+
+pub const default_mirror_margin: MirrorMargin = 0.01
+
 // A polygon that doesn't cross or touch itself.
 pub type Outline { boundary: Boundary }
 
@@ -58,18 +65,20 @@ pub fn Outline.points_along(self, arc: Arc) -> List<Point> { @boundary.points_al
 // Finds the starting shift and the rotation that make two outlines agree best. The time that it
 // takes grows with the product of their numbers of corners.
 //
-// With `try_mirror`, the query's mirror image is tried too, and is used if it's closer.
+// With `try_mirror`, the query's mirror image is tried too, and is used if it's closer by more than
+// `mirror_margin`. Otherwise the match is the one that you'd get without asking.
 pub fn compare(
   query: Outline,
   candidate: Outline,
   try_mirror: Bool = false,
   smoothing: Smoothing = 0.0,
+  mirror_margin: MirrorMargin = default_mirror_margin,
 ) -> Match {
   claim try_mirror or not result.is_mirrored
   claim if smoothing == 0.0 { matching.is_unsmoothed(result) }
 
   matching.best_match(
-    Query.new(profile_of(query.boundary, smoothing), try_mirror),
+    Query.new(profile_of(query.boundary, smoothing), try_mirror, mirror_margin),
     profile_of(candidate.boundary, smoothing),
   )
 }
@@ -114,12 +123,14 @@ pub fn Catalog.remove(edit self, id: Id) -> Bool {
 }
 
 // Returns the `limit` outlines that are closest to the query, or all of them if there are fewer.
-// The closest is first, and equal distances are in the order that their ids were added.
+// The closest is first, and equal distances are in the order that their ids were added. Each
+// match is the one that `compare` gives.
 pub fn Catalog.rank(
   self,
   query: Outline,
   limit: Size,
   try_mirror: Bool = false,
+  mirror_margin: MirrorMargin = default_mirror_margin,
 ) -> List<Ranked<Id>> {
   claim result.size == min(limit, @size())
   claim every ranked in result { try_mirror or not ranked.comparison.is_mirrored }
@@ -130,7 +141,7 @@ pub fn Catalog.rank(
   }
 
   // Each id is listed once, with the match of its own outline.
-  spec wanted = Query.new(profile_of(query.boundary, @smoothing), try_mirror)
+  spec wanted = Query.new(profile_of(query.boundary, @smoothing), try_mirror, mirror_margin)
   claim result.all_distinct(ranked => ranked.id)
   claim every ranked in result {
     @entries.get(ranked.id) is some(entry)
@@ -146,7 +157,7 @@ pub fn Catalog.rank(
     }
   }
 
-  sought = Query.new(profile_of(query.boundary, @smoothing), try_mirror)
+  sought = Query.new(profile_of(query.boundary, @smoothing), try_mirror, mirror_margin)
   hits = ranking.closest(sought, @entries, limit)
   listed =
     hits.map(hit => Ranked<Id> { id: @entries.key_at(hit.index), comparison: hit.comparison })

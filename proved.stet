@@ -1,28 +1,35 @@
 // Rules about several calls. Each function makes them as a caller would, and returns whether its
 // rule held.
 
-import ./outlines { Catalog, Outline, Smoothing, compare }
+import ./outlines { Catalog, MirrorMargin, Outline, Smoothing, compare }
 
-// A match without the label owes nothing to the mirror image.
+// A match without the label owes nothing to the mirror image, or to the margin.
 pub fn unlabeled_match_is_direct(
   query: Outline,
   candidate: Outline,
+  try_mirror: Bool,
   smoothing: Smoothing,
+  margin: MirrorMargin,
 ) -> ProofOnly<Bool> {
   claim result
 
-  either = compare(query, candidate, true, smoothing)
+  either = compare(query, candidate, try_mirror, smoothing, margin)
   direct = compare(query, candidate, false, smoothing)
   proof_only(either.is_mirrored or identical(either, direct))
 }
 
 // Nobody is told to turn a part over for a gain that's within the margin.
-pub fn labeled_match_wins_by_margin(query: Outline, candidate: Outline, smoothing: Smoothing) -> Bool {
+pub fn labeled_match_wins_by_margin(
+  query: Outline,
+  candidate: Outline,
+  smoothing: Smoothing,
+  margin: MirrorMargin,
+) -> Bool {
   claim result
 
-  either = compare(query, candidate, true, smoothing)
+  either = compare(query, candidate, true, smoothing, margin)
   direct = compare(query, candidate, false, smoothing)
-  not either.is_mirrored or direct.distance - either.distance > 0.01
+  not either.is_mirrored or direct.distance - either.distance > margin
 }
 
 // An id is ranked with the match that `compare` gives for the outline that was last put under it.
@@ -34,14 +41,15 @@ pub fn ranking_agrees_with_compare(
   query: Outline,
   limit: Size,
   try_mirror: Bool,
+  margin: MirrorMargin,
 ) -> ProofOnly<Bool> {
   claim result
 
   var catalog = Catalog<Int>.new(smoothing)
   for (other, its_outline) in earlier { catalog.put(other, its_outline) }
   catalog.put(id, outline)
-  ranking = catalog.rank(query, limit, try_mirror)
-  alone = compare(query, outline, try_mirror, smoothing)
+  ranking = catalog.rank(query, limit, try_mirror, margin)
+  alone = compare(query, outline, try_mirror, smoothing, margin)
   proof_only(every ranked in ranking { ranked.id != id or identical(ranked.comparison, alone) })
 }
 

@@ -66,22 +66,26 @@ pub fn best_match(query: Query, candidate: Profile) -> Match {
   claim Profile.mirrored never called
   claim query.tries_mirror() or not result.is_mirrored
 
-  // The label says which of the two was fitted, and that's the mirror image just if it's closer.
+  // The label says which of the two was fitted, and that's the mirror image just if it's closer
+  // by more than the margin, and by more than rounding.
   spec given = query.direct.value
   spec laid = if result.is_mirrored { given.mirrored() } else { given }
   claim result.reports(Fit.best(laid, candidate), laid, candidate)
   claim identical(result.arcs, arc_pairs(Fit.best(laid, candidate), laid, candidate))
   claim if query.tries_mirror() {
+    (as_given, flipped) = (Fit.best(given, candidate), Fit.best(given.mirrored(), candidate))
     result.is_mirrored
-      == Fit.best(given.mirrored(), candidate).clearly_beats(Fit.best(given, candidate))
+      == (as_given.distance() - flipped.distance() > query.margin
+        and flipped.clearly_beats(as_given))
   }
 
   direct = Fit.best(query.direct.value, candidate)
   if query.image is some(image) {
     mirrored = Fit.best(image.value, candidate)
 
-    // A symmetric outline fits both ways, and rounding shouldn't get it labeled as mirrored.
-    if mirrored.clearly_beats(direct) {
+    // A symmetric outline fits both ways, and rounding shouldn't get it labeled as mirrored. The
+    // margin allows for a file's rounding. An F64's is allowed for however small the margin is.
+    if direct.distance() - mirrored.distance() > query.margin and mirrored.clearly_beats(direct) {
       return describe(mirrored, image, candidate, is_mirrored: true)
     }
   }

@@ -12,15 +12,18 @@ fn radial(count: Size, radius_at: fn(F64) -> F64) -> Profile {
   })))
 }
 
+// With no margin, this is the least that a ranking could report.
+fn least_distance(a: Profile, b: Profile) -> F64 {
+  best_match(Query.new(a, try_mirror: true, margin: 0.0), b).distance
+}
+
 fn floor_between(a: Profile, b: Profile) -> F64 { Spectrum.of(a).distance_floor(Spectrum.of(b)) }
 
 test "the floor is never above the distance" (seed: u32) {
   var rng = random.new(seed)
   a = radial(3 + rng.below(20), _ => 0.1 + rng.float())
   b = radial(3 + rng.below(20), _ => 0.1 + rng.float())
-  for other in [a, a.mirrored(), b] {
-    expect floor_between(a, other) <= best_match(Query.new(a, try_mirror: true), other).distance
-  }
+  for other in [a, a.mirrored(), b] { expect floor_between(a, other) <= least_distance(a, other) }
 }
 
 test "nor is it for large, smoothed or nearly equal outlines" (seed: u32, family: Family) {
@@ -40,7 +43,7 @@ test "nor is it for large, smoothed or nearly equal outlines" (seed: u32, family
   a = profile_of(Boundary.new(shape), width)
   for other in others {
     b = profile_of(Boundary.new(other), width)
-    expect floor_between(a, b) <= best_match(Query.new(a, try_mirror: true), b).distance
+    expect floor_between(a, b) <= least_distance(a, b)
   }
 }
 
@@ -48,6 +51,6 @@ test "the floor is nearly the distance when the outlines differ by one wave" {
   circle = radial(1000, _ => 1.0)
   wavy = radial(1000, angle => 1.0 + 0.05 * (3.0 * angle).sin())
   expect 0.999
-    < floor_between(circle, wavy) / best_match(Query.new(circle, false), wavy).distance
+    < floor_between(circle, wavy) / best_match(Query.new(circle, false, 0.0), wavy).distance
     <= 1.0
 }

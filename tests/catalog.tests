@@ -1,4 +1,4 @@
-import outlines { Catalog, Match, Outline, Smoothing, compare }
+import outlines { Catalog, Match, MirrorMargin, Outline, Smoothing, compare, default_mirror_margin }
 import random
 import ./shapes
 
@@ -35,6 +35,19 @@ test "a mirror image is found on request" {
 
   best = parts().rank(query, 1, try_mirror: true)[0]
   expect best.id == "bracket" and best.comparison.is_mirrored and best.comparison.distance < 1e-6
+}
+
+test "a ranking goes by the distances that it reports" {
+  right = Outline(shapes.mirrored(shapes.tapered_plate(60.9)))
+  var catalog = Catalog<Text>.new()
+  catalog.put("plate", Outline(shapes.tapered_plate(60)))
+  catalog.put("left", Outline(shapes.tapered_plate(60.9)))
+  catalog.put("right", right)
+
+  ranking = catalog.rank(right, 3, try_mirror: true)
+  expect ranking.map(ranked => (ranked.id, ranked.comparison.distance.to_fixed(5)))
+    == [("right", "0.00000"), ("left", "0.00900"), ("plate", "0.08322")]
+  expect not ranking.any(ranked => ranked.comparison.is_mirrored)
 }
 
 test "a ranking is the start of every comparison in order" (seed: u32, try_mirror: Bool) {
@@ -75,15 +88,16 @@ fn expect_full_search(
   limits: [Size],
   try_mirror: Bool,
   smoothing: Smoothing,
+  margin: MirrorMargin = default_mirror_margin,
 ) {
   // The sort is stable, so ties stay in the order of the entries.
   expected = entries
-    .map(((id, outline)) => summary(id, compare(query, outline, try_mirror, smoothing)))
+    .map(((id, outline)) => summary(id, compare(query, outline, try_mirror, smoothing, margin)))
     .sorted_by(found => found.0)
 
   for limit in limits {
-    ranking =
-      catalog.rank(query, limit, try_mirror).map(ranked => summary(ranked.id, ranked.comparison))
+    ranking = catalog.rank(query, limit, try_mirror, margin)
+      .map(ranked => summary(ranked.id, ranked.comparison))
     expect ranking == expected.first_items(limit)
   }
 }
@@ -123,6 +137,24 @@ test "a catalog agrees with a plain list after each change" (changes: Changes, t
     expect catalog.size() == entries.size
     expect_full_search(catalog, entries, Outline(shapes.bracket()), [1, 3, 9], try_mirror, 0.0)
   }
+}
+
+test "at any margin, a search among both hands of a part skips none that would rank" (seed: u32) {
+  set_time_limit(120s)
+  var rng = random.new(seed)
+  smoothing: Smoothing = if rng.chance(0.1) { 0.05 } else { 0.0 }
+  margin: MirrorMargin = if rng.chance(0.1) { 0.0 } else { (-7.0 * rng.float()).exp() }
+
+  // The margin holds back some of the opposite hands, which then rank far behind their floors.
+  var catalog = Catalog<Int>.new(smoothing)
+  entries = List.filled_by(16, id => {
+    plate = shapes.tapered_plate(60.0 + 5.0 * rng.float())
+    (id, Outline(if rng.chance(0.5) { plate } else { shapes.mirrored(plate) }))
+  })
+
+  for (id, outline) in entries { catalog.put(id, outline) }
+  query = Outline(shapes.tapered_plate(60.0 + 5.0 * rng.float()))
+  expect_full_search(catalog, entries, query, [1, 2, 5, 16], true, smoothing, margin)
 }
 
 test "a search of many near copies skips none that would rank" (seed: u32, try_mirror: Bool) {

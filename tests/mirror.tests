@@ -1,5 +1,9 @@
-import outlines { Outline, Point, compare }
+import outlines {
+  Catalog, Match, MirrorMargin, Outline, Point, Smoothing, compare, default_mirror_margin,
+}
 import random
+import sim
+import tasks
 import ./model
 import ./shapes
 
@@ -19,8 +23,9 @@ test "a match with a symmetric outline is never labeled as mirrored" (seed: u32)
   var rng = random.new(seed)
   symmetric = Outline(shapes.disguised(shapes.regular(3 + rng.below(6)), edit rng))
   other = Outline(shapes.disguised(shapes.any_shape(edit rng), edit rng))
-  expect not compare(symmetric, other, try_mirror: true).is_mirrored
-  expect not compare(other, symmetric, try_mirror: true).is_mirrored
+  margin: MirrorMargin = each(0.0, 1e-300, 0.01)
+  expect not compare(symmetric, other, try_mirror: true, mirror_margin: margin).is_mirrored
+  expect not compare(other, symmetric, try_mirror: true, mirror_margin: margin).is_mirrored
 }
 
 test "nor is a match with one that was written to a few decimals" (seed: u32) {
@@ -42,21 +47,22 @@ test "the label is given just if the model's mirror image wins by the margin" (s
   direct = model.squared_distance(a, b)
   mirrored = max(model.squared_distance(shapes.mirrored(a), b), 0.0)
   gain = direct.sqrt() - mirrored.sqrt()
+  margin: MirrorMargin = if rng.chance(0.5) { 0.01 } else { (-8.0 * rng.float()).exp() }
 
   // The model's distances are only good to about 1e-6, so it can't call a closer contest.
-  found = compare(Outline(a), Outline(b), try_mirror: true)
-  expect found.is_mirrored == (gain > 0.01) or gain.is_near(0.01, 1e-6)
+  found = compare(Outline(a), Outline(b), try_mirror: true, mirror_margin: margin)
+  expect found.is_mirrored == (gain > margin) or gain.is_near(margin, 1e-6)
   expect found.distance.powi(2).is_near(if found.is_mirrored { mirrored } else { direct }, 1e-11)
 }
 
-test "the closer of the model's two distances is reported and labeled" (seed: u32) {
+test "with no margin, the closer of the model's two distances is reported and labeled" (seed: u32) {
   var rng = random.new(seed)
   a = shapes.any_shape(edit rng)
   b = shapes.any_shape(edit rng)
   direct = model.squared_distance(a, b)
   mirrored = model.squared_distance(shapes.mirrored(a), b)
 
-  found = compare(Outline(a), Outline(b), try_mirror: true)
+  found = compare(Outline(a), Outline(b), try_mirror: true, mirror_margin: 0.0)
   expect found.distance.powi(2).is_near(min(direct, mirrored), 1e-11)
   expect found.is_mirrored == (mirrored < direct - 1e-11)
 }
@@ -74,6 +80,9 @@ test "a plate that's read from a file has no hand" {
   found = compare(plate_from_file(), Outline(ell()), try_mirror: true)
   expect not found.is_mirrored and found.distance.to_fixed(6) == "0.785403"
   expect not compare(plate_from_file(), Outline(ell()), true, smoothing: 0.05).is_mirrored
+
+  exact = compare(plate_from_file(), Outline(ell()), true, mirror_margin: 0.0)
+  expect exact.is_mirrored and exact.distance.to_fixed(6) == "0.785400"
 }
 
 test "nor do two copies of a T" {
@@ -100,4 +109,57 @@ test "nor do two copies of a T" {
 
   found = compare(first, second, try_mirror: true)
   expect not found.is_mirrored and found.distance.to_fixed(5) == "0.00638"
+
+  exact = compare(first, second, try_mirror: true, mirror_margin: 0.0)
+  expect exact.is_mirrored and exact.distance.to_fixed(5) == "0.00469"
+}
+
+fn against_opposite(shape: [Point], try_mirror: Bool, margin: MirrorMargin) -> Match {
+  compare(Outline(shapes.mirrored(shape)), Outline(shape), try_mirror, mirror_margin: margin)
+}
+
+test "a wide margin makes even an L symmetric" {
+  usual = against_opposite(ell(), true, default_mirror_margin)
+  expect usual.is_mirrored and usual.distance < 1e-5
+
+  wide = against_opposite(ell(), true, each(0.7, F64.max_value()))
+  expect not wide.is_mirrored and wide.distance.to_fixed(5) == "0.68017"
+}
+
+test "a hand that's just within the usual margin is only seen with a smaller one" {
+  plate = shapes.tapered_plate(60.9)
+  usual = compare(Outline(shapes.mirrored(plate)), Outline(plate), try_mirror: true)
+  expect not usual.is_mirrored and usual.distance.to_fixed(5) == "0.00900"
+
+  fine = against_opposite(plate, true, 0.005)
+  expect fine.is_mirrored and fine.distance < 1e-5
+}
+
+test "one that's just past it is seen, but only on request" {
+  plate = shapes.tapered_plate(61.1)
+  usual = compare(Outline(shapes.mirrored(plate)), Outline(plate), try_mirror: true)
+  expect usual.is_mirrored and usual.distance < 1e-5
+
+  unasked = against_opposite(plate, false, each(0.0, 0.01, 0.7))
+  expect not unasked.is_mirrored and unasked.distance.to_fixed(5) == "0.01100"
+}
+
+test "a gain of exactly the margin isn't enough, with or without smoothing" {
+  smoothing: Smoothing = each(0.0, 0.05)
+  (left, right) = (Outline(shapes.bracket()), Outline(shapes.mirrored(shapes.bracket())))
+  direct = compare(left, right, false, smoothing)
+  gain = direct.distance - compare(left, right, true, smoothing).distance
+  expect not compare(left, right, true, smoothing, gain).is_mirrored
+  expect compare(left, right, true, smoothing, gain - 1e-12).is_mirrored
+}
+
+test "a margin that's negative or isn't finite is the caller's mistake" {
+  margin = each(-1e-300, F64.infinity(), F64.nan())
+  expect MirrorMargin.of(margin) is none
+
+  try_mirror = each(false, true)
+  outline = Outline(ell())
+  sim.allow_panics(2)
+  expect tasks.isolated(() => compare(outline, outline, try_mirror, 0.0, margin).distance) fails _
+  expect tasks.isolated(() => Catalog<Int>.new().rank(outline, 1, try_mirror, margin).size) fails _
 }

@@ -18,6 +18,11 @@ pub fn rectangle(width: F64, height: F64) -> List<Point> {
   points([(0, 0), (width, 0), (width, height), (0, height)])
 }
 
+// A 100 by 60 plate whose left side has another height, which gives it a slight hand.
+pub fn tapered_plate(left_height: F64) -> List<Point> {
+  points([(0, 0), (100, 0), (100, 60), (0, left_height)])
+}
+
 // A 10 by 6 rectangle with a V in its bottom side, from x = 3 to 3.4.
 pub fn nicked_plate() -> List<Point> {
   points([(0, 0), (3, 0), (3.2, 0.2), (3.4, 0), (10, 0), (10, 6), (0, 6)])

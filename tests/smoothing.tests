@@ -200,7 +200,8 @@ test "with smoothing, rounding is neither a difference nor a reason to mirror" (
   symmetric = Outline(shapes.disguised(shape, edit rng))
   width = any_width(edit rng)
   expect compare(symmetric, Outline(shape), smoothing: width).main_differences().is_empty()
-  expect not compare(symmetric, Outline(shapes.any_shape(edit rng)), true, width).is_mirrored
+  other = Outline(shapes.any_shape(edit rng))
+  expect not compare(symmetric, other, true, width, mirror_margin: 0.0).is_mirrored
 }
 
 test "a width from outside can be checked" {
