@@ -14,6 +14,7 @@
 4. The reported arcs cover each boundary once, with no gap and no overlap.
 5. An outline that crosses itself is refused, and a sound one is accepted.
 6. At any margin, a ranking has the closest outlines first, by the distances that it reports, and never leaves out one that's closer than one it lists.
+7. A ranking's memory doesn't grow with the query's size times the number of matches.
 
 ## Other rules
 - Coordinates are rounded to a grid that's as fine as an F64 is at the outline's largest coordinate. Crossing is decided exactly on that grid.

@@ -103,8 +103,9 @@ These hold for every call that returns. The proofs count positions in whole tick
 - Smoothed distances, shifts, rotations and shares agree with the exact average, at drawn widths up to 0.5, on shapes of up to 24 vertices.
 - Moving, resizing, rotating, reversing, restarting or adding a vertex on an edge changes no distance beyond rounding, with or without smoothing. Nor does a near repeat of a vertex, without smoothing. With smoothing, added vertices are also tried at 3 to 12 decimals, and fine fillets far from the origin. Those two tests allow the rare exceptions that are described under Smoothing.
 - The quick bound is no more than the distance, and a ranking equals a full search, for up to 20,000 outlines. Ties keep the order that their ids were added in.
+- A ranking's matches share one copy of the query. Ranking 1,000 quadrilaterals against 10,000 vertices is held to 100 MB, and takes about 5.
 - Sound outlines are accepted, those that double back are refused, and odd input causes no panic.
 
-`stet test --scripts` includes the largest cases, which are in test/. bench/ranking_memory.stet checks a long ranking's memory, and is run by hand.
+`stet test --scripts` includes the largest cases, which are in test/. bench/ranking_memory.stet measures a long ranking's memory in a real process, and is run by hand.
 
 A position that isn't finite, or a limit, smoothing, margin or portion that's out of range, is the caller's mistake, and panics. A margin is finite, and 0 or more. `Smoothing.of(x)` and `MirrorMargin.of(x)` check a number from outside.

@@ -1,5 +1,5 @@
-// Checks that a ranking's memory doesn't grow with the query's size times the number of matches.
-// Memory depends on the machine, so this is run by hand.
+// Measures a long ranking's peak memory in a real process. That depends on the machine, so this is
+// run by hand. tests/memory.tests holds the same ranking to the same limit.
 
 import outlines { Catalog, Outline }
 import random
@@ -16,7 +16,7 @@ fn main() -> u8 {
   for id in 0..parts { catalog.put(id, Outline(shapes.star(edit rng, 4))) }
 
   query = Outline(Family.blob.draw(edit rng, 10_000))
-  ranking = catalog.rank(query, parts, try_mirror: true)
+  ranking = catalog.rank(query, parts, try_mirror: true, mirror_margin: 0.0)
   mirrored = ranking.count(ranked => ranked.comparison.is_mirrored)
   if not (parts / 3 < mirrored < 2 * parts / 3) {
     Log.line("about half of the matches should be mirrored, and {mirrored} are")
