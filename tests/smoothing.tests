@@ -108,6 +108,15 @@ test "smoothing sees a corner however finely it's rounded, and wherever it is" (
   expect moves.all(((plain, smoothed)) => smoothed < 10.0 * plain + 0.02)
 }
 
+// A few draws can't show a rate, so this counts many, which are always the same.
+test "no more than one fillet in 200 is an exception" {
+  set_time_limit(120s)
+  var rng = random.new(1)
+  draws = List.filled_by(2000, _ => moved_by_fillets(edit rng))
+  expect draws.count(moves => moves.any(((plain, smoothed)) => smoothed > 10.0 * plain + 1e-5))
+    <= 10
+}
+
 test "a fillet that tips the layout of the steps only moves them" {
   var rng = random.new(each(16445, 109856, 185256))
   expect moved_by_fillets(edit rng).all(((plain, smoothed)) => smoothed < plain + 0.012)
@@ -140,6 +149,13 @@ test "smoothing doesn't blow up the rounding in added vertices" (seed: u32) {
   moves = List.filled_by(8, _ => moved_by_rounding(edit rng))
   expect moves.count(((plain, smoothed)) => smoothed > 10.0 * plain + 1e-6) <= 1
   expect moves.all(((plain, smoothed)) => smoothed < 10.0 * plain + 0.02)
+}
+
+test "added vertices make no exception in 2,000 draws" {
+  set_time_limit(120s)
+  var rng = random.new(1)
+  moves = List.filled_by(2000, _ => moved_by_rounding(edit rng))
+  expect moves.all(((plain, smoothed)) => smoothed <= 10.0 * plain + 1e-6)
 }
 
 test "a vertex that could be taken for a shallow corner only moves the steps" {
