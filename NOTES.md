@@ -1,7 +1,7 @@
 # Notes
 
 ## Open questions
-None.
+- **May a distance jump at the margin?** If the mirror image's gain is within rounding of the margin, turning or rewriting an outline can tip the label, and the reported distance then changes by the margin. That's more than rule 1 allows, but it follows from rule 3 at any margin but 0. The alternative is to report the lesser distance even without the label, which rule 3 forbids.
 
 ## Rules that must always hold
 1. Moving, resizing or rotating an outline, starting it at another vertex or adding a vertex along a straight edge doesn't change a distance, beyond rounding. Rounding to a file's decimals counts as rounding. That holds with smoothing too, with one exception: an added vertex, a tiny fillet or a move far from the origin can now and then move the steps that follow the average, and so the distance by up to 0.02. That must stay as rare as it is, which is about 1 in 200 drawn parts with fillets, and 1 in 40,000 with added vertices.

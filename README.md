@@ -50,7 +50,7 @@ A *position* is a share of an outline's perimeter, from 0 up to 1, measured from
 
 **Rounding.** The distance is a square root, so rounding shows in it more than you might expect. Two copies of a shape are usually under 1e-5 apart. That grows if they're very jagged, or far from the origin for their size. Copies that were written to a few decimals are further apart. Rounding also decides whether a vertex that's on a slanted edge touches it, and so whether that outline is refused.
 
-**Mirroring.** With `try_mirror`, the query's mirror image is used only if it lessens the distance by more than `mirror_margin`. Otherwise the whole match is the one that you'd get without asking. The margin is 0.01 unless you give another, with or without smoothing. Coordinates can't tell rounding from a slight handedness, so a part whose two hands are within the margin counts as symmetric, and coarse files may need a larger margin. For a 100 by 60 plate, 0.01 is enough at two decimals, but not at one. A margin of 0 takes the mirror image whenever it's closer than an F64's rounding could explain.
+**Mirroring.** With `try_mirror`, the query's mirror image is used only if it lessens the distance by more than `mirror_margin`. Otherwise the whole match is the one that you'd get without asking. The margin is 0.01 unless you give another, with or without smoothing. Coordinates can't tell rounding from a slight handedness, so a part whose two hands are within the margin counts as symmetric, and coarse files may need a larger margin. For a 100 by 60 plate, 0.01 is enough at two decimals, but not at one. If the gain is very near the margin, rounding can tip the label, and the distance then moves by about the margin. A margin of 0 takes the mirror image whenever it's closer by more than an F64's rounding could explain.
 
 **Smoothing.** Without it, even a small notch counts for a lot. Its sides point the wrong way, and its extra length puts distant corners out of step, so those can be among the main differences. `smoothing: 0.05` first averages each point over 5% of the perimeter, which fades any notch or bump whose way around is well under that. The most is 0.5. Positions and arcs still refer to your own outlines. The average is followed in steps of about 3 degrees, so smoothed distances are good to about 0.02, and corresponding positions to about 0.003 of the smoothed perimeter. A vertex that's added along an edge and written to a few decimals doesn't move those steps, so it usually counts for less with smoothing than without. It can move them, and the distance by up to that 0.02, if it's far enough off the edge to be a corner or is very near a shallow one. Now and then, so can a tiny fillet, or moving a finely drawn outline some 100,000 times its size from the origin.
 
