@@ -1,16 +1,20 @@
 # Notes
 
 ## Open questions
-- **May a distance jump at the margin?** If the mirror image's gain is within rounding of the margin, turning or rewriting an outline can tip the label, and the reported distance then changes by the margin. That's more than rule 1 allows, but it follows from rule 3 at any margin but 0. The alternative is to report the lesser distance even without the label, which rule 3 forbids.
+None.
 
 ## Rules that must always hold
-1. Moving, resizing or rotating an outline, starting it at another vertex or adding a vertex along a straight edge doesn't change a distance, beyond rounding. Rounding to a file's decimals counts as rounding. That holds with smoothing too, with one exception: an added vertex, a tiny fillet or a move far from the origin can now and then move the steps that follow the average, and so the distance by up to 0.02. That must stay as rare as it is, which is about 1 in 200 drawn parts with fillets, and 1 in 40,000 with added vertices.
+1. Moving, resizing or rotating an outline, starting it at another vertex or adding a vertex along a straight edge doesn't change a distance, beyond rounding. Rounding to a file's decimals counts as rounding. That holds with smoothing too. There are two exceptions:
+   - With smoothing, an added vertex, a tiny fillet or a move far from the origin can now and then move the steps that follow the average, and so the distance by up to 0.02. That must stay as rare as it is, which is about 1 in 200 drawn parts with fillets, and 1 in 40,000 with added vertices.
+   - A distance may jump at the margin. If the mirror image's gain is within rounding of the margin, rounding can tip the label, and the distance then moves by about the margin.
 2. No other shift or rotation makes two outlines agree better than the reported one.
 3. A mirror image is tried only if I ask for it. A match is labeled as mirrored just when I asked and the mirror image is closer by more than the margin, rounding aside. A match without the label is exactly the one that I'd get without asking.
 4. The reported arcs cover each boundary once, with no gap and no overlap.
 5. An outline that crosses or touches itself is refused, and a sound one is accepted. On a slanted edge, rounding may decide whether it touches.
-6. At any margin, a ranking has the closest outlines first, by the distances that it reports, and never leaves out one that's closer than one it lists.
+6. At any margin, a ranking has the closest outlines first, by the distances that it reports. It lists nothing outside its limits, and never leaves out an outline that's within them and closer than one it lists, or while it has room.
 7. A ranking's memory doesn't grow with the query's size times the number of matches.
+8. No point of either boundary is further from the other than an overlay's gap, and the gap's two positions are that far apart. Both hold to a millionth of the longer perimeter, as laid.
+9. Starting at another vertex, reversing, or adding a vertex along a straight edge changes no scale or gap beyond rounding, unless fits tie or one of rule 1's exceptions applies.
 
 ## Other rules
 - Coordinates are rounded to a grid that's as fine as an F64 is at the outline's largest coordinate. Crossing is decided exactly on that grid.
@@ -22,4 +26,11 @@
 - With smoothing, vertices that lengthen a straight edge by less than 5e-6 of the window aren't corners, so they don't move the steps that follow the average. They still count toward the headings.
 - Smoothing below 2^-24 of the perimeter is the same as none.
 - Equal distances are ranked in the order that their ids were added, and replacing an outline keeps its place.
+- Scales, overlays, gaps and tolerances go by the outlines as drawn, even with smoothing. A scale is the square root of the candidate's area over the query's.
+- An overlay mirrors the query if the match is mirrored, and then turns, resizes and moves it. It's at true size with the centres of area together, unless it's asked to resize by the scale or to pin two points together.
+- An overlay's turn is the average of the middle tenth, by length along the query, of the angles between corresponding edges. Each angle is taken within half a revolution of the match's rotation.
+- A gap is the furthest that any point of either boundary is from the other, in the candidate's units. Ties for the furthest point may go either way.
+- The arcs that are out of tolerance are every stretch that's further than it from the other boundary, in order of their starts. An arc runs on through corners and the first vertex, and may be the whole boundary.
+- A ranking's limits on scale, distance and gap apply before its count. Each goes by the figure that the reported match gives, and an equal figure passes. The gap is the one at true size, with the centres together.
+- Limits and tolerances are finite and 0 or more, the least scale is no more than the greatest, and pins are finite. Anything else panics.
 - The slow cases that README.md lists under Speed are acceptable.
