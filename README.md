@@ -44,6 +44,7 @@ A *position* is a share of an outline's perimeter, from 0 up to 1, measured from
 |-|-|
 | `distance` | The root mean square difference in heading, in radians. A square is 0.45 from a circle, and 0.59 from a 2 by 1 rectangle. |
 | `is_mirrored`, `rotation` | To line the query up with the candidate, negate its x if it's mirrored, and then turn it by this many radians, from the x axis toward the y axis. |
+| `scale` | The square root of the candidate's area over the query's, as they were drawn. |
 | `shift()`, `on_candidate(position)`, `on_query(position)` | Corresponding positions. The shift is where the query's first vertex falls on the candidate. |
 | `arcs` | Pairs of corresponding arcs that cover each boundary once, each with its `share` of the squared distance. |
 | `main_differences(portion: 0.8)` | The fewest of those that make up that portion, with the largest first. |

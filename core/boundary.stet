@@ -24,6 +24,7 @@ pub Refusal is Shown {
 pub type Boundary {
   points: List<Vec2<F64>>,
   pub readonly ring: List<GridPoint>,
+  pub readonly unit_exponent: Int,
   pub readonly edges: Partition,
   pub readonly vertex_positions: List<Ticks>,  // This has the repeats too.
   pub readonly blur: F64,  // The share of a lap by which rounding may have moved a vertex.
@@ -48,7 +49,8 @@ pub fn Boundary.new(vertices: [Vec2<F64>]) -> Boundary fails Refusal {
   })
 
   points = kept.map(vertex => vertices[vertex])
-  Boundary { points, ring, edges, vertex_positions, blur: blur_of(lengths) }
+  unit_exponent = grid.unit_exponent(vertices)
+  Boundary { points, ring, unit_exponent, edges, vertex_positions, blur: blur_of(lengths) }
 }
 
 // Returns the indexes of the points that an edge leaves from. Of a run of points that coincide,

@@ -11,18 +11,23 @@ pub data GridPoint { x: Coordinate, y: Coordinate }
 // How many grid units a point may have strayed in the caller's own arithmetic.
 pub const stray = 32
 
+// Returns the power of two that a grid unit stands for, if these points are to fill the grid.
+pub fn unit_exponent(points: [Vec2<F64>]) -> Int {
+  var largest = 0.0
+  for point in points { largest = max(largest, point.max_abs_component()) }
+  largest.frexp().1 - precision
+}
+
 // Scales finite points by the power of two that makes them fill the grid.
 pub fn snap(points: [Vec2<F64>]) -> List<GridPoint> {
   claim result.size == points.size
 
-  var largest = 0.0
-  for point in points { largest = max(largest, point.max_abs_component()) }
-  (_, exponent) = largest.frexp()
+  exponent = unit_exponent(points)
   points.map(point => GridPoint { x: scaled(point.x, exponent), y: scaled(point.y, exponent) })
 }
 
 fn scaled(value: F64, exponent: Int) -> Coordinate {
-  value.ldexp(precision - exponent).round().to_int(-(1 << precision), 1 << precision)
+  value.ldexp(-exponent).round().to_int(-(1 << precision), 1 << precision)
     else panic("a finite coordinate is below two to the largest exponent")
 }
 

@@ -36,6 +36,9 @@ pub type Match {
   // and is positive from the x axis toward the y axis.
   pub readonly rotation: F64,
 
+  // The square root of the candidate's area over the query's, as they were drawn.
+  pub readonly scale: F64,
+
   // Both boundaries, cut into arcs in order around them. The shares add up to 1, unless the
   // outlines are the same shape. Then there's one pair, whose share is 0.
   pub readonly arcs: List<ArcPair>,
@@ -98,6 +101,7 @@ fn describe(best: Fit, query: Frozen<Profile>, candidate: Profile, is_mirrored: 
     distance: best.distance(),
     is_mirrored,
     rotation: best.rotation,
+    scale: query.drawing.scale_to(candidate.drawing),
     arcs: arc_pairs(best, query.value, candidate),
     query,
     candidate,

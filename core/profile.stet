@@ -3,6 +3,7 @@
 import math { pi, tau }
 import ./arcs { Arc }
 import ./boundary { Boundary }
+import ./drawing { Drawing }
 import ./heading { Direction, Heading }
 import ./ticks { Partition, Route, Ticks, lap }
 
@@ -14,6 +15,7 @@ pub data Profile {
   route: Route,
   sources: Partition,  // The part of the route that each step stands for.
   blur: F64,
+  drawing: Drawing,  // It stays as it was drawn, even if the profile is smoothed or mirrored.
 } where headings.size == steps.count() and sources.count() == steps.count()
 
 pub spec fn Profile.is_unsmoothed(self) -> Bool { identical(@steps, @sources) }
@@ -33,7 +35,15 @@ pub fn Profile.of(boundary: Boundary) -> Profile {
   }
 
   steps = Partition { cuts: cuts + [lap] }
-  as_given = Profile { steps, headings, route: Route {}, sources: steps, blur: boundary.blur }
+  as_given = Profile {
+    steps,
+    headings,
+    route: Route {},
+    sources: steps,
+    blur: boundary.blur,
+    drawing: Drawing.of(boundary),
+  }
+
   as_given.counterclockwise(lap_turn: heading.radians - before)
 }
 
@@ -65,6 +75,7 @@ fn Profile.backward(self, new_heading: fn(F64) -> F64) -> Profile {
     route: @route.reversed(),
     sources: @sources.reversed(),
     blur: @blur,
+    drawing: @drawing,
   }
 }
 

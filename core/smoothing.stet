@@ -6,6 +6,7 @@
 // profile.
 
 import ./boundary { Boundary }
+import ./drawing { Drawing }
 import ./heading { Heading }
 import ./path { Path, Place }
 import ./profile { Profile }
@@ -55,6 +56,7 @@ pub fn profile_of(boundary: Boundary, width: F64) -> Profile {
     route: Route { origin: stops[0] },
     sources: Partition { cuts: List<Ticks>.filled_by(stops.size, step => stops[step] - stops[0]) },
     blur: boundary.blur,
+    drawing: Drawing.of(boundary),
   }
 
   window.slide_to(actual, (stops[0] + stops[1]) / 2 + lap)

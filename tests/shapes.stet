@@ -31,6 +31,11 @@ pub fn nicked_plate() -> List<Point> {
 // An L with unequal arms, which isn't its own mirror image.
 pub fn bracket() -> List<Point> { points([(0, 0), (5, 0), (5, 1), (1, 1), (1, 3), (0, 3)]) }
 
+// An L that's 60 high, whose foot is this long.
+pub fn ell(width: F64 = 100.0) -> List<Point> {
+  points([(0, 0), (width, 0), (width, 20), (30, 20), (30, 60), (0, 60)])
+}
+
 // A strip with upright fins that are 1 wide and 1 apart. Its perimeter is many times its size.
 pub fn heat_sink(fins: Size, height: F64) -> List<Point> {
   var vertices = points([(0, 0), (F64(2 * fins - 1), 0)])
@@ -139,6 +144,10 @@ pub fn any_shape(edit rng: Rng) -> List<Point> {
 
 pub fn rotated(shape: [Point], angle: F64) -> List<Point> {
   shape.map(point => point.rotate(polar(1.0, angle)))
+}
+
+pub fn resized(shape: [Point], factor: F64) -> List<Point> {
+  shape.map(point => point.scale(factor))
 }
 
 pub fn mirrored(shape: [Point]) -> List<Point> {
