@@ -10,6 +10,7 @@ import vectors { Vec2 }
 import ./core/arcs
 import ./core/boundary { Boundary }
 import ./core/matching
+import ./core/overlay
 import ./core/query { Query }
 import ./core/ranking { Candidate }
 import ./core/smoothing { profile_of }
@@ -20,6 +21,8 @@ pub type Refusal = boundary.Refusal
 pub type Match = matching.Match
 pub type ArcPair = matching.ArcPair
 pub type Arc = arcs.Arc
+pub type Overlay = overlay.Overlay
+pub type Pin = overlay.Pin
 
 // The share of the perimeter that each point is averaged over before outlines are compared. Notches
 // and bumps fade if the way around them is well under that. 0 is no smoothing, and 0.05 is a good

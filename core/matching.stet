@@ -2,10 +2,12 @@
 
 import ./arcs { Arc, cover_once }
 import ./fit { Fit }
+import ./overlay { Overlay, Pin, lay }
 import ./profile { Profile }
 import ./query { Query }
 import ./stretches
 import ./ticks { Route, Ticks, from_share, lap, to_share }
+import ./turn
 
 // Two arcs that correspond, and their share of the squared distance.
 pub data ArcPair { query: Arc, candidate: Arc, share: F64 }
@@ -101,7 +103,7 @@ fn describe(best: Fit, query: Frozen<Profile>, candidate: Profile, is_mirrored: 
     distance: best.distance(),
     is_mirrored,
     rotation: best.rotation,
-    scale: query.drawing.scale_to(candidate.drawing),
+    scale: query.drawing.scale_to(candidate.drawing).value(),
     arcs: arc_pairs(best, query.value, candidate),
     query,
     candidate,
@@ -171,6 +173,15 @@ pub fn Match.on_query(self, candidate_position: F64) -> F64 {
 
   across = @candidate.from_boundary(from_share(candidate_position))
   to_share(@query.value.to_boundary(across - @shift_ticks))
+}
+
+// Lays the query over the candidate, as they were drawn. It's at true size unless it's to be
+// resized by the scale, and the centers of area go together unless there's a pin.
+pub fn Match.overlay(self, resize: Bool = false, pin: Pin? = none) -> Overlay {
+  require if pin is some(points) { points.query.is_finite() and points.candidate.is_finite() }
+
+  angle = turn.between(@query.value, @candidate, @shift_ticks, @rotation, @is_mirrored)
+  lay(@query.drawing, @candidate.drawing, @is_mirrored, angle, resize, pin)
 }
 
 // Returns the fewest arcs that make up this portion of the difference, with the largest first.

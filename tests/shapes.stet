@@ -36,6 +36,11 @@ pub fn ell(width: F64 = 100.0) -> List<Point> {
   points([(0, 0), (width, 0), (width, 20), (30, 20), (30, 60), (0, 60)])
 }
 
+// The usual L, with a slot in its bottom side that's 4 wide and 15 deep.
+pub fn slotted_ell() -> List<Point> {
+  points([(0, 0), (48, 0), (48, 15), (52, 15), (52, 0)]) + ell()[1..]
+}
+
 // A strip with upright fins that are 1 wide and 1 apart. Its perimeter is many times its size.
 pub fn heat_sink(fins: Size, height: F64) -> List<Point> {
   var vertices = points([(0, 0), (F64(2 * fins - 1), 0)])

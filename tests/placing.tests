@@ -1,0 +1,86 @@
+// Where an overlay puts the query.
+
+import math { pi, tau }
+import outlines { Outline, Pin, Point, Smoothing, compare }
+import random
+import sim
+import tasks
+import ./laying { center_of_area }
+import ./shapes { ell, perimeter }
+
+fn is_at(point: Point, x: F64, y: F64) -> Bool { (point - Point { x, y }).length() < 1e-9 }
+
+fn large_ell() -> Outline {
+  Outline.from_pairs([(500, 300), (500, 500), (460, 500), (460, 360), (380, 360), (380, 300)])
+}
+
+test "a hole's center is carried to a larger part that's on its side, and back" {
+  found = compare(Outline(ell()), large_ell())
+  hole = Point { x: 15, y: 10 }
+  expect found.scale == 2.0 and found.overlay().turn == 0.5 * pi
+
+  resized = found.overlay(resize: true)
+  expect is_at(resized.to_candidate(hole), 480, 330)
+  expect is_at(resized.to_query(Point { x: 480, y: 330 }), 15, 10)
+  expect is_at(found.overlay().to_candidate(hole), 468.75, 351.875)
+}
+
+test "a mirrored match's overlay mirrors the query" {
+  found = compare(Outline(shapes.mirrored(ell())), large_ell(), try_mirror: true)
+  expect is_at(found.overlay(resize: true).to_candidate(Point { x: -15, y: 10 }), 480, 330)
+}
+
+test "two plates' edges come out parallel, though the rotation is askew" {
+  found = compare(Outline(shapes.rectangle(100, 60)), Outline(shapes.rectangle(102, 60)))
+  expect found.rotation.to_degrees().abs().is_near(0.417, 0.001)
+  expect found.overlay().turn == 0.0
+}
+
+test "a slot doesn't turn a part, with or without smoothing" {
+  found = compare(Outline(shapes.slotted_ell()), Outline(ell()), smoothing: each(0.0, 0.05))
+  expect found.overlay().turn == 0.0
+}
+
+test "the turn is the average of the middle tenth of the angles" (seed: u32, try_mirror: Bool) {
+  var rng = random.new(seed)
+  smoothing: Smoothing = if rng.chance(0.3) { shapes.drawn_width(edit rng) } else { 0.0 }
+  a = shapes.any_pose(shapes.any_shape(edit rng), edit rng)
+  b = shapes.any_pose(shapes.any_shape(edit rng), edit rng)
+  found = compare(Outline(a), Outline(b), try_mirror, smoothing)
+  turn = found.overlay().turn
+  expect turn.abs() <= pi
+
+  error = turn - laying.turn_of(found, a, b)
+  expect (error - tau * (error / tau).round()).abs() < 1e-9
+}
+
+test "the query is mirrored, turned, resized and moved" (seed: u32, resize: Bool, is_pinned: Bool) {
+  var rng = random.new(seed)
+  a = shapes.Disguise.move.apply(shapes.any_shape(edit rng), edit rng)
+  b = shapes.any_pose(shapes.any_shape(edit rng), edit rng)
+  found = compare(Outline(a), Outline(b), try_mirror: true)
+  pin = if is_pinned {
+    Pin { query: a[1], candidate: Point { x: rng.float(), y: -7 } }
+  } else {
+    Pin { query: center_of_area(a), candidate: center_of_area(b) }
+  }
+
+  laid = found.overlay(resize, if is_pinned { pin } else { none })
+  offsets = a.map(point => point - pin.query)
+  turned =
+    shapes.rotated(if found.is_mirrored { shapes.mirrored(offsets) } else { offsets }, laid.turn)
+  within = 1e-11 * (perimeter(a) + perimeter(b))
+  for i, offset in shapes.resized(turned, if resize { found.scale } else { 1.0 }) {
+    expect (laid.to_candidate(a[i]) - pin.candidate - offset).length() < within
+    expect (laid.to_query(pin.candidate + offset) - a[i]).length() < within
+  }
+}
+
+test "a pin that isn't finite is the caller's mistake" {
+  (good, bad) = (Point.zero(), Point { x: 0, y: each(F64.infinity(), F64.nan()) })
+  found = compare(Outline(ell()), Outline(ell()))
+  sim.allow_panics(2)
+  for pin in [Pin { query: bad, candidate: good }, Pin { query: good, candidate: bad }] {
+    expect tasks.isolated(() => found.overlay(pin: pin).turn) fails _
+  }
+}
