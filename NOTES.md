@@ -29,7 +29,8 @@ None.
 - Scales, overlays, gaps and tolerances go by the outlines as drawn, even with smoothing. A scale is the square root of the candidate's area over the query's.
 - An overlay mirrors the query if the match is mirrored, and then turns, resizes and moves it. It's at true size with the centres of area together, unless it's asked to resize by the scale or to pin two points together.
 - An overlay's turn is the average of the middle tenth, by length along the query, of the angles between corresponding edges. Each angle is taken within half a revolution of the match's rotation, and one that's just half a revolution away counts as the greater. The turn is reported from -pi to pi.
-- A gap is the furthest that any point of either boundary is from the other, in the candidate's units. Ties for the furthest point may go either way.
+- A gap is the furthest that any point of either boundary is from the other, in the candidate's units. Ties for the furthest point may go either way. A gap that only rounding explains, at about 1e-13 of the overlay's size, is reported as 0.
+- A scale or a gap that's too large for an F64 is infinite. A point that's carried or pinned near an F64's largest values may overflow, and such a pin gives an infinite gap.
 - The arcs that are out of tolerance are every stretch that's further than it from the other boundary, in order of their starts. An arc runs on through corners and the first vertex, and may be the whole boundary.
 - A ranking's limits on scale, distance and gap apply before its count. Each goes by the figure that the reported match gives, and an equal figure passes. The gap is the one at true size, with the centres together.
 - Limits and tolerances are finite and 0 or more, the least scale is no more than the greatest, and pins are finite. Anything else panics.

@@ -181,7 +181,7 @@ pub fn Match.overlay(self, resize: Bool = false, pin: Pin? = none) -> Overlay {
   require if pin is some(points) { points.query.is_finite() and points.candidate.is_finite() }
 
   angle = turn.between(@query.value, @candidate, @shift_ticks, @rotation, @is_mirrored)
-  lay(@query.drawing, @candidate.drawing, @is_mirrored, angle, resize, pin)
+  lay(@query, @candidate.drawing, @is_mirrored, angle, resize, pin)
 }
 
 // Returns the fewest arcs that make up this portion of the difference, with the largest first.

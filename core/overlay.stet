@@ -1,11 +1,22 @@
-// Lays a query's drawing over a candidate's.
+// Lays a query's drawing over a candidate's, and says how far apart their boundaries are.
 
 import math { pi }
 import vectors { Vec2 }
+import ./chain { Chain, Spot }
 import ./drawing { Drawing, Scale, times_power_of_two }
+import ./gap { furthest }
+import ./grid
+import ./profile { Profile }
+import ./ticks { Partition, lap, to_share }
 
 // A point of the query's drawing, and the point of the candidate's that it's laid on.
 pub data Pin { query: Vec2<F64>, candidate: Vec2<F64> }
+
+pub type Side = query | candidate
+
+// The furthest that any point of either boundary is from the other, in the candidate's units. One
+// of the positions is that point, and the other is the point nearest to it.
+pub data Gap { distance: F64, query_position: F64, candidate_position: F64, furthest_on: Side }
 
 // The query is mirrored if its match is, and is then turned, resized and moved.
 pub type Overlay {
@@ -13,6 +24,8 @@ pub type Overlay {
   // the x axis toward the y axis.
   pub readonly turn: F64,
 
+  query: Frozen<Profile>,  // Its drawing is shared with the match.
+  candidate: Drawing,
   is_mirrored: Bool,
   heading: Vec2<F64>,  // The turn's cosine and sine.
   scale: Scale,
@@ -20,7 +33,7 @@ pub type Overlay {
 }
 
 pub fn lay(
-  query: Drawing,
+  query: Frozen<Profile>,
   candidate: Drawing,
   is_mirrored: Bool,
   turn: F64,
@@ -29,10 +42,12 @@ pub fn lay(
 ) -> Overlay {
   Overlay {
     turn,
+    query,
+    candidate,
     is_mirrored,
     heading: heading_of(turn),
-    scale: if resize { query.scale_to(candidate) } else { Scale {} },
-    pin: pin else Pin { query: query.center, candidate: candidate.center },
+    scale: if resize { query.drawing.scale_to(candidate) } else { Scale {} },
+    pin: pin else Pin { query: query.drawing.center, candidate: candidate.center },
   }
 }
 
@@ -62,4 +77,66 @@ pub fn Overlay.to_query(self, candidate_point: Vec2<F64>) -> Vec2<F64> {
 
 fn Overlay.flipped(self, vector: Vec2<F64>) -> Vec2<F64> {
   if @is_mirrored { Vec2 { ..vector, x: -vector.x } } else { vector }
+}
+
+// Both boundaries as they're laid, measured from the candidate's center. The unit is two to the
+// exponent, and is large enough that nothing overflows.
+data Scene { query: Chain, candidate: Chain, unit_exponent: Int, slack: F64 }
+
+// Distances in a scene are good to a few times 1e-16 of its largest coordinate. They're compared
+// with this share of that to spare.
+const slack_share = 2.5e-13
+
+fn Overlay.scene(self) -> Scene {
+  // A pin can put the query further away than an F64 goes. Any gap is infinite by then.
+  moved = @to_candidate(@query.drawing.center) - @candidate.center
+  offset = if moved.is_finite() { moved } else { Vec2 { x: F64.max_value(), y: F64.max_value() } }
+
+  query_exponent = @query.drawing.unit_exponent + @scale.exponent
+  var unit_exponent = max(query_exponent, @candidate.unit_exponent)
+  if offset != Vec2.zero() {
+    unit_exponent = max(unit_exponent, grid.unit_exponent([offset]))
+  }
+
+  center = times_power_of_two(offset, -unit_exponent)
+  query_unit = @scale.ratio.ldexp(query_exponent - unit_exponent)
+  candidate_unit = 1.0.ldexp(@candidate.unit_exponent - unit_exponent)
+  query = @query.drawing.corners.map(
+    corner => center + @flipped(corner).rotate(@heading).scale(query_unit)
+  )
+  candidate = @candidate.corners.map(corner => corner.scale(candidate_unit))
+
+  var largest = 0.0
+  for corner in query + candidate { largest = max(largest, corner.max_abs_component()) }
+  Scene {
+    query: Chain.new(query),
+    candidate: Chain.new(candidate),
+    unit_exponent,
+    slack: slack_share * largest,
+  }
+}
+
+// Points inside edges count. Another placing may have a smaller gap.
+pub fn Overlay.gap(self) -> Gap {
+  scene = @scene()
+  outward = furthest(scene.query, scene.candidate, scene.slack)
+  inward = furthest(scene.candidate, scene.query, scene.slack)
+  (furthest_on, on_query, on_candidate) = if outward.nearest.distance >= inward.nearest.distance {
+    (Side.query, outward.spot, outward.nearest.spot)
+  } else {
+    (Side.candidate, inward.nearest.spot, inward.spot)
+  }
+
+  // Copies of a part should pass a greatest gap of 0.
+  distance = max(outward.nearest.distance, inward.nearest.distance)
+  Gap {
+    distance: if distance <= scene.slack { 0.0 } else { distance.ldexp(scene.unit_exponent) },
+    query_position: position_of(on_query, @query.drawing.edges),
+    candidate_position: position_of(on_candidate, @candidate.edges),
+    furthest_on,
+  }
+}
+
+fn position_of(spot: Spot, edges: Partition) -> F64 {
+  to_share(edges.tick_in(spot.edge, spot.fraction) % lap)
 }

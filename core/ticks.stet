@@ -43,6 +43,13 @@ pub fn Partition.start(self, index: Size) -> Ticks { @cuts[index] }
 pub fn Partition.end(self, index: Size) -> Ticks { @cuts[index + 1] }
 pub fn Partition.length(self, index: Size) -> Ticks { @end(index) - @start(index) }
 
+// Returns the tick that's this fraction of the way through a part.
+pub fn Partition.tick_in(self, index: Size, fraction: F64) -> Ticks {
+  past = (fraction * F64(@length(index))).round().to_int(0, @length(index))
+    else panic("a fraction is from 0 to 1")
+  @start(index) + past
+}
+
 // Returns the part that has this tick, which is never an empty one.
 pub fn Partition.part_at(self, tick: Ticks) -> Size {
   require tick < lap

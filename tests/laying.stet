@@ -1,7 +1,9 @@
 // Measures shapes as they were drawn, in the plainest way and with none of the package's code.
+// The package only says how they're laid.
 
 import math { tau }
-import outlines { Match, Point }
+import outlines { Match, Outline, Overlay, Pin, Point, Smoothing, compare }
+import random { Rng }
 import ./shapes
 
 // This is negative if the shape runs clockwise.
@@ -61,4 +63,96 @@ pub fn turn_of(found: Match, query: [Point], candidate: [Point]) -> F64 {
   }
 
   total / 0.1
+}
+
+pub fn distance_to_edge(point: Point, from: Point, to: Point) -> F64 {
+  edge = to - from
+  along = if from == to { 0.0 } else { (point - from).dot(edge) / edge.length_squared() }
+  (point - from - edge.scale(along.clamp(0.0, 1.0))).length()
+}
+
+pub fn distance_to(point: Point, shape: [Point]) -> F64 {
+  var least = F64.infinity()
+  for i, vertex in shape {
+    least = min(least, distance_to_edge(point, vertex, shape[(i + 1) % shape.size]))
+  }
+
+  least
+}
+
+// Whether every point from `from` to `to` is within reach of the shape. If both ends are within
+// reach of one edge, so is all that's between them. Otherwise the line is halved.
+pub fn stays_near(from: Point, to: Point, shape: [Point], reach: F64) -> Bool {
+  var lines: List<(Point, Point)> = [(from, to)]
+  while lines.pop() is some((start, end)) {
+    if distance_to(start, shape) > reach or distance_to(end, shape) > reach { return false }
+    is_settled = (end - start).length() <= 1e-14 * (to - from).length()
+      or List.filled_by(shape.size, i => (shape[i], shape[(i + 1) % shape.size])).any(((a, b)) => {
+        distance_to_edge(start, a, b) <= reach and distance_to_edge(end, a, b) <= reach
+      })
+
+    middle = start.mix(end, 0.5)
+    if not is_settled and middle != start and middle != end {
+      lines.append([(start, middle), (middle, end)])
+    }
+  }
+
+  true
+}
+
+// An overlay, with both outlines and their vertices in the candidate's coordinates.
+pub data Laid { overlay: Overlay, query: List<Point>, candidate: List<Point> }
+
+// Draws two shapes, and lays them in any of the ways that a caller can.
+pub fn Laid.draw(edit rng: Rng) -> Laid {
+  (a, b) = shapes.any_pair(edit rng)
+  smoothing: Smoothing = if rng.chance(0.1) { 0.05 } else { 0.0 }
+  found = compare(Outline(a), Outline(b), rng.chance(0.5), smoothing)
+  pin: Pin? = if rng.chance(0.3) {
+    Pin { query: a[rng.below(a.size)], candidate: b[rng.below(b.size)] }
+  } else {
+    none
+  }
+
+  overlay = found.overlay(rng.chance(0.5), pin)
+  Laid { overlay, query: a.map(point => overlay.to_candidate(point)), candidate: b }
+}
+
+pub fn Laid.longer_perimeter(self) -> F64 {
+  max(shapes.perimeter(@query), shapes.perimeter(@candidate))
+}
+
+pub fn point_at(shape: [Point], position: F64) -> Point {
+  marks = positions(shape) + [1.0]
+  place = position.floor_mod(1.0)
+  i = marks.partition_point(mark => mark <= place) - 1
+  shape[i].mix(shape[(i + 1) % shape.size], (place - marks[i]) / (marks[i + 1] - marks[i]))
+}
+
+// Whether the overlay's gap is within this share of the longer perimeter of the true one, and its
+// positions are a furthest point and the point nearest to that.
+pub fn Laid.has_true_gap(self, accuracy: F64) -> Bool {
+  gap = @overlay.gap()
+  within = accuracy * @longer_perimeter()
+  here = point_at(@query, gap.query_position)
+  there = point_at(@candidate, gap.candidate_position)
+  reached = match gap.furthest_on {
+    :query => distance_to(here, @candidate)
+    :candidate => distance_to(there, @query)
+  }
+
+  0.0 <= gap.query_position < 1.0
+    and 0.0 <= gap.candidate_position < 1.0
+    and reached.is_near(gap.distance, within)
+    and (here - there).length().is_near(gap.distance, within)
+    and all_stays_near(@query, @candidate, gap.distance + within)
+    and all_stays_near(@candidate, @query, gap.distance + within)
+}
+
+fn all_stays_near(shape: [Point], other: [Point], reach: F64) -> Bool {
+  for i, vertex in shape {
+    if not stays_near(vertex, shape[(i + 1) % shape.size], other, reach) { return false }
+  }
+
+  true
 }

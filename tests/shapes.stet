@@ -147,6 +147,28 @@ pub fn any_shape(edit rng: Rng) -> List<Point> {
   if rng.chance(0.5) { shape } else { shape.reversed() }
 }
 
+// A shape of any kind, and something to lay over it: another shape, or a copy that's a little off.
+pub fn any_pair(edit rng: Rng) -> (List<Point>, List<Point>) {
+  shape = if rng.chance(0.8) {
+    any_shape(edit rng)
+  } else {
+    Family.all[rng.below(Family.all.size)].draw(edit rng, 10 + rng.below(40))
+  }
+
+  stretch = 1.0 + (-20.0 * rng.float().powi(2)).exp()
+  other = if rng.chance(0.5) {
+    any_shape(edit rng)
+  } else {
+    shape.map(point => Point { ..point, x: stretch * point.x })
+  }
+
+  if rng.chance(0.3) {
+    (shape, other)
+  } else {
+    (any_pose(shape, edit rng), any_pose(other, edit rng))
+  }
+}
+
 pub fn rotated(shape: [Point], angle: F64) -> List<Point> {
   shape.map(point => point.rotate(polar(1.0, angle)))
 }

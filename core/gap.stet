@@ -1,0 +1,40 @@
+// Measures how far one boundary strays from another.
+
+import ./chain { Chain, Nearest, Spot }
+import ./segment { Span }
+
+// A point of one chain, and the point of the other that's nearest to it.
+pub data Furthest { spot: Spot, nearest: Nearest }
+
+// Each round at least halves every span, and an F64 can't halve an edge this often.
+const most_rounds = 64
+
+// Returns the point of `own` that's furthest from the other chain. None is further by more than
+// the slack, which has to be well above the rounding in a distance.
+pub fn furthest(own: Chain, other: Chain, slack: F64) -> Furthest {
+  var best = probe(own, Spot {}, other)
+  for edge in 1..own.edges.size { best.keep_further(probe(own, Spot { edge }, other)) }
+
+  // The middle of a span that's further than the best is a new best, which cuts that span in two.
+  for edge, segment in own.edges {
+    var spans: List<Span> = [Span { start: 0, end: 1 }]
+    for round in 0..=most_rounds {
+      other.keep_far(segment, best.nearest.distance + slack, edit spans)
+      if spans.is_empty() { break }
+      if round == most_rounds { panic("the slack is more than the rounding in a distance") }
+      for span in spans {
+        best.keep_further(probe(own, Spot { edge, fraction: (span.start + span.end) / 2.0 }, other))
+      }
+    }
+  }
+
+  best
+}
+
+fn probe(own: Chain, spot: Spot, other: Chain) -> Furthest {
+  Furthest { spot, nearest: other.nearest(own.edges[spot.edge].point_at(spot.fraction)) }
+}
+
+fn Furthest.keep_further(edit self, other: Furthest) {
+  if other.nearest.distance > @nearest.distance { self = other }
+}
