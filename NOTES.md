@@ -31,7 +31,7 @@ None.
 - An overlay's turn is the average of the middle tenth, by length along the query, of the angles between corresponding edges. Each angle is taken within half a revolution of the match's rotation, and one that's just half a revolution away counts as the greater. The turn is reported from -pi to pi.
 - A gap is the furthest that any point of either boundary is from the other, in the candidate's units. Ties for the furthest point may go either way. A gap that only rounding explains, at about 1e-13 of the overlay's size, is reported as 0.
 - A scale or a gap that's too large for an F64 is infinite. A point that's carried or pinned near an F64's largest values may overflow, and such a pin gives an infinite gap.
-- The arcs that are out of tolerance are every stretch that's further than it from the other boundary, in order of their starts. An arc runs on through corners and the first vertex, and may be the whole boundary.
+- The arcs that are out of tolerance are every stretch that's further than it from the other boundary, in order of their starts. An arc runs on through corners and the first vertex, and may be the whole boundary. A stretch that's over the tolerance only by rounding isn't listed, so a tolerance that equals the gap gives no arcs. At a tolerance of 0, an arc ends wherever the boundaries cross.
 - A ranking's limits on scale, distance and gap apply before its count. Each goes by the figure that the reported match gives, and an equal figure passes. The gap is the one at true size, with the centres together.
 - Limits and tolerances are finite and 0 or more, the least scale is no more than the greatest, and pins are finite. Anything else panics.
 - The slow cases that README.md lists under Speed are acceptable.

@@ -25,6 +25,8 @@ pub type Overlay = overlay.Overlay
 pub type Pin = overlay.Pin
 pub type Gap = overlay.Gap
 pub type Side = overlay.Side
+pub type OutOfTolerance = overlay.OutOfTolerance
+pub type Limit = overlay.Limit
 
 // The share of the perimeter that each point is averaged over before outlines are compared. Notches
 // and bumps fade if the way around them is well under that. 0 is no smoothing, and 0.05 is a good

@@ -1,4 +1,4 @@
-// Cuts a boundary into arcs.
+// Cuts a boundary into arcs, and joins its pieces into them.
 
 import ./ticks { Partition, Route, Ticks, from_share, lap, to_share }
 
@@ -70,3 +70,28 @@ fn leg(route: Route, from: Ticks, to: Ticks) -> Arc {
 spec fn ticks_before(route: Route, tick: Ticks) -> Int {
   route.distance_to(if route.is_backward { tick + 1 } else { tick })
 }
+
+// The ticks of a boundary from `start` up to `end`.
+pub data TickRange { start: Ticks, end: Ticks }
+
+// Joins pieces that touch, even across the first vertex. They're in order, and don't overlap.
+pub fn join(pieces: [TickRange]) -> List<Arc> {
+  var joined = List<Arc>()
+  for piece in pieces {
+    if piece.start == piece.end { continue }
+    if joined.last() is some(last) and last.end_tick() == piece.start {
+      joined[joined.size - 1].tick_count += piece.end - piece.start
+    } else {
+      joined.push(Arc { first_tick: piece.start, tick_count: piece.end - piece.start })
+    }
+  }
+
+  if joined.size >= 2 and joined[0].first_tick == 0 and joined[joined.size - 1].end_tick() == lap {
+    first = joined.remove(0)
+    joined[joined.size - 1].tick_count += first.tick_count
+  }
+
+  joined
+}
+
+fn Arc.end_tick(self) -> Int { @first_tick + @tick_count }

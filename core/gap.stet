@@ -1,10 +1,14 @@
 // Measures how far one boundary strays from another.
 
+import ./arcs { Arc, TickRange }
 import ./chain { Chain, Nearest, Spot }
 import ./segment { Span }
+import ./ticks { Partition }
 
 // A point of one chain, and the point of the other that's nearest to it.
 pub data Furthest { spot: Spot, nearest: Nearest }
+
+const whole_edge = Span { start: 0, end: 1 }
 
 // Each round at least halves every span, and an F64 can't halve an edge this often.
 const most_rounds = 64
@@ -17,7 +21,7 @@ pub fn furthest(own: Chain, other: Chain, slack: F64) -> Furthest {
 
   // The middle of a span that's further than the best is a new best, which cuts that span in two.
   for edge, segment in own.edges {
-    var spans: List<Span> = [Span { start: 0, end: 1 }]
+    var spans: List<Span> = [whole_edge]
     for round in 0..=most_rounds {
       other.keep_far(segment, best.nearest.distance + slack, edit spans)
       if spans.is_empty() { break }
@@ -37,4 +41,22 @@ fn probe(own: Chain, spot: Spot, other: Chain) -> Furthest {
 
 fn Furthest.keep_further(edit self, other: Furthest) {
   if other.nearest.distance > @nearest.distance { self = other }
+}
+
+// Returns the stretches of `own` that are further than `reach` from the other chain. Each of its
+// edges takes one of the parts of a lap.
+pub fn arcs_beyond(own: Chain, parts: Partition, other: Chain, reach: F64) -> List<Arc> {
+  var pieces = List<TickRange>()
+  for edge, segment in own.edges {
+    var spans: List<Span> = [whole_edge]
+    other.keep_far(segment, reach, edit spans)
+    for span in spans {
+      pieces.push(TickRange {
+        start: parts.tick_in(edge, span.start),
+        end: parts.tick_in(edge, span.end),
+      })
+    }
+  }
+
+  arcs.join(pieces)
 }

@@ -2,9 +2,10 @@
 
 import math { pi }
 import vectors { Vec2 }
+import ./arcs { Arc }
 import ./chain { Chain, Spot }
 import ./drawing { Drawing, Scale, times_power_of_two }
-import ./gap { furthest }
+import ./gap { arcs_beyond, furthest }
 import ./grid
 import ./profile { Profile }
 import ./ticks { Partition, lap, to_share }
@@ -12,11 +13,17 @@ import ./ticks { Partition, lap, to_share }
 // A point of the query's drawing, and the point of the candidate's that it's laid on.
 pub data Pin { query: Vec2<F64>, candidate: Vec2<F64> }
 
+// A tolerance, or a limit on a search.
+pub type Limit = F64 where 0.0 <= it < F64.infinity()
+
 pub type Side = query | candidate
 
 // The furthest that any point of either boundary is from the other, in the candidate's units. One
 // of the positions is that point, and the other is the point nearest to it.
 pub data Gap { distance: F64, query_position: F64, candidate_position: F64, furthest_on: Side }
+
+// The stretches of each outline that are too far from the other, in order of their starts.
+pub data OutOfTolerance { query: List<Arc>, candidate: List<Arc> }
 
 // The query is mirrored if its match is, and is then turned, resized and moved.
 pub type Overlay {
@@ -134,6 +141,18 @@ pub fn Overlay.gap(self) -> Gap {
     query_position: position_of(on_query, @query.drawing.edges),
     candidate_position: position_of(on_candidate, @candidate.edges),
     furthest_on,
+  }
+}
+
+// Returns every stretch that's further than the tolerance from the other boundary. The tolerance is
+// in the candidate's units.
+pub fn Overlay.out_of_tolerance(self, tolerance: Limit) -> OutOfTolerance {
+  // The gap may be short by twice the slack, and as a tolerance it should leave nothing out.
+  scene = @scene()
+  reach = tolerance.ldexp(-scene.unit_exponent) + 3.0 * scene.slack
+  OutOfTolerance {
+    query: arcs_beyond(scene.query, @query.drawing.edges, scene.candidate, reach),
+    candidate: arcs_beyond(scene.candidate, @candidate.edges, scene.query, reach),
   }
 }
 

@@ -2,7 +2,7 @@
 // The package only says how they're laid.
 
 import math { tau }
-import outlines { Match, Outline, Overlay, Pin, Point, Smoothing, compare }
+import outlines { Arc, Match, Outline, Overlay, Pin, Point, Smoothing, compare }
 import random { Rng }
 import ./shapes
 
@@ -152,6 +152,60 @@ pub fn Laid.has_true_gap(self, accuracy: F64) -> Bool {
 fn all_stays_near(shape: [Point], other: [Point], reach: F64) -> Bool {
   for i, vertex in shape {
     if not stays_near(vertex, shape[(i + 1) % shape.size], other, reach) { return false }
+  }
+
+  true
+}
+
+// Returns the points from one position to a later one, with the vertices between them.
+fn line_along(shape: [Point], start: F64, end: F64) -> List<Point> {
+  marks = positions(shape)
+  inside = (marks + marks.map(mark => mark + 1.0)).filter(mark => start < mark < end)
+  ([start] + inside + [end]).map(position => point_at(shape, position))
+}
+
+// Returns the least distance from any point of a line to the shape.
+fn clearance(from: Point, to: Point, shape: [Point]) -> F64 {
+  var least = min(distance_to(from, shape), distance_to(to, shape))
+  for i, vertex in shape {
+    next = shape[(i + 1) % shape.size]
+    (before, after) = ((to - from).cross(vertex - from), (to - from).cross(next - from))
+    nearest = if before * after < 0.0 {
+      vertex.mix(next, before / (before - after))
+    } else {
+      vertex
+    }
+
+    least = min(least, min(distance_to_edge(vertex, from, to), distance_to_edge(nearest, from, to)))
+  }
+
+  least
+}
+
+// Whether the arcs are in order and apart, all of each is further than the tolerance from the other
+// shape, and all that's between them is within it.
+pub fn are_just_the_far_parts(
+  arcs: [Arc],
+  shape: [Point],
+  other: [Point],
+  tolerance: F64,
+  within: F64,
+) -> Bool {
+  if arcs.is_empty() { return all_stays_near(shape, other, tolerance + within) }
+
+  for i, arc in arcs {
+    far = line_along(shape, arc.start(), arc.end())
+    for k in 1..far.size {
+      if clearance(far[k - 1], far[k], other) < tolerance - within { return false }
+    }
+
+    if arc.length() == 1.0 { return arcs.size == 1 }
+    next = if i + 1 < arcs.size { arcs[i + 1].start() } else { arcs[0].start() + 1.0 }
+    if not (0.0 <= arc.start() < arc.end() < next and arc.start() < 1.0) { return false }
+    near = line_along(shape, arc.end(), next)
+    for k in 1..near.size {
+      if not stays_near(near[k - 1], near[k], other, tolerance + within) { return false }
+    }
   }
 
   true

@@ -1,6 +1,6 @@
 // Vertices that nobody chose with care.
 
-import outlines { Outline, Point, Smoothing, compare }
+import outlines { Outline, Overlay, Pin, Point, Smoothing, compare }
 import random
 import ./model
 import ./shapes
@@ -42,12 +42,28 @@ fn expect_refused_or_comparable(shape: [Point]) {
   widths: List<Smoothing> = [0.0, 6e-8, 0.1, 0.5]
   for smoothing in widths {
     expect compare(outline, outline, smoothing: smoothing).distance == 0.0
+    expect compare(outline, outline, smoothing: smoothing).overlay().gap().distance == 0.0
 
     found = compare(outline, Outline(shapes.bracket()), true, smoothing)
     expect found.distance.is_finite() and found.rotation.is_finite() and 0.0 <= found.shift() < 1.0
     for pair in found.arcs {
       expect outline.points_along(pair.query).all(point => point.is_finite())
     }
+
+    for pin in [none, Pin { query: shape[0], candidate: shape[1] }] {
+      for resize in [false, true] { expect_measurable(found.overlay(resize, pin)) }
+    }
+  }
+}
+
+fn expect_measurable(laid: Overlay) {
+  gap = laid.gap()
+  expect laid.turn.is_finite() and gap.distance >= 0.0
+  expect 0.0 <= gap.query_position < 1.0 and 0.0 <= gap.candidate_position < 1.0
+  for tolerance in [0.0, 1.0, F64.max_value()] {
+    out = laid.out_of_tolerance(tolerance)
+    if gap.distance <= tolerance { expect out.query.is_empty() and out.candidate.is_empty() }
+    if gap.distance == F64.infinity() { expect out.query.size + out.candidate.size > 0 }
   }
 }
 
