@@ -9,6 +9,7 @@ pub module
 import vectors { Vec2 }
 import ./core/arcs
 import ./core/boundary { Boundary }
+import ./core/limits { Limits }
 import ./core/matching
 import ./core/overlay
 import ./core/query { Query }
@@ -132,14 +133,26 @@ pub fn Catalog.remove(edit self, id: Id) -> Bool {
 // Returns the `limit` outlines that are closest to the query, or all of them if there are fewer.
 // The closest is first, and equal distances are in the order that their ids were added. Each
 // match is the one that `compare` gives.
+//
+// Only the matches that are within the given scales, distance and gap count, and a figure that's
+// equal to one of those passes. The gap is the one at true size, with the centers together.
 pub fn Catalog.rank(
   self,
   query: Outline,
   limit: Size,
   try_mirror: Bool = false,
   mirror_margin: MirrorMargin = default_mirror_margin,
+  min_scale: Limit? = none,
+  max_scale: Limit? = none,
+  max_distance: Limit? = none,
+  max_gap: Limit? = none,
 ) -> List<Ranked<Id>> {
-  claim result.size == min(limit, @size())
+  require if min_scale is some(least) and max_scale is some(greatest) { least <= greatest }
+
+  spec asked = Limits { min_scale, max_scale, max_distance, max_gap }
+  claim result.size <= limit
+  claim if asked.are_absent() { result.size == min(limit, @size()) }
+  claim every ranked in result { asked.hold_for(ranked.comparison) }
   claim every ranked in result { try_mirror or not ranked.comparison.is_mirrored }
   claim every j in 0..result.size {
     every i in 0..j {
@@ -155,25 +168,31 @@ pub fn Catalog.rank(
       and identical(ranked.comparison, matching.best_match(wanted, entry.profile))
   }
 
-  // Nothing closer is left out, as long as its floor is no more than its distance.
+  // Nothing within the limits is left out while there's room, or for something further, as long as
+  // its floor is no more than its distance.
   claim every id, entry in @entries {
-    distance = matching.best_match(wanted, entry.profile).distance
-    if entry.floor_from(wanted.direct.value) <= distance
+    found = matching.best_match(wanted, entry.profile)
+    if asked.hold_for(found)
+        and entry.floor_from(wanted.direct.value) <= found.distance
         and not result.any(ranked => ranked.id == id) {
-      every ranked in result { ranked.comparison.distance <= distance }
+      result.size == limit
+        and every ranked in result { ranked.comparison.distance <= found.distance }
     }
   }
 
   sought = Query.new(profile_of(query.boundary, @smoothing), try_mirror, mirror_margin)
-  hits = ranking.closest(sought, @entries, limit)
+  hits =
+    ranking.closest(sought, @entries, limit, Limits { min_scale, max_scale, max_distance, max_gap })
   listed =
     hits.map(hit => Ranked<Id> { id: @entries.key_at(hit.index), comparison: hit.comparison })
   prove every index in 0..@entries.size {
     entry = @entries.value_at(index)
-    distance = matching.best_match(wanted, entry.profile).distance
-    if entry.floor_from(wanted.direct.value) <= distance
+    found = matching.best_match(wanted, entry.profile)
+    if asked.hold_for(found)
+        and entry.floor_from(wanted.direct.value) <= found.distance
         and not listed.any(ranked => ranked.id == @entries.key_at(index)) {
-      every ranked in listed { ranked.comparison.distance <= distance }
+      listed.size == limit
+        and every ranked in listed { ranked.comparison.distance <= found.distance }
     }
   }
 

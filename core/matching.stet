@@ -70,6 +70,7 @@ internal spec fn Match.reports(self, best: Fit, query: Profile, candidate: Profi
 pub fn best_match(query: Query, candidate: Profile) -> Match {
   claim Profile.mirrored never called
   claim query.tries_mirror() or not result.is_mirrored
+  claim identical(result.scale, query.direct.drawing.scale_to(candidate.drawing).value())
 
   // The label says which of the two was fitted, and that's the mirror image just if it's closer
   // by more than the margin, and by more than rounding.

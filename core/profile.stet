@@ -56,7 +56,7 @@ pub fn Profile.counterclockwise(take self, lap_turn: F64) -> Profile {
 // and the route clockwise, so it's taken backward, which turns each heading by pi again.
 pub fn Profile.mirrored(self) -> Profile {
   claim result.route == Route { ..@route, is_backward: not @route.is_backward }
-  claim result.headings.size == @headings.size
+  claim result.headings.size == @headings.size and identical(result.drawing, @drawing)
   claim if @is_unsmoothed() { result.is_unsmoothed() }
   claim every step, angle in @headings {
     opposite = @headings.size - 1 - step

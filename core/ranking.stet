@@ -1,5 +1,6 @@
 // Finds the profiles that are closest to a query.
 
+import ./limits { Limits }
 import ./matching { best_match }
 import ./profile { Profile }
 import ./query { Query }
@@ -18,8 +19,15 @@ pub fn Candidate.floor_from(self, query: Profile) -> F64 {
   Spectrum.of(query).distance_floor(@spectrum)
 }
 
-pub fn closest<Id: Key>(query: Query, candidates: Map<Id, Candidate>, limit: Size) -> List<Hit> {
-  claim result.size == min(limit, candidates.size)
+pub fn closest<Id: Key>(
+  query: Query,
+  candidates: Map<Id, Candidate>,
+  limit: Size,
+  limits: Limits,
+) -> List<Hit> {
+  claim result.size <= limit
+  claim if limits.are_absent() { result.size == min(limit, candidates.size) }
+  claim every hit in result { limits.hold_for(hit.comparison) }
   claim every hit in result { query.tries_mirror() or not hit.comparison.is_mirrored }
   claim every j in 0..result.size {
     every i in 0..j { result[i].order() < result[j].order() }
@@ -31,12 +39,13 @@ pub fn closest<Id: Key>(query: Query, candidates: Map<Id, Candidate>, limit: Siz
       and identical(hit.comparison, best_match(query, candidates.value_at(hit.index).profile))
   }
 
-  // A candidate that's left out ranks behind all the rest, unless its floor was wrong.
+  // A candidate that's within the limits and is left out ranks behind all the rest, unless its
+  // floor was wrong.
   claim every index in 0..candidates.size {
     candidate = candidates.value_at(index)
-    distance = best_match(query, candidate.profile).distance
-    if candidate.floor_from(query.direct.value) <= distance {
-      is_placed(result, limit, distance, index)
+    found = best_match(query, candidate.profile)
+    if limits.hold_for(found) and candidate.floor_from(query.direct.value) <= found.distance {
+      is_placed(result, limit, found.distance, index)
     }
   }
 
@@ -45,7 +54,9 @@ pub fn closest<Id: Key>(query: Query, candidates: Map<Id, Candidate>, limit: Siz
   var best = Heap<Hit>()
   floors = floors_from_lowest(query.direct.value, candidates)
   for rank, (floor, index) in floors {
-    invariant best.size == min(rank, limit) and is_heap(best.items(), is_further)
+    invariant best.size <= limit and is_heap(best.items(), is_further)
+    invariant if limits.are_absent() { best.size == min(rank, limit) }
+    invariant every hit in best.items() { limits.hold_for(hit.comparison) }
     invariant best.items().all_distinct(hit => hit.index)
     invariant every hit in best.items() {
       any k in 0..rank { floors[k].1 == hit.index }
@@ -57,14 +68,11 @@ pub fn closest<Id: Key>(query: Query, candidates: Map<Id, Candidate>, limit: Siz
     }
 
     invariant every k in 0..rank {
-      is_placed(
-        best.items(),
-        limit,
-        best_match(query, candidates.value_at(floors[k].1).profile).distance,
-        floors[k].1,
-      )
+      found = best_match(query, candidates.value_at(floors[k].1).profile)
+      if limits.hold_for(found) { is_placed(best.items(), limit, found.distance, floors[k].1) }
     }
 
+    if not limits.admit_distance(floor) { break }
     if best.size == limit and best.peek() is some(last) and floor > last.comparison.distance {
       prove is_strict_weak_order(best.items(), is_further)
 
@@ -74,15 +82,20 @@ pub fn closest<Id: Key>(query: Query, candidates: Map<Id, Candidate>, limit: Siz
       break
     }
 
-    comparison = best_match(query, candidates.value_at(index).profile)
-    offer(edit best, Hit { index, comparison }, limit)
+    candidate = candidates.value_at(index).profile
+    if not limits.admit_scale(query.direct.drawing.scale_to(candidate.drawing).value()) { continue }
+
+    comparison = best_match(query, candidate)
+    if limits.admit(comparison) { offer(edit best, Hit { index, comparison }, limit) }
   }
 
   var hits = best.into_list()
   spec unsorted = hits
   prove every k in 0..floors.size {
-    distance = best_match(query, candidates.value_at(floors[k].1).profile).distance
-    if floors[k].0 <= distance { is_placed(unsorted, limit, distance, floors[k].1) }
+    found = best_match(query, candidates.value_at(floors[k].1).profile)
+    if limits.hold_for(found) and floors[k].0 <= found.distance {
+      is_placed(unsorted, limit, found.distance, floors[k].1)
+    }
   }
 
   hits.sort_by(hit => hit.order())
