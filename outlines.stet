@@ -169,11 +169,11 @@ pub fn Catalog.rank(
   }
 
   // Nothing within the limits is left out while there's room, or for something further, as long as
-  // its floor is no more than its distance.
+  // its floors are no more than its distance and its gap.
   claim every id, entry in @entries {
     found = matching.best_match(wanted, entry.profile)
     if asked.hold_for(found)
-        and entry.floor_from(wanted.direct.value) <= found.distance
+        and entry.has_true_floors(wanted.direct.value, found, asked)
         and not result.any(ranked => ranked.id == id) {
       result.size == limit
         and every ranked in result { ranked.comparison.distance <= found.distance }
@@ -189,7 +189,7 @@ pub fn Catalog.rank(
     entry = @entries.value_at(index)
     found = matching.best_match(wanted, entry.profile)
     if asked.hold_for(found)
-        and entry.floor_from(wanted.direct.value) <= found.distance
+        and entry.has_true_floors(wanted.direct.value, found, asked)
         and not listed.any(ranked => ranked.id == @entries.key_at(index)) {
       listed.size == limit
         and every ranked in listed { ranked.comparison.distance <= found.distance }

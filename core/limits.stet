@@ -21,8 +21,7 @@ pub fn Limits.admit(self, found: Match) -> Bool {
   claim result == @hold_for(found)
 
   if not (@admit_scale(found.scale) and @admit_distance(found.distance)) { return false }
-  greatest = @max_gap else return true
-  found.overlay().gap().distance <= greatest
+  @max_gap is none or @admit_gap(found.overlay().gap().distance)
 }
 
 pub fn Limits.admit_scale(self, scale: F64) -> Bool {
@@ -34,4 +33,9 @@ pub fn Limits.admit_scale(self, scale: F64) -> Bool {
 pub fn Limits.admit_distance(self, distance: F64) -> Bool {
   greatest = @max_distance else return true
   distance <= greatest
+}
+
+pub fn Limits.admit_gap(self, gap: F64) -> Bool {
+  greatest = @max_gap else return true
+  gap <= greatest
 }

@@ -1,22 +1,42 @@
 // Finds the profiles that are closest to a query.
 
+import ./drawing { Drawing }
 import ./limits { Limits }
-import ./matching { best_match }
+import ./matching { Match, best_match }
 import ./profile { Profile }
 import ./query { Query }
+import ./radii { Radii }
 import ./shortlist { Hit, is_further, is_placed, offer }
 import ./spectrum { Spectrum }
 
-pub type Candidate { pub readonly profile: Profile, spectrum: Spectrum }
+pub type Candidate { pub readonly profile: Profile, spectrum: Spectrum, radii: Radii }
   claim identical(@spectrum, Spectrum.of(@profile))
+    and identical(@radii, Radii.of(@profile.drawing))
 
 pub fn Candidate.new(take outline: Profile) -> Candidate {
-  Candidate { spectrum: Spectrum.of(outline), profile: outline }
+  Candidate { spectrum: Spectrum.of(outline), radii: Radii.of(outline.drawing), profile: outline }
 }
 
 // The least that its distance from the query could be. That it's no more than that is only tested.
 pub fn Candidate.floor_from(self, query: Profile) -> F64 {
   Spectrum.of(query).distance_floor(@spectrum)
+}
+
+// The same for its gap, at true size with the centers together.
+pub fn Candidate.gap_floor_from(self, query: Profile) -> F64 {
+  Radii.of(query.drawing).gap_floor(@radii)
+}
+
+// Whether the floors that a search relies on are no more than this match's figures.
+pub spec fn Candidate.has_true_floors(self, query: Profile, found: Match, limits: Limits) -> Bool {
+  @floor_from(query) <= found.distance
+    and (limits.max_gap is none or @gap_floor_from(query) <= found.overlay().gap().distance)
+}
+
+// Whether the candidate could be within the limits on scale and gap. This takes no comparison.
+fn Candidate.may_fit(self, query: Drawing, query_radii: Radii, limits: Limits) -> Bool {
+  limits.admit_scale(query.scale_to(@profile.drawing).value())
+    and limits.admit_gap(query_radii.gap_floor(@radii))
 }
 
 pub fn closest<Id: Key>(
@@ -39,12 +59,12 @@ pub fn closest<Id: Key>(
       and identical(hit.comparison, best_match(query, candidates.value_at(hit.index).profile))
   }
 
-  // A candidate that's within the limits and is left out ranks behind all the rest, unless its
-  // floor was wrong.
+  // A candidate that's within the limits and is left out ranks behind all the rest, unless one of
+  // its floors was wrong.
   claim every index in 0..candidates.size {
     candidate = candidates.value_at(index)
     found = best_match(query, candidate.profile)
-    if limits.hold_for(found) and candidate.floor_from(query.direct.value) <= found.distance {
+    if limits.hold_for(found) and candidate.has_true_floors(query.direct.value, found, limits) {
       is_placed(result, limit, found.distance, index)
     }
   }
@@ -52,6 +72,7 @@ pub fn closest<Id: Key>(
   if limit == 0 { return [] }
 
   var best = Heap<Hit>()
+  radii = Radii.of(query.direct.drawing)
   floors = floors_from_lowest(query.direct.value, candidates)
   for rank, (floor, index) in floors {
     invariant best.size <= limit and is_heap(best.items(), is_further)
@@ -68,8 +89,11 @@ pub fn closest<Id: Key>(
     }
 
     invariant every k in 0..rank {
-      found = best_match(query, candidates.value_at(floors[k].1).profile)
-      if limits.hold_for(found) { is_placed(best.items(), limit, found.distance, floors[k].1) }
+      candidate = candidates.value_at(floors[k].1)
+      found = best_match(query, candidate.profile)
+      if limits.hold_for(found) and candidate.has_true_floors(query.direct.value, found, limits) {
+        is_placed(best.items(), limit, found.distance, floors[k].1)
+      }
     }
 
     if not limits.admit_distance(floor) { break }
@@ -82,18 +106,19 @@ pub fn closest<Id: Key>(
       break
     }
 
-    candidate = candidates.value_at(index).profile
-    if not limits.admit_scale(query.direct.drawing.scale_to(candidate.drawing).value()) { continue }
+    candidate = candidates.value_at(index)
+    if not candidate.may_fit(query.direct.drawing, radii, limits) { continue }
 
-    comparison = best_match(query, candidate)
+    comparison = best_match(query, candidate.profile)
     if limits.admit(comparison) { offer(edit best, Hit { index, comparison }, limit) }
   }
 
   var hits = best.into_list()
   spec unsorted = hits
   prove every k in 0..floors.size {
-    found = best_match(query, candidates.value_at(floors[k].1).profile)
-    if limits.hold_for(found) and floors[k].0 <= found.distance {
+    candidate = candidates.value_at(floors[k].1)
+    found = best_match(query, candidate.profile)
+    if limits.hold_for(found) and candidate.has_true_floors(query.direct.value, found, limits) {
       is_placed(unsorted, limit, found.distance, floors[k].1)
     }
   }
