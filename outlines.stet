@@ -171,9 +171,8 @@ pub fn Catalog.rank(
   // Nothing within the limits is left out while there's room, or for something further, as long as
   // its floors are no more than its distance and its gap.
   claim every id, entry in @entries {
-    found = matching.best_match(wanted, entry.profile)
-    if asked.hold_for(found)
-        and entry.has_true_floors(wanted.direct.value, found, asked)
+    if matching.best_match(wanted, entry.profile) returns found
+        and entry.qualifies(wanted, asked, found)
         and not result.any(ranked => ranked.id == id) {
       result.size == limit
         and every ranked in result { ranked.comparison.distance <= found.distance }
@@ -185,11 +184,18 @@ pub fn Catalog.rank(
     ranking.closest(sought, @entries, limit, Limits { min_scale, max_scale, max_distance, max_gap })
   listed =
     hits.map(hit => Ranked<Id> { id: @entries.key_at(hit.index), comparison: hit.comparison })
+  prove listed.size == hits.size
+    and every i, hit in hits { listed[i].id == @entries.key_at(hit.index) }
+  prove every index in 0..@entries.size {
+    if not listed.any(ranked => ranked.id == @entries.key_at(index)) {
+      every hit in hits { hit.index != index }
+    }
+  }
+
   prove every index in 0..@entries.size {
     entry = @entries.value_at(index)
-    found = matching.best_match(wanted, entry.profile)
-    if asked.hold_for(found)
-        and entry.has_true_floors(wanted.direct.value, found, asked)
+    if matching.best_match(wanted, entry.profile) returns found
+        and entry.qualifies(wanted, asked, found)
         and not listed.any(ranked => ranked.id == @entries.key_at(index)) {
       listed.size == limit
         and every ranked in listed { ranked.comparison.distance <= found.distance }

@@ -1,7 +1,7 @@
 // Rules about several calls. Each function makes them as a caller would, and returns whether its
 // rule held.
 
-import ./outlines { Catalog, MirrorMargin, Outline, Smoothing, compare }
+import ./outlines { Catalog, Limit, MirrorMargin, Outline, Smoothing, compare }
 
 // A match without the label owes nothing to the mirror image, or to the margin.
 pub fn unlabeled_match_is_direct(
@@ -51,6 +51,35 @@ pub fn ranking_agrees_with_compare(
   ranking = catalog.rank(query, limit, try_mirror, margin)
   alone = compare(query, outline, try_mirror, smoothing, margin)
   proof_only(every ranked in ranking { ranked.id != id or identical(ranked.comparison, alone) })
+}
+
+// A buyer is never shown a part that `compare` would put outside the limits of the search.
+pub fn ranked_part_is_within_limits(
+  smoothing: Smoothing,
+  earlier: [(Int, Outline)],
+  id: Int,
+  outline: Outline,
+  query: Outline,
+  limit: Size,
+  try_mirror: Bool,
+  margin: MirrorMargin,
+  min_scale: Limit,
+  max_scale: Limit,
+  max_distance: Limit,
+  max_gap: Limit,
+) -> Bool {
+  claim result
+
+  var catalog = Catalog<Int>.new(smoothing)
+  for (other, its_outline) in earlier { catalog.put(other, its_outline) }
+  catalog.put(id, outline)
+  ranking =
+    catalog.rank(query, limit, try_mirror, margin, min_scale, max_scale, max_distance, max_gap)
+  alone = compare(query, outline, try_mirror, smoothing, margin)
+  is_within = min_scale <= alone.scale <= max_scale
+    and alone.distance <= max_distance
+    and alone.overlay().gap().distance <= max_gap
+  is_within or ranking.all(ranked => ranked.id != id)
 }
 
 pub fn removed_id_is_not_ranked(

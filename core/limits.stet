@@ -30,7 +30,7 @@ pub fn Limits.admit_scale(self, scale: F64) -> Bool {
   scale <= greatest
 }
 
-pub fn Limits.admit_distance(self, distance: F64) -> Bool {
+fn Limits.admit_distance(self, distance: F64) -> Bool {
   greatest = @max_distance else return true
   distance <= greatest
 }

@@ -1,6 +1,5 @@
 // Finds the profiles that are closest to a query.
 
-import ./drawing { Drawing }
 import ./limits { Limits }
 import ./matching { Match, best_match }
 import ./profile { Profile }
@@ -27,16 +26,34 @@ pub fn Candidate.gap_floor_from(self, query: Profile) -> F64 {
   Radii.of(query.drawing).gap_floor(@radii)
 }
 
-// Whether the floors that a search relies on are no more than this match's figures.
-pub spec fn Candidate.has_true_floors(self, query: Profile, found: Match, limits: Limits) -> Bool {
-  @floor_from(query) <= found.distance
-    and (limits.max_gap is none or @gap_floor_from(query) <= found.overlay().gap().distance)
+// Whether its match is within the limits, and the floors that a search relies on are no more than
+// that match's figures.
+pub spec fn Candidate.qualifies(self, query: Query, limits: Limits, found: Match) -> Bool {
+  opaque
+  limits.hold_for(found)
+    and @floor_from(query.direct.value) <= found.distance
+    and (limits.max_gap is none
+      or @gap_floor_from(query.direct.value) <= found.overlay().gap().distance)
 }
 
-// Whether the candidate could be within the limits on scale and gap. This takes no comparison.
-fn Candidate.may_fit(self, query: Drawing, query_radii: Radii, limits: Limits) -> Bool {
-  limits.admit_scale(query.scale_to(@profile.drawing).value())
-    and limits.admit_gap(query_radii.gap_floor(@radii))
+// Returns its match if that's within the limits. Its size alone often says that it won't be.
+fn Candidate.match_within(self, query: Query, query_radii: Radii, limits: Limits) -> Match? {
+  proved require identical(query_radii, Radii.of(query.direct.drawing))
+  claim if result is some(found) {
+    (best_match(query, @profile) returns _)
+      and identical(found, best_match(query, @profile))
+      and limits.hold_for(found)
+  }
+
+  claim if limits.are_absent() { result is not none }
+  claim if best_match(query, @profile) returns found and @qualifies(query, limits, found) {
+    result is not none
+  }
+
+  if not limits.admit_scale(query.direct.drawing.scale_to(@profile.drawing).value()) { return none }
+  if not limits.admit_gap(query_radii.gap_floor(@radii)) { return none }
+  found = best_match(query, @profile)
+  if limits.admit(found) { found } else { none }
 }
 
 pub fn closest<Id: Key>(
@@ -63,8 +80,8 @@ pub fn closest<Id: Key>(
   // its floors was wrong.
   claim every index in 0..candidates.size {
     candidate = candidates.value_at(index)
-    found = best_match(query, candidate.profile)
-    if limits.hold_for(found) and candidate.has_true_floors(query.direct.value, found, limits) {
+    if best_match(query, candidate.profile) returns found
+        and candidate.qualifies(query, limits, found) {
       is_placed(result, limit, found.distance, index)
     }
   }
@@ -78,6 +95,7 @@ pub fn closest<Id: Key>(
     invariant best.size <= limit and is_heap(best.items(), is_further)
     invariant if limits.are_absent() { best.size == min(rank, limit) }
     invariant every hit in best.items() { limits.hold_for(hit.comparison) }
+    invariant every hit in best.items() { query.tries_mirror() or not hit.comparison.is_mirrored }
     invariant best.items().all_distinct(hit => hit.index)
     invariant every hit in best.items() {
       any k in 0..rank { floors[k].1 == hit.index }
@@ -90,13 +108,13 @@ pub fn closest<Id: Key>(
 
     invariant every k in 0..rank {
       candidate = candidates.value_at(floors[k].1)
-      found = best_match(query, candidate.profile)
-      if limits.hold_for(found) and candidate.has_true_floors(query.direct.value, found, limits) {
+      if best_match(query, candidate.profile) returns found
+          and candidate.qualifies(query, limits, found) {
         is_placed(best.items(), limit, found.distance, floors[k].1)
       }
     }
 
-    if not limits.admit_distance(floor) { break }
+    if limits.max_distance is some(greatest) and floor > greatest { break }
     if best.size == limit and best.peek() is some(last) and floor > last.comparison.distance {
       prove is_strict_weak_order(best.items(), is_further)
 
@@ -106,28 +124,44 @@ pub fn closest<Id: Key>(
       break
     }
 
-    candidate = candidates.value_at(index)
-    if not candidate.may_fit(query.direct.drawing, radii, limits) { continue }
-
-    comparison = best_match(query, candidate.profile)
-    if limits.admit(comparison) { offer(edit best, Hit { index, comparison }, limit) }
+    comparison = candidates.value_at(index).match_within(query, radii, limits) else continue
+    offer(edit best, Hit { index, comparison }, limit)
   }
 
   var hits = best.into_list()
   spec unsorted = hits
   prove every k in 0..floors.size {
     candidate = candidates.value_at(floors[k].1)
-    found = best_match(query, candidate.profile)
-    if limits.hold_for(found) and candidate.has_true_floors(query.direct.value, found, limits) {
+    if best_match(query, candidate.profile) returns found
+        and candidate.qualifies(query, limits, found) {
       is_placed(unsorted, limit, found.distance, floors[k].1)
     }
   }
 
+  prove every hit in unsorted { hit.comparison.distance >= 0.0 }
   hits.sort_by(hit => hit.order())
+  prove hits.all_distinct(hit => hit.index)
+  prove every j in 0..hits.size {
+    every i in 0..j {
+      hits[i].index != hits[j].index and not (hits[j].order() < hits[i].order())
+    }
+  }
+
   prove every distance: F64 {
     every index: Size {
       if is_placed(unsorted, limit, distance, index) { is_placed(hits, limit, distance, index) }
     }
+  }
+
+  prove every index in 0..candidates.size {
+    candidate = candidates.value_at(index)
+    if best_match(query, candidate.profile) returns found
+        and candidate.qualifies(query, limits, found) {
+      is_placed(hits, limit, found.distance, index)
+    }
+  } by {
+    spec k = floors.find_where(entry => entry.1 == index) else 0
+    prove k < floors.size and floors[k].1 == index
   }
 
   hits
