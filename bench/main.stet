@@ -63,6 +63,30 @@ fn main() {
 
   time_catalog(edit rng, 0.0)
   time_catalog(edit rng, 0.05)
+  time_overlays(edit rng)
+}
+
+fn time_overlays(edit rng: Rng) {
+  for count in [100, 1000, 10_000] {
+    pairs = [
+      ("blobs", blob(edit rng, count), blob(edit rng, count)),
+      ("rough disks", rough_disk(edit rng, count), rough_disk(edit rng, count)),
+      ("circles", radial(count, _ => 100.0), radial(count, _ => 101.0)),
+      // All of the large circle is about as near to the small one as any other part of it.
+      ("a speck and a circle", radial(count, _ => 1e-9), radial(count, _ => 1.0)),
+      ("spiky stars", radial(count, _ => 0.2 + rng.float()), radial(count, _ => 0.2 + rng.float())),
+    ]
+
+    for (name, a, b) in pairs {
+      found = compare(a, b)
+      report("the overlay, gap and arcs of {name} of {count} vertices", () => {
+        laid = found.overlay()
+        gap = laid.gap().distance
+        _ = laid.out_of_tolerance(gap / 2.0)
+        gap
+      })
+    }
+  }
 }
 
 fn time_catalog(edit rng: Rng, smoothing: Smoothing) {
@@ -73,4 +97,17 @@ fn time_catalog(edit rng: Rng, smoothing: Smoothing) {
   report("the best 10 of 20,000 blobs, with smoothing {smoothing}", () => {
     catalog.rank(query, 10, try_mirror: true)[9].comparison.distance
   })
+
+  report("  within 1% of the scale", () => {
+    catalog.rank(query, 10, true, min_scale: 0.99, max_scale: 1.01)[9].comparison.distance
+  })
+
+  // The query is one of the stock, so that a gap which few others meet finds something.
+  catalog.put(0, query)
+  for gap in [0.01, 0.1, 0.3] {
+    report("  within a gap of {gap}", () => {
+      ranking = catalog.rank(query, 10, true, max_gap: gap)
+      ranking[ranking.size - 1].comparison.distance
+    })
+  }
 }
