@@ -1,5 +1,5 @@
 # outlines
-A Stet package that finds the polygons that resemble a given one, whatever their position, size, rotation or starting vertex, and shows where they differ. It describes each by its heading as a function of the distance around it, and finds the starting shift and the rotation that make two of those agree best.
+A Stet package that finds the polygons that resemble a given one, whatever their position, size, rotation or starting vertex, and shows where they differ. It describes each by its heading as a function of the distance around it, and finds the starting shift and the rotation that make two of those agree best. It can then lay one over the other at their real sizes, and measure how far apart they are.
 
 Add it to a program with `stet add DIR shapes/outlines`, where DIR is this folder.
 
@@ -29,6 +29,41 @@ plate: 0.32, mirrored: false
 ```
 demo/main.stet is a longer example, with smoothing. Build it with `stet build demo/main.stet -o tmp/demo`.
 
+## A buyer's search
+Is there a stocked part within a millimeter of this drawing, and where is it off?
+
+```stet
+import shapes/outlines { Catalog, Outline, Point }
+
+fn text(point: Point) -> Text { "({point.x.to_fixed(1)}, {point.y.to_fixed(1)})" }
+
+fn main() {
+  var stock = Map<Text, Outline>(), catalog = Catalog<Text>.new()
+  stock["B-100"] = Outline.from_pairs([(0, 0), (100, 0), (100, 20), (30, 20), (30, 60), (0, 60)])
+  stock["B-200"] = Outline.from_pairs([(0, 0), (200, 0), (200, 40), (60, 40), (60, 120), (0, 120)])
+  for id, outline in stock { catalog.put(id, outline) }
+
+  drawing = Outline.from_pairs([(0, 0), (0, 101), (20, 101), (20, 30), (60, 30), (60, 0)])
+  for ranked in catalog.rank(drawing, limit: 10, try_mirror: true, max_gap: 1.0) {
+    (part, laid) = (stock[ranked.id], ranked.comparison.overlay())
+    gap = laid.gap()
+    Console.print("{ranked.id} is within {gap.distance.to_fixed(2)} mm")
+    Console.print("  mirrored: {ranked.comparison.is_mirrored}, turn: {laid.turn.to_degrees()}")
+    Console.print("  a hole at (10, 90) falls at {text(laid.to_candidate(Point { x: 10, y: 90 }))}")
+    for arc in laid.out_of_tolerance(0.5).candidate {
+      Console.print("  over 0.5 mm off along {part.points_along(arc).map(text).join(" to ")}")
+    }
+  }
+}
+```
+```text
+B-100 is within 0.61 mm
+  mirrored: true, turn: -90
+  a hole at (10, 90) falls at (89.6, 10.1)
+  over 0.5 mm off along (100.0, 0.6) to (100.0, 19.6)
+```
+B-200 has as close a shape, but is twice the size. The gap is that of one placing, with the centers of area together, and **another placing may have a smaller gap.** Here, sliding the drawing would bring it down to 0.5. So a part that's left out by `max_gap` might still fit if it were laid another way.
+
 ## Calls
 | Call | What it does |
 |-|-|
@@ -36,6 +71,7 @@ demo/main.stet is a longer example, with smoothing. Build it with `stet build de
 | `compare(query, candidate, try_mirror: false, smoothing: 0.0, mirror_margin: 0.01)` | Returns the best `Match` of two outlines. |
 | `Catalog<Id>.new(smoothing: 0.0)`, `put`, `remove`, `size` | Keeps outlines under your own ids. |
 | `catalog.rank(query, limit, try_mirror: false, mirror_margin: 0.01)` | Returns the closest first, each with its `id`, and its Match as `comparison`. |
+| `catalog.rank(…, min_scale:, max_scale:, max_distance:, max_gap:)` | Ranks only the matches that are within any of those that you give, so it may return fewer, or none. Each goes by the reported match, and an equal figure passes. The gap is that of `overlay()`. |
 | `outline.position_of(vertex)`, `point_at(position)`, `points_along(arc)` | Relates positions and arcs to your vertices and coordinates. |
 
 A *position* is a share of an outline's perimeter, from 0 up to 1, measured from its first vertex in the order that you gave them. An `Arc` has a `start()`, an `end()` and a `length()` in the same terms, and `has(position)`.
@@ -48,6 +84,16 @@ A *position* is a share of an outline's perimeter, from 0 up to 1, measured from
 | `shift()`, `on_candidate(position)`, `on_query(position)` | Corresponding positions. The shift is where the query's first vertex falls on the candidate. |
 | `arcs` | Pairs of corresponding arcs that cover each boundary once, each with its `share` of the squared distance. |
 | `main_differences(portion: 0.8)` | The fewest of those that make up that portion, with the largest first. |
+| `overlay(resize: false, pin: none)` | Lays the query over the candidate: mirrored if the match is, and then turned, resized and moved. It's at true size unless it's resized by the scale. The centers of area go together, unless a `Pin { query, candidate }` gives a point of each drawing. |
+
+| An Overlay has | Meaning |
+|-|-|
+| `turn` | The radians that the query is turned by, from -pi to pi. |
+| `to_candidate(point)`, `to_query(point)` | Takes any point from one drawing to the other. |
+| `gap()` | Its `distance` is the furthest that any point of either boundary is from the other, in the candidate's units. Of its `query_position` and `candidate_position`, one is that point and the other is the nearest to it. `furthest_on` says which, as `:query` or `:candidate`. |
+| `out_of_tolerance(tolerance)` | The `query` and `candidate` arcs that are further than that from the other boundary, in order of their starts. An arc runs on through corners and the first vertex, and may be the whole boundary. |
+
+**Overlays.** They go by the outlines as drawn, even with smoothing, which only decides which places correspond. A match's rotation is a mean, so a notch leaves it askew. An overlay's turn averages only the middle tenth, by length, of the angles between corresponding edges, so edges that mostly agree come out parallel. A gap is right to a millionth of the longer perimeter, as laid, and usually to about 1e-12 of it. A gap that's as small as that may be reported as 0, and a stretch that's over a tolerance by so little isn't listed. If several fits tie, as they may for a symmetric part, their gaps can differ.
 
 **Rounding.** The distance is a square root, so rounding shows in it more than you might expect. Two copies of a shape are usually under 1e-5 apart. That grows if they're very jagged, or far from the origin for their size. Copies that were written to a few decimals are further apart. Rounding also decides whether a vertex that's on a slanted edge touches it, and so whether that outline is refused.
 
@@ -56,7 +102,7 @@ A *position* is a share of an outline's perimeter, from 0 up to 1, measured from
 **Smoothing.** Without it, even a small notch counts for a lot. Its sides point the wrong way, and its extra length puts distant corners out of step, so those can be among the main differences. `smoothing: 0.05` first averages each point over 5% of the perimeter, which fades any notch or bump whose way around is well under that. The most is 0.5. Positions and arcs still refer to your own outlines. The average is followed in steps of about 3 degrees, so smoothed distances are good to about 0.02, and corresponding positions to about 0.003 of the smoothed perimeter. A vertex that's added along an edge and written to a few decimals doesn't move those steps, so it usually counts for less with smoothing than without. It can move them, and the distance by up to that 0.02, if it's far enough off the edge to be a corner or is very near a shallow one. Now and then, so can a tiny fillet, or moving a finely drawn outline some 100,000 times its size from the origin.
 
 ## Speed
-A comparison takes time in proportion to the product of the two numbers of corners. A search skips the outlines that a quick bound rules out, so it's fastest with a small limit and a close match. These times are from bench/main.stet, on one core.
+A comparison takes time in proportion to the product of the two numbers of corners. A search skips the outlines that a quick bound rules out, so it's fastest with a small count and a close match. These times are from bench/main.stet, on one core.
 
 | Job | Plain | Smoothed |
 |-|-|-|
@@ -66,8 +112,19 @@ A comparison takes time in proportion to the product of the two numbers of corne
 | Two circles of 10,000 | 2.3 s | 11 s |
 | A circle and an ellipse of 10,000 | 4.7 s | 17 s |
 | The best 10 of 20,000 outlines of 100 vertices, with mirroring | 25 ms | 1.6 s |
+| The same, within 1% of the scale | 25 ms | 1.7 s |
+| The same, within a gap of 1% of the radius | 70 ms | 30 ms |
+| The same, within a gap of 10% | 0.3 s | 4.3 s |
+
+| The overlay, gap and arcs, after the comparison | 100 vertices | 1,000 | 10,000 |
+|-|-|-|-|
+| Two smooth or rough outlines, or two circles | 0.5 ms | 5 ms | 60 ms |
+| Two spiky stars | 0.7 ms | 12 ms | 0.2 s |
+| A speck at the center of a circle | 0.7 ms | 50 ms | 5.5 s |
 
 Against an evenly drawn circle, every shift nearly ties and none can be skipped, whatever the other outline is. The ellipse is the slowest such case that's been measured, and isn't a bound. Mirroring doubles a comparison's time. Smoothing is far slower if an outline is all spikes that are too tall for it to fade. Two of those with 10,000 vertices take minutes.
+
+A search skips an outline without comparing it if its scale is out, or if it reaches further from its center or nearer to it than a greatest gap allows. If most of a catalog gets past that and few pass, most are compared and measured, which takes up to about 8 s for those 20,000, or 35 s with smoothing. Boundaries that cross each other millions of times are slow too. Two combs of 10,000 vertices with their teeth across each other take 5 s for the gap, and a minute for their 18 million arcs at a tolerance of 0. A catalog keeps each outline's corners, and those 20,000 take about 150 MB without smoothing.
 
 Making an outline is quick unless thousands of its edges span the same x. A comb of 100,000 vertices takes 15 ms with its teeth upright, and 20 s with them lying flat. `remove` takes time in proportion to the catalog's size, so emptying one of 20,000 an id at a time takes 10 s.
 
@@ -89,9 +146,10 @@ These hold for every call that returns. The proofs count positions in whole tick
 - Unless the outlines are the same shape within rounding, two pieces that clearly veer differently are in different arcs, so one arc can't stand for both. Telling which way a piece veers is only tested, as is that no cut is needless.
 
 **Rankings,** at any margin, for ids that are Ints
-- A ranking is in order of distance, and is as long as the limit and the catalog allow.
+- A ranking is in order of distance, and is no longer than its count. With no limits on scale, distance or gap, it's as long as the count and the catalog allow.
+- It lists nothing outside those limits, by the figures that its matches report. That the figures are right is only tested.
 - It lists no id twice, and none that was removed. Each id has just the match that `compare` gives, with the same margin, for the outline that was last put under it. `put` and `remove` leave the other ids alone.
-- It leaves out nothing that's closer than what it lists, as long as the quick bound by which it skips an outline is no more than that outline's distance. That bound is only tested.
+- It leaves out nothing that's within the limits and closer than what it lists, or while it has room. That holds as long as the quick bounds by which it skips an outline are no more than that outline's distance and, with a greatest gap, its gap. Those bounds are only tested.
 
 **Checked on every call,** with a panic if it fails
 - A distance is finite and isn't negative, so it's never NaN.
@@ -103,10 +161,13 @@ These hold for every call that returns. The proofs count positions in whole tick
 - The label agrees with a model on nearly symmetric shapes, at drawn margins. Symmetric shapes that are written to 6 to 12 decimals aren't labeled, nor are a plate and a T at 3.
 - Smoothed distances, shifts, rotations and shares agree with the exact average, at drawn widths up to 0.5, on shapes of up to 24 vertices.
 - Moving, resizing, rotating, reversing, restarting or adding a vertex on an edge changes no distance beyond rounding, with or without smoothing. Nor does a near repeat of a vertex, without smoothing. With smoothing, added vertices are also tried at 3 to 12 decimals, and fine fillets far from the origin. Those two tests allow the rare exceptions that are described under Smoothing. In 2,000 fixed draws of each, at most 10 with fillets may be exceptions, and none with added vertices.
-- The quick bound is no more than the distance, and a ranking equals a full search, for up to 20,000 outlines. Ties keep the order that their ids were added in.
-- A ranking's matches share one copy of the query. Ranking 1,000 quadrilaterals against 10,000 vertices is held to 100 MB, and takes about 5.
+- The scale, the overlay's turn and where it takes a point agree with a model, with or without mirroring. The scale and the turn are tried with smoothing too.
+- No point of either boundary is further from the other than the gap, and its two positions are that far apart. The arcs that are out of tolerance are just the stretches that are too far. A model checks both along whole edges, to 1e-11 of the longer perimeter, on drawn shapes and on seven pairs of 2,000 vertices. With a pin up to 1e9 away, it checks the gap to a millionth.
+- Restarting, reversing or adding a vertex on an edge changes no scale or gap beyond rounding, where fits don't tie.
+- The quick bounds are no more than the distance and the gap, and a ranking equals a full search, with or without limits, for up to 20,000 outlines. Ties keep the order that their ids were added in.
+- A ranking's matches share one copy of the query. Ranking 1,000 quadrilaterals against 10,000 vertices is held to 100 MB, and takes about 7.
 - Sound outlines are accepted, those that double back are refused, and odd input causes no panic.
 
 `stet test --scripts` includes the largest cases, which are in test/. bench/ranking_memory.stet measures a long ranking's memory in a real process, and is run by hand.
 
-A position that isn't finite, or a limit, smoothing, margin or portion that's out of range, is the caller's mistake, and panics. A margin is finite, and 0 or more. `Smoothing.of(x)` and `MirrorMargin.of(x)` check a number from outside.
+A position or a pin that isn't finite, or a count, limit, tolerance, smoothing, margin or portion that's out of range, is the caller's mistake, and panics. Limits, tolerances and margins are finite, and 0 or more, and the least scale is no more than the greatest. `Limit.of(x)`, `Smoothing.of(x)` and `MirrorMargin.of(x)` check a number from outside.

@@ -1,5 +1,6 @@
 // Compares closed outlines by how their edges turn, whatever their position, size, rotation or
-// starting vertex, and shows where they differ.
+// starting vertex, and shows where they differ. A match can then lay one over the other, and
+// measure how far apart they are.
 //
 // A *position* on an outline is a share of its perimeter, from 0 up to 1. It's measured from the
 // first vertex, in the direction that the vertices were given.
