@@ -185,8 +185,6 @@ pub fn Catalog.rank(
     ranking.closest(sought, @entries, limit, Limits { min_scale, max_scale, max_distance, max_gap })
   listed =
     hits.map(hit => Ranked<Id> { id: @entries.key_at(hit.index), comparison: hit.comparison })
-  prove listed.size == hits.size
-    and every i, hit in hits { listed[i].id == @entries.key_at(hit.index) }
   prove every index in 0..@entries.size {
     if not listed.any(ranked => ranked.id == @entries.key_at(index)) {
       every hit in hits { hit.index != index }

@@ -26,8 +26,8 @@ pub fn Candidate.gap_floor_from(self, query: Profile) -> F64 {
   Radii.of(query.drawing).gap_floor(@radii)
 }
 
-// Whether its match is within the limits, and the floors that a search relies on are no more than
-// that match's figures.
+// Whether its match, `found`, is within the limits, and the floors that a search relies on are no
+// more than that match's figures.
 pub spec fn Candidate.qualifies(self, query: Query, limits: Limits, found: Match) -> Bool {
   opaque
   limits.hold_for(found)
@@ -95,12 +95,12 @@ pub fn closest<Id: Key>(
     invariant best.size <= limit and is_heap(best.items(), is_further)
     invariant if limits.are_absent() { best.size == min(rank, limit) }
     invariant every hit in best.items() { limits.hold_for(hit.comparison) }
-    invariant every hit in best.items() { query.tries_mirror() or not hit.comparison.is_mirrored }
     invariant best.items().all_distinct(hit => hit.index)
     invariant every hit in best.items() {
       any k in 0..rank { floors[k].1 == hit.index }
     }
 
+    // Each hit holds its own candidate's match.
     invariant every hit in best.items() {
       hit.index < candidates.size
         and identical(hit.comparison, best_match(query, candidates.value_at(hit.index).profile))
