@@ -1,7 +1,7 @@
 # Notes
 
 ## Open questions
-None.
+- **Are the new slow cases acceptable?** README.md lists them under Speed: a greatest gap that most of a catalog nearly meets, a speck at the center of a finely drawn circle, and boundaries that cross millions of times. The ticket's only time limit is for two circles, which take 60 ms.
 
 ## Rules that must always hold
 1. Moving, resizing or rotating an outline, starting it at another vertex or adding a vertex along a straight edge doesn't change a distance, beyond rounding. Rounding to a file's decimals counts as rounding. That holds with smoothing too. There are two exceptions:
@@ -27,11 +27,11 @@ None.
 - Smoothing below 2^-24 of the perimeter is the same as none.
 - Equal distances are ranked in the order that their ids were added, and replacing an outline keeps its place.
 - Scales, overlays, gaps and tolerances go by the outlines as drawn, even with smoothing. A scale is the square root of the candidate's area over the query's.
-- An overlay mirrors the query if the match is mirrored, and then turns, resizes and moves it. It's at true size with the centres of area together, unless it's asked to resize by the scale or to pin two points together.
+- An overlay mirrors the query if the match is mirrored, and then turns, resizes and moves it. It's at true size with the centers of area together, unless it's asked to resize by the scale or to pin two points together.
 - An overlay's turn is the average of the middle tenth, by length along the query, of the angles between corresponding edges. Each angle is taken within half a revolution of the match's rotation, and one that's just half a revolution away counts as the greater. The turn is reported from -pi to pi.
 - A gap is the furthest that any point of either boundary is from the other, in the candidate's units. Ties for the furthest point may go either way. A gap that only rounding explains, at about 1e-13 of the overlay's size, is reported as 0.
 - A scale or a gap that's too large for an F64 is infinite. A point that's carried or pinned near an F64's largest values may overflow, and such a pin gives an infinite gap.
 - The arcs that are out of tolerance are every stretch that's further than it from the other boundary, in order of their starts. An arc runs on through corners and the first vertex, and may be the whole boundary. A stretch that's over the tolerance only by rounding isn't listed, so a tolerance that equals the gap gives no arcs. At a tolerance of 0, an arc ends wherever the boundaries cross.
-- A ranking's limits on scale, distance and gap apply before its count. Each goes by the figure that the reported match gives, and an equal figure passes. The gap is the one at true size, with the centres together.
+- A ranking's limits on scale, distance and gap apply before its count. Each goes by the figure that the reported match gives, and an equal figure passes. The gap is the one at true size, with the centers together.
 - Limits and tolerances are finite and 0 or more, the least scale is no more than the greatest, and pins are finite. Anything else panics.
-- The slow cases that README.md lists under Speed are acceptable.
+- The slow cases that README.md lists under Speed for comparing, making and removing outlines are acceptable.
