@@ -1,7 +1,7 @@
 # Notes
 
 ## Open questions
-- **Are the new slow cases acceptable?** README.md lists them under Speed: a greatest gap that most of a catalog nearly meets, a speck at the center of a finely drawn circle, and boundaries that cross millions of times. The ticket's only time limit is for two circles, which take 60 ms.
+None.
 
 ## Rules that must always hold
 1. Moving, resizing or rotating an outline, starting it at another vertex or adding a vertex along a straight edge doesn't change a distance, beyond rounding. Rounding to a file's decimals counts as rounding. That holds with smoothing too. There are two exceptions:
@@ -14,12 +14,16 @@
 6. At any margin, a ranking has the closest outlines first, by the distances that it reports. It lists nothing outside its limits, and never leaves out an outline that's within them and closer than one it lists, or while it has room.
 7. A ranking's memory doesn't grow with the query's size times the number of matches.
 8. No point of either boundary is further from the other than an overlay's gap, and the gap's two positions are that far apart. Both hold to a millionth of the longer perimeter, as laid.
-9. Starting at another vertex, reversing, or adding a vertex along a straight edge changes no scale or gap beyond rounding, unless fits tie or one of rule 1's exceptions applies.
+9. Starting at another vertex, reversing, or adding a vertex along a straight edge changes no scale or gap beyond rounding, unless one of rule 1's exceptions applies.
+10. No fit that's as good as the reported one turns my drawing less. Rule 3 settles the label first, so this is among the fits of the hand that's reported.
+11. Starting either outline at another vertex, or reversing it, doesn't change the rotation or where an overlay takes a point, beyond rounding.
 
 ## Other rules
 - Coordinates are rounded to a grid that's as fine as an F64 is at the outline's largest coordinate. Crossing is decided exactly on that grid.
 - Consecutive vertices within 32 grid units of each other are one vertex, so a closing vertex needn't equal the first exactly.
-- If a mirror image is no closer than an F64's rounding could explain, the match isn't mirrored, however small the margin. Without smoothing, a tie between shifts likewise goes to the one that sets the first vertices together. Other ties between shifts may go either way.
+- If a mirror image is no closer than an F64's rounding could explain, the match isn't mirrored, however small the margin.
+- Fits are equally good if only an F64's rounding could explain the difference in their distances. A file's decimals don't count. Of those fits, the one whose rotation is nearest to 0 is reported, and of two that are equally near, rounding aside, the positive one. The shift, positions, arcs, overlay and gap all come from it. The choice doesn't change the distance.
+- Half a revolution, give or take rounding, is reported as pi and never as -pi. That goes for a rotation and for an overlay's turn.
 - A match gives both the arcs that cover each boundary and the main ones, which hold most of the difference.
 - An arc is a longest stretch on which the candidate heads to the left of the query, heads to its right, or is level with it. Level means within 0.333334 of the distance, so that a gap of exactly a third is level.
 - Smoothing is a moving average over a share of the perimeter that the caller gives. It fades bumps and rounds corners as well as notches, and deletes no vertices.
@@ -34,4 +38,4 @@
 - The arcs that are out of tolerance are every stretch that's further than it from the other boundary, in order of their starts. An arc runs on through corners and the first vertex, and may be the whole boundary. A stretch that's over the tolerance only by rounding isn't listed, so a tolerance that equals the gap gives no arcs. At a tolerance of 0, an arc ends wherever the boundaries cross.
 - A ranking's limits on scale, distance and gap apply before its count. Each goes by the figure that the reported match gives, and an equal figure passes. The gap is the one at true size, with the centers together.
 - Limits and tolerances are finite and 0 or more, the least scale is no more than the greatest, and pins are finite. Anything else panics.
-- The slow cases that README.md lists under Speed for comparing, making and removing outlines are acceptable.
+- The slow cases that README.md lists under Speed are acceptable.
