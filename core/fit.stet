@@ -3,7 +3,7 @@
 import math { tau }
 import ./heading
 import ./profile { Corner, Profile }
-import ./shift { best_shift }
+import ./shift { Sweep }
 import ./ticks { Ticks, lap, to_share }
 
 // A run of the query's ticks on which neither heading changes. The gap is the candidate's heading
@@ -15,17 +15,27 @@ pub fn Piece.length(self) -> F64 { to_share(@end - @start) }
 pub data Fit {
   shift: Ticks,  // The candidate's tick that's set against the query's first.
   rotation: F64,
-  pieces: List<Piece>,  // Their gaps are what's left after the rotation.
-  squared_distance: F64,
-  noise: F64,  // How much of the squared distance could come from rounding.
+  pieces: List<Piece>,    // Their gaps are what's left after the rotation.
+  squared_distance: F64,  // What the pieces add up to.
+  reported_square: F64,   // The closest fit's, so that choosing among ties changes no distance.
+  noise: F64,             // How much of the squared distance could come from rounding.
 }
 
+// A symmetric outline fits in several ways, and this is the one that turns the query least.
 pub fn Fit.best(query: Profile, candidate: Profile) -> Fit {
-  shifted = Fit.at(query, candidate, best_shift(query.corners(), candidate.corners()))
+  sweep = Sweep.of(query.corners(), candidate.corners())
+  shifted = Fit.at(query, candidate, sweep.best_shift())
 
-  // A symmetric outline fits in several ways, and the least surprising is the way it was given.
+  // The search may be off by a tick or two, and an outline should be exactly 0 from itself.
   unshifted = Fit.at(query, candidate, 0)
-  if shifted.clearly_beats(unshifted) { shifted } else { unshifted }
+  closest = if shifted.clearly_beats(unshifted) { shifted } else { unshifted }
+
+  // The rotation grows evenly with the shift, by a revolution in a lap.
+  unturned = (closest.shift - ticks.from_share(closest.rotation / tau)).floor_mod(lap)
+  slack = ticks.from_share(min(closest.rotation_noise() / tau, 0.5))
+  shift = sweep.tie_nearest(unturned, closest.noise, slack)
+  if ticks.between(closest.shift, shift).abs() <= slack { return closest }
+  Fit { ..Fit.at(query, candidate, shift), reported_square: closest.reported_square }
 }
 
 fn Fit.at(query: Profile, candidate: Profile, shift: Ticks) -> Fit {
@@ -33,20 +43,26 @@ fn Fit.at(query: Profile, candidate: Profile, shift: Ticks) -> Fit {
   mean_gap = pieces.sum(piece => piece.gap * piece.length())
   for edit piece in pieces { piece.gap -= mean_gap }
 
+  squared_distance = squared_gap(pieces)
   Fit {
     shift,
     rotation: heading.equivalent_near(mean_gap, 0.0),
-    squared_distance: squared_gap(pieces),
+    squared_distance,
+    reported_square: squared_distance,
     pieces,
     noise: noise_of(query) + noise_of(candidate),
   }
 }
 
-pub fn Fit.distance(self) -> F64 { @squared_distance.sqrt() }
+pub fn Fit.distance(self) -> F64 { @reported_square.sqrt() }
 
 pub fn Fit.clearly_beats(self, other: Fit) -> Bool {
-  @squared_distance + @noise < other.squared_distance
+  @reported_square + @noise < other.reported_square
 }
+
+// Moving the corners changes the mean gap by about as much as the squared one, and each piece
+// that's added to the mean is rounded.
+fn Fit.rotation_noise(self) -> F64 { @noise + F64(@pieces.size) * tau * F64.epsilon() }
 
 // Returns what these pieces add to the squared distance.
 pub fn squared_gap(pieces: [Piece]) -> F64 {

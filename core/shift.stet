@@ -8,6 +8,9 @@
 // downward parabolas, with a kink at each meeting, so it's lowest at one of the meetings (Arkin and
 // others, 1991). Sorting all of those is slow. So they're totaled in bins, which gives the cost at
 // each bin's ends and a floor for its inside, and only bins that could hold the lowest are sorted.
+//
+// A *dip* is a meeting from which the cost rises both ways. Any other shift is just a worse version
+// of a fit beside it, so the fits that tie with the best are looked for among the dips.
 
 import math { tau }
 import ./profile { Corner }
@@ -27,8 +30,19 @@ fn Meeting.of(p: Corner, q: Corner) -> Meeting {
   Meeting { shift: (q.at - p.at).floor_mod(lap), kink: 2.0 * p.turn * q.turn }
 }
 
-// The sums of a bin's kinks, of its upward ones, and of each kink times its offset in the bin.
-data Bin { kink: F64 = 0.0, upward_kink: F64 = 0.0, moment: F64 = 0.0 }
+// Kinks mostly cancel, and what rounding left of them would tilt the cost for the rest of the lap,
+// by enough to hide a tie. So a turn is split into a coarse part, which is a multiple of this, and
+// a fine one. The coarse parts' products add up exactly, and the rest are too small to lose much.
+const coarse_turn = 1.0 / F64(1 << 17)
+
+fn split(turn: F64) -> (F64, F64) {
+  coarse = (turn / coarse_turn).round() * coarse_turn
+  (coarse, turn - coarse)
+}
+
+// The sums of a bin's kinks, in two parts, of its upward ones, and of each kink times its offset in
+// the bin.
+data Bin { coarse_kink: F64, fine_kink: F64, upward_kink: F64, moment: F64 }
 
 // The cost is relative to that of no shift. The slope leaves out any meetings at this very shift.
 data Sample { shift: Ticks, cost: F64, slope: F64 }
@@ -41,17 +55,28 @@ fn Sample.move_to(edit self, shift: Ticks) {
   @slope -= 2.0 * tau * tau * step
 }
 
-// Returns the tick of `b` that the start of `a` should be set against.
-pub fn best_shift(a: [Corner], b: [Corner]) -> Ticks {
-  // Sorting a bin takes a search for each corner of the first list, so that's the shorter one.
-  shift = if a.size <= b.size { cheapest_shift(a, b) } else { lap - cheapest_shift(b, a) }
-  shift % lap
+// What a search for the best shift has learned. No dip in a bin costs less than the bin's floor.
+pub type Sweep {
+  a: List<Corner>,
+  b: List<Corner>,
+  is_swapped: Bool,
+  ends: List<Sample>,
+  floors: List<F64>,
+  best: Sample,
 }
 
-fn cheapest_shift(a: [Corner], b: [Corner]) -> Ticks {
+// Its shifts are the ticks of `b` that the start of `a` could be set against.
+pub fn Sweep.of(take a: List<Corner>, take b: List<Corner>) -> Sweep {
+  // Sorting a bin takes a search for each corner of the first list, so that's the shorter one.
+  if a.size <= b.size { Sweep.search(a, b, false) } else { Sweep.search(b, a, true) }
+}
+
+fn Sweep.search(take a: List<Corner>, take b: List<Corner>, is_swapped: Bool) -> Sweep {
   bins = fill_bins(a, b)
   ends = bin_ends(bins)
-  floors = List.filled_by(bins.size, index => floor_of(bins[index], ends[index], ends[index + 1]))
+  width_bits = ticks.lap_bits - bins.size.trailing_zeros()
+  var floors =
+    List.filled_by(bins.size, index => floor_of(bins[index], ends[index], ends[index + 1]))
 
   var best = ends[0]
   for end in ends {
@@ -59,61 +84,149 @@ fn cheapest_shift(a: [Corner], b: [Corner]) -> Ticks {
   }
 
   var next = 0
-  for first, floor in floors {
-    if first < next or floor >= best.cost { continue }
+  for first in 0..bins.size {
+    if first < next or floors[first] >= best.cost { continue }
     next = first + 1
     while next < min(first + bins_per_sort, bins.size) and floors[next] < best.cost { next += 1 }
 
-    var sample = ends[first]
-    for meeting in meetings_between(a, b, sample.shift, ends[next].shift) {
-      sample.move_to(meeting.shift)
-      sample.slope += meeting.kink
+    // A sorted bin's floor becomes exact, so it's only sorted again if it holds a tie.
+    floors[first..next].fill(F64.infinity())
+    visit_meetings(a, b, ends[first], ends[next].shift, (sample, is_dip) => {
       if sample.cost < best.cost { best = sample }
-    }
+      if is_dip {
+        bin = sample.shift >> width_bits
+        floors[bin] = min(floors[bin], sample.cost)
+      }
+    })
   }
 
-  best.shift
+  Sweep { a, b, is_swapped, ends, floors, best }
+}
+
+pub fn Sweep.best_shift(self) -> Ticks { @oriented(@best.shift) }
+
+// Of the shifts that cost no more than `noise` over the best, returns the nearest to `aim`, either
+// way around. If two are equally near, give or take `slack`, it's the one that's past the aim.
+pub fn Sweep.tie_nearest(self, aim: Ticks, noise: F64, slack: Ticks) -> Ticks {
+  from = @oriented(aim)
+  best_is = ticks.between(from, @best.shift).abs()
+  nearest = @dip_nearest(from, best_is, @best.cost + noise) else @best
+  past = ticks.between(aim, @oriented(nearest.shift))
+  if past >= 0 { return @oriented(nearest.shift) }
+
+  // Its opposite only has to tie with it, or rounding could part two that both barely tie.
+  opposite = @dip_nearest(@oriented(aim - past), slack, nearest.cost + noise) else nearest
+  @oriented(opposite.shift)
+}
+
+// Converts between the caller's shifts and those of the lists as they're kept.
+fn Sweep.oriented(self, shift: Int) -> Ticks {
+  (if @is_swapped { -shift } else { shift }).floor_mod(lap)
+}
+
+// Returns the nearest dip that's within reach and costs no more than the ceiling. It works outward
+// and stops early, since a circle may have millions of them.
+fn Sweep.dip_nearest(self, from: Ticks, reach: Ticks, ceiling: F64) -> Sample? {
+  count = @floors.size
+  width = lap / count
+  var nearest: Sample? = none, within = reach
+  for step in 0..count {
+    bins_away = (step + 1) / 2
+    if (bins_away - 1) * width > within { break }
+    bin = (from / width + (if step % 2 == 0 { bins_away } else { -bins_away })) & (count - 1)
+    if @floors[bin] > ceiling { continue }
+
+    visit_meetings(@a, @b, @ends[bin], @ends[bin + 1].shift, (sample, is_dip) => {
+      away = ticks.between(from, sample.shift).abs()
+      if is_dip and sample.cost <= ceiling and away <= within { (nearest, within) = (sample, away) }
+    })
+  }
+
+  nearest
+}
+
+// Follows the cost from a bin's start up to a later shift, and says whether each meeting is a dip.
+fn visit_meetings(a: [Corner], b: [Corner], start: Sample, end: Ticks, visit: fn(Sample, Bool)) {
+  var sample = start
+  for meeting in meetings_between(a, b, start.shift, end) {
+    sample.move_to(meeting.shift)
+    was_falling = sample.slope <= 0.0
+    sample.slope += meeting.kink
+    visit(sample, was_falling and sample.slope >= 0.0)
+  }
 }
 
 // Divides the lap into a power of two of equal bins.
-fn fill_bins(a: [Corner], b: [Corner]) -> List<Bin> {
+simd fn fill_bins(a: [Corner], b: [Corner]) -> List<Bin> {
   wanted = min((a.size + b.size) * most_bins_per_corner, a.size * b.size / fewest_meetings_per_bin)
   var width_bits = ticks.lap_bits
   while lap >> width_bits < wanted { width_bits -= 1 }
 
-  var bins = List.filled(lap >> width_bits, Bin {})
+  // A meeting adds to four sums at once: its kink's coarse part, its fine part, its size and its
+  // moment in ticks. Each has a factor from each corner, and the fine part has a second term.
+  var sums = List.filled(lap >> width_bits, [0.0; 4])
+  b_factors = b.map(q => {
+    (coarse, fine) = split(q.turn)
+    (q.at, [coarse, fine, q.turn.abs(), q.turn])
+  })
 
   // Nearby corners land in nearby bins, so taking them in chunks keeps those in the cache.
-  for chunk in b.chunks(256) {
+  for chunk in b_factors.chunks(256) {
     for p in a {
-      for q in chunk {
-        meeting = Meeting.of(p, q)
-        edit bin = bins[meeting.shift >> width_bits]
-        bin.kink += meeting.kink
-        bin.upward_kink += 0.5 * (meeting.kink + meeting.kink.abs())
-        bin.moment += meeting.kink * to_share(meeting.shift & ((1 << width_bits) - 1))
+      (coarse, fine) = split(p.turn)
+      of_p = [coarse, p.turn, p.turn.abs(), 0.0]
+      per_tick = [0.0, 0.0, 0.0, p.turn]
+      per_coarse = [0.0, fine, 0.0, 0.0]
+      for (at, of_q) in chunk {
+        shift = (at - p.at).floor_mod(lap)
+        offset = F64(shift & ((1 << width_bits) - 1))
+        var sum = sums[shift >> width_bits]
+        for k in 0..4 {
+          sum[k] += (of_p[k] + per_tick[k] * offset) * of_q[k] + per_coarse[k] * of_q[0]
+        }
+
+        sums[shift >> width_bits] = sum
       }
     }
   }
 
-  bins
+  // Those are of half of each kink.
+  sums.map(sum => Bin {
+    coarse_kink: 2.0 * sum[0],
+    fine_kink: 2.0 * sum[1],
+    upward_kink: sum[0] + sum[1] + sum[2],
+    moment: 2.0 * sum[3] / F64(lap),
+  })
 }
 
 // Returns a sample at the start of each bin, and one at the end of the last.
 fn bin_ends(bins: [Bin]) -> List<Sample> {
-  var sample = Sample { shift: 0, cost: 0.0, slope: 0.0 }
-  var ends: List<Sample> = [sample]
-  for bin in bins {
-    sample.slope += bin.kink
-    sample.move_to(sample.shift + lap / bins.size)
-    sample.cost -= bin.moment
-    ends.push(sample)
+  width = lap / bins.size
+  var coarse = 0.0
+  var fine = 0.0
+  var ends = List.filled(bins.size + 1, Sample { shift: 0, cost: 0.0, slope: 0.0 })
+  for index, bin in bins {
+    coarse += bin.coarse_kink
+    fine += bin.fine_kink
+    edit end = ends[index + 1]
+    end.shift = width * (index + 1)
+    end.slope = coarse + fine - 2.0 * tau * tau * to_share(end.shift)
   }
 
-  // The first slope was a guess. The true one brings the cost back to zero after a lap.
-  for edit end in ends {
-    end.cost -= sample.cost * to_share(end.shift)
-    end.slope -= sample.cost
+  // The first slope was a guess. The true one brings the cost back to zero after a lap. A guess
+  // that's far off gives large costs, which lose digits, so they're worked out twice.
+  step = to_share(width)
+  for _ in 0..2 {
+    var cost = 0.0
+    for index, bin in bins {
+      cost += (ends[index + 1].slope + tau * tau * step) * step - bin.moment
+      ends[index + 1].cost = cost
+    }
+
+    for edit end in ends {
+      end.cost -= cost * to_share(end.shift)
+      end.slope -= cost
+    }
   }
 
   ends

@@ -41,8 +41,24 @@ test "no meeting of two corners costs less than the best shift" (seed: u32) {
 }
 
 fn expect_cheapest(a: [Corner], b: [Corner]) {
-  best = cost_at(a, b, best_shift(a, b))
+  best = cost_at(a, b, Sweep.of(a, b).best_shift())
   for p in a {
     for q in b { expect best <= cost_at(a, b, q.at - p.at) + 1e-12 }
+  }
+}
+
+// A fit's noise is at least 4e-14 times this total turn. Plain sums were off by 100 times that.
+test "the cost of a gear against itself comes back to zero at each quarter of a lap" {
+  (count, tooth) = (each(128, 1024, 4096), each(0.01, 1.3, 3.1))
+  gear = List.filled_by(count, i => {
+    Corner {
+      at: lap / count * i,
+      turn: tau / F64(count) + (if i % 2 == 0 { tooth } else { -tooth }),
+    }
+  })
+
+  ends = bin_ends(fill_bins(gear, gear))
+  for quarter in 1..4 {
+    expect ends[ends.size / 4 * quarter].cost.abs() < 2e-15 * gear.sum(corner => corner.turn.abs())
   }
 }

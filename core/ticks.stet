@@ -17,6 +17,10 @@ pub fn from_share(share: F64) -> Ticks {
   ticks % lap
 }
 
+// Returns the shorter way from one tick to another, which is negative if it's backward. Half a lap
+// is forward.
+pub fn between(from: Ticks, to: Ticks) -> Int { lap / 2 - (lap / 2 + from - to).floor_mod(lap) }
+
 // A lap that's cut into consecutive parts, of which some may be empty.
 pub data Partition { cuts: List<Ticks> }
   where cuts.size >= 2 and cuts[0] == 0 and cuts[cuts.size - 1] == lap and cuts.is_sorted()

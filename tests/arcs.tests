@@ -25,10 +25,10 @@ test "a nick differs from a burr on just its two sides, wherever the outline sta
 
 test "a nick lengthens the boundary, which also puts corners out of step" {
   extra = 0.4 * 2.0.sqrt() - 0.4
-  bottom = (extra * 16.0 / 32.0).round_to(6)
+  bottom = (10.0 - extra * 16.0 / 32.0).round_to(6)
   side = (6.0 - extra * 10.0 / 32.0).round_to(6)
   expect marked_lines(Outline(shapes.nicked_plate()), Outline(shapes.rectangle(10, 6)))
-    == [[(0, 0), (bottom, 0)], [(0, 6), (0, side)], [(3, 0), (3.2, 0.2)], [(3.2, 0.2), (3.4, 0)]]
+    == [[(3, 0), (3.2, 0.2)], [(3.2, 0.2), (3.4, 0)], [(bottom, 0), (10, 0)], [(10, side), (10, 6)]]
 }
 
 test "an arc's share is its length times its squared gap" {
