@@ -32,7 +32,7 @@ pub fn Fit.best(query: Profile, candidate: Profile) -> Fit {
 
   // The rotation grows evenly with the shift, by a revolution in a lap.
   unturned = (closest.shift - ticks.from_share(closest.rotation / tau)).floor_mod(lap)
-  slack = ticks.from_share(min(closest.rotation_noise() / tau, 0.5))
+  slack = ticks.from_share(min(rotation_noise(closest.noise, closest.pieces) / tau, 0.5))
   shift = sweep.tie_nearest(unturned, closest.noise, slack)
   if ticks.between(closest.shift, shift).abs() <= slack { return closest }
   Fit { ..Fit.at(query, candidate, shift), reported_square: closest.reported_square }
@@ -44,13 +44,14 @@ fn Fit.at(query: Profile, candidate: Profile, shift: Ticks) -> Fit {
   for edit piece in pieces { piece.gap -= mean_gap }
 
   squared_distance = squared_gap(pieces)
+  noise = noise_of(query) + noise_of(candidate)
   Fit {
     shift,
-    rotation: heading.equivalent_near(mean_gap, 0.0),
+    rotation: heading.principal(mean_gap, rotation_noise(noise, pieces)),
     squared_distance,
     reported_square: squared_distance,
     pieces,
-    noise: noise_of(query) + noise_of(candidate),
+    noise,
   }
 }
 
@@ -62,7 +63,9 @@ pub fn Fit.clearly_beats(self, other: Fit) -> Bool {
 
 // Moving the corners changes the mean gap by about as much as the squared one, and each piece
 // that's added to the mean is rounded.
-fn Fit.rotation_noise(self) -> F64 { @noise + F64(@pieces.size) * tau * F64.epsilon() }
+fn rotation_noise(noise: F64, pieces: [Piece]) -> F64 {
+  noise + F64(pieces.size) * tau * F64.epsilon()
+}
 
 // Returns what these pieces add to the squared distance.
 pub fn squared_gap(pieces: [Piece]) -> F64 {

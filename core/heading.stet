@@ -47,3 +47,12 @@ pub fn Heading.turn_to(edit self, direction: Direction) {
 pub fn equivalent_near(angle: F64, target: F64) -> F64 {
   angle + tau * ((target - angle) / tau).round()
 }
+
+// Returns the same angle from -pi to pi. One that's within the noise of half a turn could come out
+// at either end, so it's always the positive one.
+pub fn principal(angle: F64, noise: F64) -> F64 {
+  // An outline that's barely wider than rounding has radians of noise, and mustn't be spun for
+  // that.
+  near_zero = equivalent_near(angle, 0.0)
+  if near_zero <= min(noise, 1e-6) - pi { pi } else { near_zero }
+}

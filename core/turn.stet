@@ -4,7 +4,7 @@
 // are out of step that angle is far off, and pulls the mean askew. It doesn't move the middle ones.
 
 import vectors { Vec2 }
-import ./heading { equivalent_near }
+import ./heading { equivalent_near, principal }
 import ./profile { Profile }
 import ./ticks { Ticks, lap }
 
@@ -42,7 +42,7 @@ pub fn between(
     slants.push(Slant { angle, length: cuts[i] - cuts[i - 1] })
   }
 
-  equivalent_near(middle_average(slants), 0.0)
+  principal(middle_average(slants), query.blur + candidate.blur)
 }
 
 // Returns the drawn edge that has this tick of the boundary, pointing the way that the profile

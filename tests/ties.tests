@@ -1,5 +1,6 @@
 // Which fit is reported when several are equally good.
 
+import math { pi }
 import outlines { Catalog, Match, Outline, Point, Smoothing, compare }
 import ./shapes { points, rectangle, regular, rotated, started_at }
 
@@ -85,8 +86,20 @@ test "a mirror image is turned least too" {
 test "a part with one best fit is turned as far as that needs" {
   chamfered = points([(0, 0), (100, 0), (100, 59.9), (99.9, 60), (0, 60)])
   for found in each_match(chamfered, shapes.resized(chamfered, -1.0)) {
-    expect found.rotation.to_degrees().abs().is_near(180, 0.001)
-    expect found.overlay().gap().distance == 0.0
+    expect turns_by(found, 180) and found.overlay().gap().distance == 0.0
+  }
+}
+
+test "half a revolution is positive, whichever way rounding leans" {
+  turned = rotated(shapes.bracket(), each(-pi, pi, 3.0 * pi))
+  for found in each_match(shapes.bracket(), turned, smoothing: each(0.0, 0.05)) {
+    expect pi - 1e-12 < found.rotation <= pi and pi - 1e-12 < found.overlay().turn <= pi
+  }
+}
+
+test "a turn that's past it by more than rounding is negative" {
+  for found in each_match(shapes.bracket(), rotated(shapes.bracket(), pi + 1e-11)) {
+    expect turns_by(found, -180) and found.overlay().turn < 0.0
   }
 }
 
