@@ -9,8 +9,9 @@
 // others, 1991). Sorting all of those is slow. So they're totaled in bins, which gives the cost at
 // each bin's ends and a floor for its inside, and only bins that could hold the lowest are sorted.
 //
-// A *dip* is a meeting from which the cost rises both ways. Any other shift is just a worse version
-// of a fit beside it, so the fits that tie with the best are looked for among the dips.
+// A *dip* is a meeting from which the cost doesn't clearly fall either way. Any other shift is just
+// a worse version of a fit beside it, so the fits that tie with the best are looked for in the
+// dips.
 
 import math { tau }
 import ./profile { Corner }
@@ -22,6 +23,10 @@ const fewest_meetings_per_bin = 32
 
 // Neighboring bins are sorted together, to share the search for their meetings.
 const bins_per_sort = 64
+
+// A cost that falls by less than this in a lap is level. Where meetings nearly coincide, rounding
+// decides their order, and so which are dips. Down a steeper slope, ties are too near to matter.
+const level_slope = 1e-3
 
 // At this shift, the cost's slope jumps by `kink`.
 data Meeting { shift: Ticks, kink: F64 }
@@ -55,7 +60,8 @@ fn Sample.move_to(edit self, shift: Ticks) {
   @slope -= 2.0 * tau * tau * step
 }
 
-// What a search for the best shift has learned. No dip in a bin costs less than the bin's floor.
+// What a search for the best shift has learned. No meeting in a bin costs less than the bin's
+// floor.
 pub type Sweep {
   a: List<Corner>,
   b: List<Corner>,
@@ -91,12 +97,10 @@ fn Sweep.search(take a: List<Corner>, take b: List<Corner>, is_swapped: Bool) ->
 
     // A sorted bin's floor becomes exact, so it's only sorted again if it holds a tie.
     floors[first..next].fill(F64.infinity())
-    visit_meetings(a, b, ends[first], ends[next].shift, (sample, is_dip) => {
+    visit_meetings(a, b, ends[first], ends[next].shift, (sample, _) => {
       if sample.cost < best.cost { best = sample }
-      if is_dip {
-        bin = sample.shift >> width_bits
-        floors[bin] = min(floors[bin], sample.cost)
-      }
+      bin = sample.shift >> width_bits
+      floors[bin] = min(floors[bin], sample.cost)
     })
   }
 
@@ -108,14 +112,14 @@ pub fn Sweep.best_shift(self) -> Ticks { @oriented(@best.shift) }
 // Of the shifts that cost no more than `noise` over the best, returns the nearest to `aim`, either
 // way around. If two are equally near, give or take `slack`, it's the one that's past the aim.
 pub fn Sweep.tie_nearest(self, aim: Ticks, noise: F64, slack: Ticks) -> Ticks {
-  from = @oriented(aim)
-  best_is = ticks.between(from, @best.shift).abs()
-  nearest = @dip_nearest(from, best_is, @best.cost + noise) else @best
+  nearest =
+    @meeting_nearest(@oriented(aim), lap / 2, @best.cost + noise, only_dips: true) else @best
   past = ticks.between(aim, @oriented(nearest.shift))
   if past >= 0 { return @oriented(nearest.shift) }
 
   // Its opposite only has to tie with it, or rounding could part two that both barely tie.
-  opposite = @dip_nearest(@oriented(aim - past), slack, nearest.cost + noise) else nearest
+  opposite = @meeting_nearest(@oriented(aim - past), slack, nearest.cost + noise, only_dips: false)
+    else nearest
   @oriented(opposite.shift)
 }
 
@@ -124,9 +128,15 @@ fn Sweep.oriented(self, shift: Int) -> Ticks {
   (if @is_swapped { -shift } else { shift }).floor_mod(lap)
 }
 
-// Returns the nearest dip that's within reach and costs no more than the ceiling. It works outward
-// and stops early, since a circle may have millions of them.
-fn Sweep.dip_nearest(self, from: Ticks, reach: Ticks, ceiling: F64) -> Sample? {
+// Returns the nearest meeting that's within reach and costs no more than the ceiling. It works
+// outward and stops early, since a circle may have millions of them.
+fn Sweep.meeting_nearest(
+  self,
+  from: Ticks,
+  reach: Ticks,
+  ceiling: F64,
+  only_dips: Bool,
+) -> Sample? {
   count = @floors.size
   width = lap / count
   var nearest: Sample? = none, within = reach
@@ -138,7 +148,9 @@ fn Sweep.dip_nearest(self, from: Ticks, reach: Ticks, ceiling: F64) -> Sample? {
 
     visit_meetings(@a, @b, @ends[bin], @ends[bin + 1].shift, (sample, is_dip) => {
       away = ticks.between(from, sample.shift).abs()
-      if is_dip and sample.cost <= ceiling and away <= within { (nearest, within) = (sample, away) }
+      if (is_dip or not only_dips) and sample.cost <= ceiling and away <= within {
+        (nearest, within) = (sample, away)
+      }
     })
   }
 
@@ -150,9 +162,9 @@ fn visit_meetings(a: [Corner], b: [Corner], start: Sample, end: Ticks, visit: fn
   var sample = start
   for meeting in meetings_between(a, b, start.shift, end) {
     sample.move_to(meeting.shift)
-    was_falling = sample.slope <= 0.0
+    was_falling = sample.slope <= level_slope
     sample.slope += meeting.kink
-    visit(sample, was_falling and sample.slope >= 0.0)
+    visit(sample, was_falling and sample.slope >= -level_slope)
   }
 }
 

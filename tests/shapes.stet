@@ -68,6 +68,13 @@ pub fn symmetric_star(edit rng: Rng, count: Size) -> List<Point> {
   right + mirrored(right).reversed()
 }
 
+// Is the same after a turn by one part in `folds` of a revolution, and has this many vertices in
+// each part.
+pub fn pinwheel(edit rng: Rng, folds: Size, count: Size) -> List<Point> {
+  blade = star(edit rng, folds * count)[..count]
+  List.filled_by(folds, fold => rotated(blade, tau * F64(fold) / F64(folds))).flat_map(part => part)
+}
+
 // A symmetric star with one vertex pulled out, so that its two hands are up to about 0.1 apart.
 pub fn nearly_symmetric(edit rng: Rng) -> List<Point> {
   var shape = symmetric_star(edit rng, 2 + rng.below(4))
@@ -166,6 +173,31 @@ pub fn any_pair(edit rng: Rng) -> (List<Point>, List<Point>) {
     (shape, other)
   } else {
     (any_pose(shape, edit rng), any_pose(other, edit rng))
+  }
+}
+
+// Two shapes whose fits usually tie, often at equal and opposite rotations.
+pub fn tying_pair(edit rng: Rng) -> (List<Point>, List<Point>) {
+  shape = any_symmetric(edit rng)
+  other = match rng.below(4) {
+    0 => copy shape
+    1 => mirrored(shape)
+    2 => any_symmetric(edit rng)
+    else => any_shape(edit rng)
+  }
+
+  angle = if rng.chance(0.7) { tau * F64(rng.below(24)) / 24.0 } else { tau * rng.float() }
+  turned = rotated(other, angle)
+  if rng.chance(0.5) { (shape, turned) } else { (turned, shape) }
+}
+
+fn any_symmetric(edit rng: Rng) -> List<Point> {
+  match rng.below(5) {
+    0 => regular(3 + rng.below(10))
+    1 => rectangle(1, 0.1 + rng.float())
+    2 => symmetric_star(edit rng, 2 + rng.below(4))
+    3 => heat_sink(2 + rng.below(3), F64(2 + rng.below(3)))
+    else => pinwheel(edit rng, 2 + rng.below(3), 2 + rng.below(3))
   }
 }
 

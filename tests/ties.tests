@@ -2,6 +2,7 @@
 
 import math { pi }
 import outlines { Catalog, Match, Outline, Point, Smoothing, compare }
+import random { Rng }
 import ./shapes { points, rectangle, regular, rotated, started_at }
 
 fn plate() -> List<Point> { rectangle(100, 60) }
@@ -120,5 +121,56 @@ test "a polygon of 360 sides is turned by less than one of them" {
   // Each start of either is tried once, since all of the pairs would take minutes.
   for i, query in queries {
     expect turns_by(compare(query, candidates[(i * 7 + i / 360) % 360 + i / 360 * 360]), 0.25)
+  }
+}
+
+fn from_any_start(shape: [Point], edit rng: Rng) -> Outline {
+  restarted = started_at(shape, rng.below(shape.size))
+  Outline(if rng.chance(0.5) { restarted } else { restarted.reversed() })
+}
+
+fn expect_same_from_any_start(
+  a: [Point],
+  b: [Point],
+  try_mirror: Bool,
+  smoothing: Smoothing,
+  edit rng: Rng,
+) {
+  before = compare(Outline(a), Outline(b), try_mirror, smoothing)
+  for _ in 0..3 {
+    after = compare(from_any_start(a, edit rng), from_any_start(b, edit rng), try_mirror, smoothing)
+    expect after.rotation.is_near(before.rotation, 1e-9)
+    for point in a[..2] {
+      moved = after.overlay().to_candidate(point) - before.overlay().to_candidate(point)
+      expect moved.length() < 1e-8
+    }
+  }
+}
+
+test "restarting or reversing changes no rotation or overlay" (seed: u32, try_mirror: Bool) {
+  set_time_limit(120s)
+  var rng = random.new(seed)
+  (a, b) = shapes.tying_pair(edit rng)
+  smoothing: Smoothing = if rng.chance(0.7) { 0.0 } else { shapes.drawn_width(edit rng) }
+  expect_same_from_any_start(a, b, try_mirror, smoothing, edit rng)
+}
+
+// Rounding makes a dip beside the negative fit here, and none beside the positive one.
+test "nor does it where a smoothed fit has several dips" {
+  var rng = random.new(7639)
+  (a, b) = shapes.tying_pair(edit rng)
+  for _ in 0..10 {
+    expect_same_from_any_start(a, b, false, 0.00004239754417630122, edit rng)
+  }
+}
+
+// The bottom of the dip is level here, and from some starts the lap ends on it.
+test "nor between smoothed copies that were written to a few decimals" {
+  var rng = random.new(5706)
+  (a, b) = shapes.tying_pair(edit rng)
+  decimals = each(8..16)
+  (query, candidate) = (shapes.rounded(a, decimals), shapes.rounded(b, decimals))
+  for found in each_match(query, candidate, smoothing: 0.0005090595606853914) {
+    expect turns_by(found, 30)
   }
 }
