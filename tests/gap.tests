@@ -95,10 +95,6 @@ test "nor does it for square-cornered parts, whose angles tie" (seed: u32) {
   before = compare(Outline(a), Outline(b))
   changed = Disguise.add_vertex.apply(Disguise.restart.apply(b.reversed(), edit rng), edit rng)
   after = compare(Outline(a), Outline(changed))
-
-  // If another fit ties, the query's first vertex may fall somewhere else.
-  moved = Outline(b).point_at(before.shift()) - Outline(changed).point_at(after.shift())
-  if moved.length() > 1e-9 { return }
   expect after.overlay().gap().distance.is_near(before.overlay().gap().distance, 1e-9)
 }
 

@@ -1,6 +1,7 @@
-// The distance, worked out slowly from its definition, with none of the package's code.
+// The distance and the rotation, worked out slowly from their definitions, with none of the
+// package's code.
 
-import math { tau }
+import math { pi, tau }
 import vectors { Vec2 }
 
 data Step { start: F64, end: F64, heading: F64 }
@@ -15,7 +16,7 @@ fn turning_function(shape: [Vec2<F64>]) -> List<Step> {
     .filter(edge => edge.length() > 0.0)
   perimeter = edges.sum(edge => edge.length())
 
-  var steps = List<Step>(), start = 0.0, heading = 0.0
+  var steps = List<Step>(), start = 0.0, heading = edges[0].y.atan2(edges[0].x)
   for i, edge in edges {
     end = start + edge.length() / perimeter
     steps.push(Step { start, end, heading })
@@ -28,7 +29,9 @@ fn turning_function(shape: [Vec2<F64>]) -> List<Step> {
 }
 
 // The best rotation is the mean difference, which leaves the variance.
-fn variance_at(a: [Step], b: [Step], shift: F64) -> F64 {
+data Fit { rotation: F64, variance: F64 }
+
+fn fit_at(a: [Step], b: [Step], shift: F64) -> Fit {
   var sum = 0.0, sum_of_squares = 0.0
   for p in a {
     for q in b {
@@ -42,7 +45,7 @@ fn variance_at(a: [Step], b: [Step], shift: F64) -> F64 {
     }
   }
 
-  sum_of_squares - sum * sum
+  Fit { rotation: sum - tau * (sum / tau).round(), variance: sum_of_squares - sum * sum }
 }
 
 // Tries each shift that brings two vertices together, and evenly spaced ones in case those miss it.
@@ -50,7 +53,19 @@ pub fn squared_distance(query: [Vec2<F64>], candidate: [Vec2<F64>]) -> F64 {
   a = turning_function(query)
   b = turning_function(candidate)
   shifts = a.flat_map(p => b.map(q => q.start - p.start)) + List.filled_by(50, i => F64(i) / 50.0)
-  shifts.map(shift => variance_at(a, b, shift)).min() else panic("there are shifts to try")
+  shifts.map(shift => fit_at(a, b, shift).variance).min() else panic("there are shifts to try")
+}
+
+// Of the best fits that bring two vertices together, returns the rotation that's nearest to 0, and
+// the positive one if there are two. Half a revolution is both.
+pub fn rotation(query: [Vec2<F64>], candidate: [Vec2<F64>]) -> F64 {
+  a = turning_function(query)
+  b = turning_function(candidate)
+  fits = a.flat_map(p => b.map(q => fit_at(a, b, q.start - p.start)))
+  least = fits.map(fit => fit.variance).min() else panic("there are fits")
+  turns = fits.filter(fit => fit.variance < least + 1e-11).map(fit => fit.rotation)
+  size = turns.map(turn => turn.abs()).min() else panic("the best ties with itself")
+  if size > pi - 1e-10 or turns.any(turn => turn.is_near(size, 1e-10)) { size } else { -size }
 }
 
 // Takes a thousand evenly spaced points, and replaces each with the mean of those in its window.

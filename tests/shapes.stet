@@ -70,7 +70,7 @@ pub fn symmetric_star(edit rng: Rng, count: Size) -> List<Point> {
 
 // Is the same after a turn by one part in `folds` of a revolution, and has this many vertices in
 // each part.
-pub fn pinwheel(edit rng: Rng, folds: Size, count: Size) -> List<Point> {
+fn pinwheel(edit rng: Rng, folds: Size, count: Size) -> List<Point> {
   blade = star(edit rng, folds * count)[..count]
   List.filled_by(folds, fold => rotated(blade, tau * F64(fold) / F64(folds))).flat_map(part => part)
 }
@@ -122,6 +122,18 @@ pub fn Family.draw(self, edit rng: Rng, count: Size) -> List<Point> {
       gear[0] = gear[0].scale(1.0 + 1.0 / F64(count))
       gear
     }
+  }
+}
+
+// Kinds of shape that are the same after a turn by one tooth.
+pub type Gear = polygon | wavy | spiky | ragged
+
+pub fn Gear.draw(self, edit rng: Rng, teeth: Size) -> List<Point> {
+  match self {
+    :polygon => regular(teeth)
+    :wavy => radial(8 * teeth, angle => 4.0 + (F64(teeth) * angle).cos() / F64(teeth))
+    :spiky => radial(2 * teeth, angle => 3.0 + (F64(teeth) * angle).cos().round())
+    :ragged => pinwheel(edit rng, teeth, 4)
   }
 }
 

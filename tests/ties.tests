@@ -1,9 +1,10 @@
 // Which fit is reported when several are equally good.
 
-import math { pi }
+import math { pi, tau }
 import outlines { Catalog, Match, Outline, Point, Smoothing, compare }
 import random { Rng }
-import ./shapes { points, rectangle, regular, rotated, started_at }
+import ./model
+import ./shapes { Gear, points, rectangle, regular, rotated, started_at }
 
 fn plate() -> List<Point> { rectangle(100, 60) }
 
@@ -173,4 +174,61 @@ test "nor between smoothed copies that were written to a few decimals" {
   for found in each_match(query, candidate, smoothing: 0.0005090595606853914) {
     expect turns_by(found, 30)
   }
+}
+
+test "the rotation is the model's least turn" (seed: u32, try_mirror: Bool) {
+  set_time_limit(120s)
+  var rng = random.new(seed)
+  (a, b) = if rng.chance(0.7) {
+    shapes.tying_pair(edit rng)
+  } else {
+    (shapes.any_shape(edit rng), shapes.any_shape(edit rng))
+  }
+
+  found = compare(from_any_start(a, edit rng), from_any_start(b, edit rng), try_mirror)
+  laid = if found.is_mirrored { shapes.mirrored(a) } else { a }
+  expect found.rotation.is_near(model.rotation(laid, b), 1e-9)
+}
+
+// test/largest_ties.stet does the same at 10,000 vertices.
+test "a gear is turned by no more than half a tooth" (seed: u32, gear: Gear) {
+  set_time_limit(120s)
+  var rng = random.new(seed)
+  teeth = 3 + rng.below(60)
+  smoothing: Smoothing = if teeth < 10 { shapes.drawn_width(edit rng) } else { 0.0 }
+  shape = gear.draw(edit rng, teeth)
+  pitch = tau / F64(teeth)
+  least = pitch * (if rng.chance(0.5) { 0.5 } else { rng.float() - 0.5 })
+  turned = rotated(shape, least + pitch * F64(rng.below(teeth)))
+  found =
+    compare(from_any_start(shape, edit rng), from_any_start(turned, edit rng), false, smoothing)
+  expect found.rotation.is_near(least, 1e-9) and found.overlay().gap().distance < 1e-9
+}
+
+test "a flaw that's more than rounding breaks a tie" {
+  var flawed = plate()
+  flawed[2].x += each(1e-3, 1e-6, 1e-9)
+  for found in each_match(flawed, shapes.resized(flawed, -1.0)) { expect turns_by(found, 180) }
+}
+
+test "in map coordinates, a fine outline's rotation isn't drawn toward 0" {
+  oval = regular(1000).map(point => Point { x: 5.0 * point.x, y: 3.0 * point.y })
+  on_map = rotated(oval, 1.0 + pi).map(point => point + Point { x: 500_000, y: 5_000_000 })
+  expect compare(Outline(oval), Outline(on_map)).rotation.is_near(1.0, 1e-7)
+}
+
+test "a mirror image isn't used for turning less" {
+  tee = points([(1, 0), (2, 0), (2, 2), (3, 2), (3, 3), (0, 3), (0, 2), (1, 2)])
+  lying = rotated(tee, pi / 2.0)
+  for found in each_match(lying, shapes.mirrored(lying), try_mirror: true) {
+    expect not found.is_mirrored and turns_by(found, 180)
+  }
+}
+
+// It's exact only when turned by half a revolution, and is a few roundings off without that.
+test "the distance is the closest fit's, though another is reported" {
+  var nearly = plate()
+  nearly[2].x += 5e-12
+  found = compare(Outline(nearly), Outline(shapes.resized(nearly, -1.0)))
+  expect turns_by(found, 0) and found.distance < 1e-12
 }

@@ -1,0 +1,44 @@
+// Checks that gears and circles of 10,000 vertices are turned least, from different starts.
+
+import cores
+import math { tau }
+import outlines { Outline, compare }
+import random
+import /tests/shapes { Gear }
+
+fn fault_in(gear: Gear) -> Text? {
+  var rng = random.new(1)
+  teeth = match gear {
+    :polygon => 10_000
+    :wavy => 1250
+    :spiky => 5000
+    :ragged => 2500
+  }
+
+  shape = gear.draw(edit rng, teeth)
+  pitch = tau / F64(teeth)
+  for least in [0.5 * pitch, -0.3 * pitch] {
+    turned = shapes.rotated(shape, least + pitch * F64(rng.below(teeth)))
+    restarted = shapes.started_at(turned, rng.below(shape.size)).reversed()
+    found = compare(Outline(shape), Outline(restarted))
+    if not found.rotation.is_near(least, 1e-9) {
+      return "{gear}: the rotation is {found.rotation}, and not {least}"
+    }
+  }
+
+  none
+}
+
+// All hundred million of their fits tie, so the least turn is within half the step between those.
+fn fault_in_circles() -> Text? {
+  other = shapes.started_at(shapes.rotated(shapes.regular(10_001), 2.0), 1234)
+  rotation = compare(Outline(shapes.regular(10_000)), Outline(other)).rotation
+  if rotation.abs() <= 0.5 * tau / 1e8 { none } else { "circles: the rotation is {rotation}" }
+}
+
+fn main() -> u8 {
+  checked = [fault_in_circles()] + cores.map(Gear.all, gear => fault_in(gear))
+  faults = checked.filter_map(fault => fault)
+  for fault in faults { Log.line("{fault}") }
+  if faults.is_empty() { 0 } else { 1 }
+}
