@@ -1,7 +1,7 @@
 # Notes
 
 ## Open questions
-None.
+- **May rounding tip a fit that only just ties?** Rules 10 and 11 need a line between fits that tie and fits that don't. If a fit is within about 1% of that line, the starting vertex can move it across, and so change the rotation. That was about 1 in 10,000 symmetric pairs that were written to 8 to 15 decimals, and it can happen to a circle that's out of round by about that much. It's taken as an exception to rule 11, like the jump at the margin in rule 1.
 
 ## Rules that must always hold
 1. Moving, resizing or rotating an outline, starting it at another vertex or adding a vertex along a straight edge doesn't change a distance, beyond rounding. Rounding to a file's decimals counts as rounding. That holds with smoothing too. There are two exceptions:
@@ -16,13 +16,14 @@ None.
 8. No point of either boundary is further from the other than an overlay's gap, and the gap's two positions are that far apart. Both hold to a millionth of the longer perimeter, as laid.
 9. Starting at another vertex, reversing, or adding a vertex along a straight edge changes no scale or gap beyond rounding, unless one of rule 1's exceptions applies.
 10. No fit that's as good as the reported one turns my drawing less. Rule 3 settles the label first, so this is among the fits of the hand that's reported.
-11. Starting either outline at another vertex, or reversing it, doesn't change the rotation or where an overlay takes a point, beyond rounding.
+11. Starting either outline at another vertex, or reversing it, doesn't change the rotation or where an overlay takes a point, beyond rounding. The exception is a fit that only just ties, which is the open question above.
 
 ## Other rules
 - Coordinates are rounded to a grid that's as fine as an F64 is at the outline's largest coordinate. Crossing is decided exactly on that grid.
 - Consecutive vertices within 32 grid units of each other are one vertex, so a closing vertex needn't equal the first exactly.
 - If a mirror image is no closer than an F64's rounding could explain, the match isn't mirrored, however small the margin.
 - Fits are equally good if only an F64's rounding could explain the difference in their distances. A file's decimals don't count. Of those fits, the one whose rotation is nearest to 0 is reported, and of two that are equally near, rounding aside, the positive one. The shift, positions, arcs, overlay and gap all come from it. The choice doesn't change the distance.
+- The fits that are tried for a tie set a corner of each outline together. One that clearly gets better as it slides toward a neighboring fit isn't a fit of its own.
 - Half a revolution, give or take rounding, is reported as pi and never as -pi. That goes for a rotation and for an overlay's turn.
 - A match gives both the arcs that cover each boundary and the main ones, which hold most of the difference.
 - An arc is a longest stretch on which the candidate heads to the left of the query, heads to its right, or is level with it. Level means within 0.333334 of the distance, so that a gap of exactly a third is level.

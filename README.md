@@ -79,7 +79,7 @@ A *position* is a share of an outline's perimeter, from 0 up to 1, measured from
 | A Match has | Meaning |
 |-|-|
 | `distance` | The root mean square difference in heading, in radians. A square is 0.45 from a circle, and 0.59 from a 2 by 1 rectangle. |
-| `is_mirrored`, `rotation` | To line the query up with the candidate, negate its x if it's mirrored, and then turn it by this many radians, from the x axis toward the y axis. |
+| `is_mirrored`, `rotation` | To line the query up with the candidate, negate its x if it's mirrored, and then turn it by this many radians, from the x axis toward the y axis. If several fits are equally good, it's the least turn. |
 | `scale` | The square root of the candidate's area over the query's, as they were drawn. |
 | `shift()`, `on_candidate(position)`, `on_query(position)` | Corresponding positions. The shift is where the query's first vertex falls on the candidate. |
 | `arcs` | Pairs of corresponding arcs that cover each boundary once, each with its `share` of the squared distance. |
@@ -93,7 +93,11 @@ A *position* is a share of an outline's perimeter, from 0 up to 1, measured from
 | `gap()` | Its `distance` is the furthest that any point of either boundary is from the other, in the candidate's units. Of its `query_position` and `candidate_position`, one is that point and the other is the nearest to it. `furthest_on` says which, as `:query` or `:candidate`. |
 | `out_of_tolerance(tolerance)` | The `query` and `candidate` arcs that are further than that from the other boundary, in order of their starts. An arc runs on through corners and the first vertex, and may be the whole boundary. |
 
-**Overlays.** They go by the outlines as drawn, even with smoothing, which only decides which places correspond. A match's rotation is a mean, so a notch leaves it askew. An overlay's turn averages only the middle tenth, by length, of the angles between corresponding edges, so edges that mostly agree come out parallel. A gap is right to a millionth of the longer perimeter, as laid, and usually to about 1e-12 of it. A gap that's as small as that may be reported as 0, and a stretch that's over a tolerance by so little isn't listed. If several fits tie, as they may for a symmetric part, their gaps can differ.
+**Symmetric parts.** If several fits are equally good, you get the one that turns the query least, wherever either outline starts. That's the one whose `rotation` is nearest to 0, or the positive one of two that are equally near. Half a revolution is always pi. The shift, positions, arcs and overlay come from that fit, and so does the gap that `max_gap` goes by, though a fit that ties may have another gap. The choice doesn't change the distance, and a mirror image is never used just because it turns less.
+
+Fits are equally good only if an F64's rounding could explain the difference in their distances. So **a part that's symmetric only to a file's decimals may still be turned further than it needs.** The allowance for rounding grows as a part gets further from the origin for its size. If a fit is right at the edge of it, rounding can tip whether it counts, and then the starting vertex can matter. That happened to about 1 in 10,000 symmetric pairs that were written to 8 to 15 decimals, and it can happen to an outline that's a circle to about that precision.
+
+**Overlays.** They go by the outlines as drawn, even with smoothing, which only decides which places correspond. A match's rotation is a mean, so a notch leaves it askew. An overlay's turn averages only the middle tenth, by length, of the angles between corresponding edges, so edges that mostly agree come out parallel. A gap is right to a millionth of the longer perimeter, as laid, and usually to about 1e-12 of it. A gap that's as small as that may be reported as 0, and a stretch that's over a tolerance by so little isn't listed.
 
 **Rounding.** The distance is a square root, so rounding shows in it more than you might expect. Two copies of a shape are usually under 1e-5 apart. That grows if they're very jagged, or far from the origin for their size. Copies that were written to a few decimals are further apart. Rounding also decides whether a vertex that's on a slanted edge touches it, and so whether that outline is refused.
 
@@ -157,13 +161,15 @@ These hold for every call that returns. The proofs count positions in whole tick
 
 **Only tested,** mostly on generated shapes
 - The distance is the least over all shifts and rotations. It's compared with a slow model on small shapes, and with a sweep of every shift on seven kinds of larger ones: drawn at up to about 400 vertices, and one pair of each kind at 10,000.
+- No fit that's as good turns the query less. The rotation is compared with a slow model on small shapes whose fits tie, with or without mirroring. It's also checked on four kinds of gear, of up to 10,000 vertices, and the small ones are tried with smoothing too.
+- Restarting or reversing either outline changes no rotation, nor where an overlay takes a point, beyond rounding. That's tried on shapes whose fits tie, with or without mirroring and smoothing.
 - The reported label, shift and rotation give the reported distance, and each arc's share is the part of the difference that lies on it. Those, `on_query` and the cuts between arcs are compared with a model.
 - The label agrees with a model on nearly symmetric shapes, at drawn margins. Symmetric shapes that are written to 6 to 12 decimals aren't labeled, nor are a plate and a T at 3.
 - Smoothed distances, shifts, rotations and shares agree with the exact average, at drawn widths up to 0.5, on shapes of up to 24 vertices.
 - Moving, resizing, rotating, reversing, restarting or adding a vertex on an edge changes no distance beyond rounding, with or without smoothing. Nor does a near repeat of a vertex, without smoothing. With smoothing, added vertices are also tried at 3 to 12 decimals, and fine fillets far from the origin. Those two tests allow the rare exceptions that are described under Smoothing. In 2,000 fixed draws of each, at most 10 with fillets may be exceptions, and none with added vertices.
 - The scale, the overlay's turn and where it takes a point agree with a model, with or without mirroring. The scale and the turn are tried with smoothing too.
 - No point of either boundary is further from the other than the gap, and its two positions are that far apart. The arcs that are out of tolerance are just the stretches that are too far. A model checks both along whole edges, to 1e-11 of the longer perimeter, on drawn shapes and on seven pairs of 2,000 vertices. With a pin up to 1e9 away, it checks the gap to a millionth.
-- Restarting, reversing or adding a vertex on an edge changes no scale or gap beyond rounding, where fits don't tie.
+- Restarting, reversing or adding a vertex on an edge changes no scale or gap beyond rounding, for drawn stars and square-cornered parts.
 - The quick bounds are no more than the distance and the gap, and a ranking equals a full search, with or without limits, for up to 20,000 outlines. Ties keep the order that their ids were added in.
 - A ranking's matches share one copy of the query. Ranking 1,000 quadrilaterals against 10,000 vertices is held to 100 MB, and takes about 7.
 - Sound outlines are accepted, those that double back are refused, and odd input causes no panic.

@@ -71,8 +71,9 @@ pub fn Outline.point_at(self, position: F64) -> Point {
 // Returns a line to draw along an arc: its start, the vertices inside it and its end.
 pub fn Outline.points_along(self, arc: Arc) -> List<Point> { @boundary.points_along(arc) }
 
-// Finds the starting shift and the rotation that make two outlines agree best. The time that it
-// takes grows with the product of their numbers of corners.
+// Finds the starting shift and the rotation that make two outlines agree best. Of several that are
+// equally good, it's the one that turns the query least. The time that it takes grows with the
+// product of their numbers of corners.
 //
 // With `try_mirror`, the query's mirror image is tried too, and is used if it's closer by more than
 // `mirror_margin`. Otherwise the match is the one that you'd get without asking.
