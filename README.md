@@ -133,7 +133,7 @@ A search skips an outline without comparing it if its scale is out, or if it rea
 Making an outline is quick unless thousands of its edges span the same x. A comb of 100,000 vertices takes 15 ms with its teeth upright, and 20 s with them lying flat. `remove` takes time in proportion to the catalog's size, so emptying one of 20,000 an id at a time takes 10 s.
 
 ## What's proved
-These hold for every call that returns. The proofs count positions in whole ticks, of 2^-52 of a lap, and converting those to and from floats is only tested.
+These hold for every call that returns. The proofs count positions in whole ticks, of 2^-52 of a lap, and converting those to and from floats is only tested. So is finding the best fit of two outlines, and the size of the allowance for rounding. That allowance grows far from the origin, where it can hide a slight but real difference.
 
 **Outlines**
 - No two edges of an accepted outline have a point in common, unless they're neighbors. That's about its vertices after they're rounded to a grid and repeats are dropped. Those two steps are only tested.
@@ -142,12 +142,12 @@ These hold for every call that returns. The proofs count positions in whole tick
 - Unless you ask for mirroring, no mirror image is tried and no match is labeled as mirrored.
 - At any margin, a match without the label is exactly the one that you'd get without asking.
 - A match with the label is closer than that one by more than the margin.
-- If you ask, a match has the label just when the mirror image's fit is closer by more than the margin, and by more than the allowance for rounding. Its distance, rotation, shift and arcs then all come from that fit. The size of the allowance is only tested, as is that the usual margin is 0.01.
+- If you ask, a match has the label just when the mirror image is closer by more than the margin, and by more than the allowance for rounding. Its distance, rotation, shift and arcs are then all the mirror image's. That the usual margin is 0.01 is only tested.
 
 **Arcs**
 - A match's arcs cover each boundary once: every position is in one arc, and in no other.
-- A pair's two arcs begin and end at places that the shift sets against each other. Without smoothing they're equally long, and `on_candidate` takes any position past the start of one into the other.
-- Unless the outlines are the same shape within rounding, two pieces that clearly veer differently are in different arcs, so one arc can't stand for both. Telling which way a piece veers is only tested, as is that no cut is needless.
+- A pair's two arcs begin and end at corresponding places. Without smoothing they're equal shares of their perimeters, and `on_candidate` takes any position past the start of the query's arc into the candidate's. With smoothing, tracing those places back to your own outlines is only tested.
+- A new arc begins when the candidate clearly changes between heading left of the query, right of it and level with it, unless the two are the same shape within rounding. That's proved for one trip around, but only tested for a change where the trip's end joins its start. Telling left, right and level apart is only tested too, as is that no cut is needless.
 
 **Rankings,** at any margin, for ids that are Ints
 - A ranking is in order of distance, and is no longer than its count. With no limits on scale, distance or gap, it's as long as the count and the catalog allow.
