@@ -1,7 +1,7 @@
 // Shapes for the other tests, and ways to disguise them.
 
 import math { pi, tau }
-import outlines { Point, Smoothing }
+import outlines { Outline, Point, Smoothing }
 import random { Rng }
 
 pub fn points(pairs: [(F64, F64)]) -> List<Point> { pairs.map(((x, y)) => Point { x, y }) }
@@ -226,6 +226,11 @@ pub fn mirrored(shape: [Point]) -> List<Point> {
 }
 
 pub fn started_at(shape: [Point], vertex: Size) -> List<Point> { shape[vertex..] + shape[..vertex] }
+
+pub fn from_any_start(shape: [Point], edit rng: Rng) -> Outline {
+  restarted = started_at(shape, rng.below(shape.size))
+  Outline(if rng.chance(0.5) { restarted } else { restarted.reversed() })
+}
 
 // Turns a shape, and starts it at any vertex.
 pub fn any_pose(shape: [Point], edit rng: Rng) -> List<Point> {

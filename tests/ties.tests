@@ -4,7 +4,7 @@ import math { pi, tau }
 import outlines { Catalog, Match, Outline, Point, Smoothing, compare }
 import random { Rng }
 import ./model
-import ./shapes { Gear, points, rectangle, regular, rotated, started_at }
+import ./shapes { Gear, from_any_start, points, rectangle, regular, rotated, started_at }
 
 fn plate() -> List<Point> { rectangle(100, 60) }
 
@@ -123,11 +123,6 @@ test "a polygon of 360 sides is turned by less than one of them" {
   for i, query in queries {
     expect turns_by(compare(query, candidates[(i * 7 + i / 360) % 360 + i / 360 * 360]), 0.25)
   }
-}
-
-fn from_any_start(shape: [Point], edit rng: Rng) -> Outline {
-  restarted = started_at(shape, rng.below(shape.size))
-  Outline(if rng.chance(0.5) { restarted } else { restarted.reversed() })
 }
 
 fn expect_same_from_any_start(
