@@ -4,6 +4,7 @@
 import math { tau }
 import outlines { Arc, Match, Outline, Overlay, Pin, Point, Smoothing, compare }
 import random { Rng }
+import ./overlay { Curve }
 import ./shapes
 
 // This is negative if the shape runs clockwise.
@@ -44,16 +45,27 @@ fn headings_at(shape: [Point], places: [F64]) -> List<F64> {
   })
 }
 
-// Returns the overlay's turn as the ticket words it.
+// Returns the turn of an overlay without smoothing, as NOTES.md words it.
 pub fn turn_of(found: Match, query: [Point], candidate: [Point]) -> F64 {
   across = positions(candidate).map(position => found.on_query(position))
   cuts = (positions(query) + across + [1.0]).sorted()
   middles = List.filled_by(cuts.size - 1, i => (cuts[i] + cuts[i + 1]) / 2.0)
   here = headings_at(if found.is_mirrored { shapes.mirrored(query) } else { copy query }, middles)
   there = headings_at(candidate, middles.map(position => found.on_candidate(position)))
-  angles = List.filled_by(middles.size, i => {
-    angle = there[i] - here[i]
-    (angle - tau * ((angle - found.rotation) / tau - 1e-10).round(), cuts[i + 1] - cuts[i])
+  middle_tenth(found, List.filled_by(middles.size, i => (there[i] - here[i], cuts[i + 1] - cuts[i])))
+}
+
+// With smoothing, the angles and lengths are those of the exact averages.
+pub fn smoothed_turn_of(found: Match, query: [Point], candidate: [Point], width: F64) -> F64 {
+  here = Curve.smoothed(if found.is_mirrored { shapes.mirrored(query) } else { copy query }, width)
+  laid = overlay.Overlay.new(here, Curve.smoothed(candidate, width), found.shift(), found.rotation)
+  middle_tenth(found, laid.pieces().map(piece => (piece.gap + found.rotation, piece.length)))
+}
+
+// Takes each angle with its share of the query's length.
+fn middle_tenth(found: Match, slants: [(F64, F64)]) -> F64 {
+  angles = slants.map(((angle, length)) => {
+    (angle - tau * ((angle - found.rotation) / tau - 1e-10).round(), length)
   })
 
   var total = 0.0, start = 0.0
@@ -114,8 +126,8 @@ pub fn Laid.draw(edit rng: Rng) -> Laid {
     none
   }
 
-  overlay = found.overlay(rng.chance(0.5), pin)
-  Laid { overlay, query: a.map(point => overlay.to_candidate(point)), candidate: b }
+  laid = found.overlay(rng.chance(0.5), pin)
+  Laid { overlay: laid, query: a.map(point => laid.to_candidate(point)), candidate: b }
 }
 
 pub fn Laid.longer_perimeter(self) -> F64 {

@@ -1,7 +1,7 @@
 // Where an overlay puts the query.
 
 import math { pi, tau }
-import outlines { Outline, Pin, Point, Smoothing, compare }
+import outlines { Match, Outline, Pin, Point, compare }
 import random
 import sim
 import tasks
@@ -41,17 +41,31 @@ test "a slot doesn't turn a part, with or without smoothing" {
   expect found.overlay().turn == 0.0
 }
 
+fn has_turn(found: Match, expected: F64, within: F64) -> Bool {
+  turn = found.overlay().turn
+  error = turn - expected
+  turn.abs() <= pi and (error - tau * (error / tau).round()).abs() < within
+}
+
 test "the turn is the average of the middle tenth of the angles" (seed: u32, try_mirror: Bool) {
   var rng = random.new(seed)
-  smoothing: Smoothing = if rng.chance(0.3) { shapes.drawn_width(edit rng) } else { 0.0 }
   a = shapes.any_pose(shapes.any_shape(edit rng), edit rng)
   b = shapes.any_pose(shapes.any_shape(edit rng), edit rng)
-  found = compare(Outline(a), Outline(b), try_mirror, smoothing)
-  turn = found.overlay().turn
-  expect turn.abs() <= pi
+  found = compare(Outline(a), Outline(b), try_mirror)
+  expect has_turn(found, laying.turn_of(found, a, b), 1e-9)
+}
 
-  error = turn - laying.turn_of(found, a, b)
-  expect (error - tau * (error / tau).round()).abs() < 1e-9
+// The tolerance is the error of following the average in steps. Between unlike outlines the angles
+// are far apart, so a small error in their lengths counts for more.
+test "with smoothing, those are the angles of the exact averages" (seed: u32, try_mirror: Bool) {
+  set_time_limit(120s)
+  var rng = random.new(seed)
+  width = shapes.drawn_width(edit rng)
+  a = shapes.any_pose(shapes.any_shape(edit rng), edit rng)
+  b = shapes.any_pose(shapes.any_shape(edit rng), edit rng)
+  found = compare(Outline(a), Outline(b), try_mirror, width)
+  within = 0.02 * (1.0 + found.distance.powi(2))
+  expect has_turn(found, laying.smoothed_turn_of(found, a, b, width), within)
 }
 
 test "the query is mirrored, turned, resized and moved" (seed: u32, resize: Bool, is_pinned: Bool) {

@@ -35,9 +35,9 @@ fn scan(shape: [Point], inside: Point) -> List<Point> {
   }
 }
 
-fn scanned_ell(degrees: F64) -> List<Point> {
+fn scanned_ell(degrees: F64, part: [Point] = ell()) -> List<Point> {
   angle = degrees.to_radians()
-  scan(rotated(ell(), angle), rotated([Point { x: 15, y: 10 }], angle)[0])
+  scan(rotated(part, angle), rotated([Point { x: 15, y: 10 }], angle)[0])
 }
 
 fn fits_at(laid: Overlay, degrees: F64) -> Bool {
@@ -74,4 +74,12 @@ test "or both" {
   query = from_any_start(scanned_ell(10), edit rng)
   found = compare(query, from_any_start(scanned_ell(30), edit rng), smoothing: 0.05)
   expect found.overlay().turn.to_degrees().is_near(20, 0.5)
+}
+
+test "a scan of any L lands on that L, however it lay on the glass" (seed: u32) {
+  set_time_limit(120s)
+  var rng = random.new(seed)
+  (part, degrees) = (ell(70.0 + 50.0 * rng.float()), 358.0 * rng.float() - 179.0)
+  traced = from_any_start(scanned_ell(degrees, part), edit rng)
+  expect fits_at(compare(Outline(part), traced, smoothing: 0.05).overlay(), degrees)
 }
