@@ -2,15 +2,10 @@
 
 import math { tau }
 import ./heading
-import ./profile { Corner, Profile }
+import ./pieces { Piece, pieces_at, remove_mean, squared_gap }
+import ./profile { Profile }
 import ./shift { Sweep }
-import ./ticks { Ticks, lap, to_share }
-
-// A run of the query's ticks on which neither heading changes. The gap is the candidate's heading
-// minus the query's.
-pub data Piece { start: Ticks, end: Ticks, gap: F64 }
-
-pub fn Piece.length(self) -> F64 { to_share(@end - @start) }
+import ./ticks { Ticks, lap }
 
 pub data Fit {
   shift: Ticks,  // The candidate's tick that's set against the query's first.
@@ -39,10 +34,8 @@ pub fn Fit.best(query: Profile, candidate: Profile) -> Fit {
 }
 
 fn Fit.at(query: Profile, candidate: Profile, shift: Ticks) -> Fit {
-  var pieces = overlay(query, candidate, shift)
-  mean_gap = pieces.sum(piece => piece.gap * piece.length())
-  for edit piece in pieces { piece.gap -= mean_gap }
-
+  var pieces = pieces_at(query, candidate, shift)
+  mean_gap = remove_mean(edit pieces)
   squared_distance = squared_gap(pieces)
   noise = noise_of(query) + noise_of(candidate)
   Fit {
@@ -67,29 +60,7 @@ fn rotation_noise(noise: F64, pieces: [Piece]) -> F64 {
   noise + F64(pieces.size) * tau * F64.epsilon()
 }
 
-// Returns what these pieces add to the squared distance.
-pub fn squared_gap(pieces: [Piece]) -> F64 {
-  pieces.sum(piece => piece.gap * piece.gap * piece.length())
-}
-
 // Moving a corner changes the gap beside it by the size of its turn.
 fn noise_of(outline: Profile) -> F64 {
   outline.blur * outline.corners().sum(corner => corner.turn.abs())
-}
-
-fn overlay(query: Profile, candidate: Profile, shift: Ticks) -> List<Piece> {
-  var pieces = List<Piece>(), start: Ticks = 0
-  while start < lap {
-    laps = (start + shift) / lap
-    across = (start + shift) % lap
-    query_step = query.steps.part_at(start)
-    candidate_step = candidate.steps.part_at(across)
-
-    end = min(query.steps.end(query_step), start + candidate.steps.end(candidate_step) - across)
-    gap = candidate.headings[candidate_step] + tau * F64(laps) - query.headings[query_step]
-    pieces.push(Piece { start, end, gap })
-    start = end
-  }
-
-  pieces
 }

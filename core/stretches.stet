@@ -1,7 +1,8 @@
 // Joins a fit's pieces into stretches that a person would point at. A finely drawn curve has
 // hundreds of tiny pieces, and none of them alone would stand out.
 
-import ./fit { Fit, Piece, squared_gap }
+import ./fit { Fit }
+import ./pieces { Piece, squared_gap }
 import ./ticks { Ticks }
 
 // A gap is slight if it's within this share of the distance. So all of the slight gaps together

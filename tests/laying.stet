@@ -52,7 +52,10 @@ pub fn turn_of(found: Match, query: [Point], candidate: [Point]) -> F64 {
   middles = List.filled_by(cuts.size - 1, i => (cuts[i] + cuts[i + 1]) / 2.0)
   here = headings_at(if found.is_mirrored { shapes.mirrored(query) } else { copy query }, middles)
   there = headings_at(candidate, middles.map(position => found.on_candidate(position)))
-  middle_tenth(found, List.filled_by(middles.size, i => (there[i] - here[i], cuts[i + 1] - cuts[i])))
+  middle_tenth(
+    found,
+    List.filled_by(middles.size, i => (there[i] - here[i], cuts[i + 1] - cuts[i])),
+  )
 }
 
 // With smoothing, the angles and lengths are those of the exact averages.

@@ -1,0 +1,41 @@
+// Sets two profiles against each other at some shift, and compares their headings.
+
+import math { tau }
+import ./profile { Profile }
+import ./ticks { Ticks, lap, to_share }
+
+// A run of the query's ticks on which neither heading changes. The gap is the candidate's heading
+// minus the query's.
+pub data Piece { start: Ticks, end: Ticks, gap: F64 }
+
+pub fn Piece.length(self) -> F64 { to_share(@end - @start) }
+
+// The shift is the candidate's tick that's set against the query's first.
+pub fn pieces_at(query: Profile, candidate: Profile, shift: Ticks) -> List<Piece> {
+  var pieces = List<Piece>(), start: Ticks = 0
+  while start < lap {
+    laps = (start + shift) / lap
+    across = (start + shift) % lap
+    query_step = query.steps.part_at(start)
+    candidate_step = candidate.steps.part_at(across)
+
+    end = min(query.steps.end(query_step), start + candidate.steps.end(candidate_step) - across)
+    gap = candidate.headings[candidate_step] + tau * F64(laps) - query.headings[query_step]
+    pieces.push(Piece { start, end, gap })
+    start = end
+  }
+
+  pieces
+}
+
+// Takes the mean gap out of each piece's, and returns it.
+pub fn remove_mean(edit pieces: [Piece]) -> F64 {
+  mean_gap = pieces.sum(piece => piece.gap * piece.length())
+  for edit piece in pieces { piece.gap -= mean_gap }
+  mean_gap
+}
+
+// Returns what these pieces add to the squared distance.
+pub fn squared_gap(pieces: [Piece]) -> F64 {
+  pieces.sum(piece => piece.gap * piece.gap * piece.length())
+}
