@@ -97,7 +97,7 @@ A *position* is a share of an outline's perimeter, from 0 up to 1, measured from
 
 Fits are equally good only if an F64's rounding could explain the difference in their distances. So **a part that's symmetric only to a file's decimals may still be turned further than it needs.** The allowance for rounding grows as a part gets further from the origin for its size. If a fit is right at the edge of it, rounding can tip whether it counts, and then the starting vertex can matter. That happened to about 1 in 10,000 symmetric pairs that were written to 8 to 15 decimals, and it can happen to an outline that's a circle to about that precision.
 
-**Overlays.** They go by the outlines as drawn, even with smoothing, which only decides which places correspond. A match's rotation is a mean, so a notch leaves it askew. An overlay's turn averages only the middle tenth, by length, of the angles between corresponding edges, so edges that mostly agree come out parallel. A gap is right to a millionth of the longer perimeter, as laid, and usually to about 1e-12 of it. A gap that's as small as that may be reported as 0, and a stretch that's over a tolerance by so little isn't listed.
+**Overlays.** Scales, centers, gaps and tolerances go by the outlines as drawn, even with smoothing. A match's rotation is a mean, so a notch leaves it askew. An overlay's turn averages only the middle tenth, by length, of the angles between corresponding edges, so edges that mostly agree come out parallel. With smoothing, those are the smoothed outlines' angles. **A scan needs smoothing,** such as 0.05, or an outline that's traced around its pixels is laid along them. But **wide smoothing can leave a notched part slightly askew,** since it spreads a notch along the edges beside it. A gap is right to a millionth of the longer perimeter, as laid, and usually to about 1e-12 of it. A gap that's as small as that may be reported as 0, and a stretch that's over a tolerance by so little isn't listed.
 
 **Rounding.** The distance is a square root, so rounding shows in it more than you might expect. Two copies of a shape are usually under 1e-5 apart. That grows if they're very jagged, or far from the origin for their size. Copies that were written to a few decimals are further apart. Rounding also decides whether a vertex that's on a slanted edge touches it, and so whether that outline is refused.
 
@@ -167,7 +167,7 @@ These hold for every call that returns. The proofs count positions in whole tick
 - The label agrees with a model on nearly symmetric shapes, at drawn margins. Symmetric shapes that are written to 6 to 12 decimals aren't labeled, nor are a plate and a T at 3.
 - Smoothed distances, shifts, rotations and shares agree with the exact average, at drawn widths up to 0.5, on shapes of up to 24 vertices.
 - Moving, resizing, rotating, reversing, restarting or adding a vertex on an edge changes no distance beyond rounding, with or without smoothing. Nor does a near repeat of a vertex, without smoothing. With smoothing, added vertices are also tried at 3 to 12 decimals, and fine fillets far from the origin. Those two tests allow the rare exceptions that are described under Smoothing. In 2,000 fixed draws of each, at most 10 with fillets may be exceptions, and none with added vertices.
-- The scale, the overlay's turn and where it takes a point agree with a model, with or without mirroring. The scale and the turn are tried with smoothing too.
+- The scale, the overlay's turn and where it takes a point agree with a model, with or without mirroring. With smoothing, the scale is tried too, and the turn is compared with that of the exact averages. It's good to 0.02 radians for like outlines, and less good for unlike ones. Scans of an L, at any angle, are laid within half a degree.
 - No point of either boundary is further from the other than the gap, and its two positions are that far apart. The arcs that are out of tolerance are just the stretches that are too far. A model checks both along whole edges, to 1e-11 of the longer perimeter, on drawn shapes and on seven pairs of 2,000 vertices. With a pin up to 1e9 away, it checks the gap to a millionth.
 - Restarting, reversing or adding a vertex on an edge changes no scale or gap beyond rounding, for drawn stars and square-cornered parts.
 - The quick bounds are no more than the distance and the gap, and a ranking equals a full search, with or without limits, for up to 20,000 outlines. Ties keep the order that their ids were added in.

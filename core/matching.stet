@@ -177,11 +177,12 @@ pub fn Match.on_query(self, candidate_position: F64) -> F64 {
 }
 
 // Lays the query over the candidate, as they were drawn. It's at true size unless it's to be
-// resized by the scale, and the centers of area go together unless there's a pin.
+// resized by the scale, and the centers of area go together unless there's a pin. With smoothing,
+// its turn alone goes by the smoothed outlines.
 pub fn Match.overlay(self, resize: Bool = false, pin: Pin? = none) -> Overlay {
   require if pin is some(points) { points.query.is_finite() and points.candidate.is_finite() }
 
-  angle = turn.between(@query.value, @candidate, @shift_ticks, @rotation, @is_mirrored)
+  angle = turn.between(@query.value, @candidate, @shift_ticks, @rotation)
   lay(@query, @candidate.drawing, @is_mirrored, angle, resize, pin)
 }
 
