@@ -2,7 +2,7 @@
 
 import cores
 import math { tau }
-import outlines { Outline, compare }
+import outlines { Outline, Point, compare }
 import random
 import /tests/shapes { Gear }
 
@@ -36,8 +36,17 @@ fn fault_in_circles() -> Text? {
   if rotation.abs() <= 0.5 * tau / 1e8 { none } else { "circles: the rotation is {rotation}" }
 }
 
+// Rounding tilts these edges. A quarter turn is exact, so that fit is perfect, and those that tie
+// with it are not.
+fn fault_in_far_circles() -> Text? {
+  circle = shapes.regular(10_001).map(point => point + Point { x: 3e9, y: 4e9 })
+  rotation = compare(Outline(circle), Outline(circle.map(point => point.perpendicular()))).rotation
+  if rotation.abs() <= 0.5 * tau / 1e4 { none } else { "far circles: the rotation is {rotation}" }
+}
+
 fn main() -> u8 {
-  checked = [fault_in_circles()] + cores.map(Gear.all, gear => fault_in(gear))
+  checked =
+    [fault_in_circles(), fault_in_far_circles()] + cores.map(Gear.all, gear => fault_in(gear))
   faults = checked.filter_map(fault => fault)
   for fault in faults { Log.line("{fault}") }
   if faults.is_empty() { 0 } else { 1 }

@@ -2,8 +2,9 @@
 
 import math { pi, tau }
 import outlines { Catalog, Match, Outline, Point, Smoothing, compare }
-import random
-import ./shapes { from_any_start, regular, resized, rotated, started_at }
+import random { Rng }
+import ./overlay { Curve, Overlay, squared_gap }
+import ./shapes { Gear, from_any_start, regular, resized, rotated, started_at }
 
 fn far(shape: [Point]) -> List<Point> { shape.map(point => point + Point { x: 5e5, y: 5e6 }) }
 
@@ -51,4 +52,89 @@ test "real ties still get the least turn" {
   smoothing: Smoothing = each(0.0, 0.05)
   expect_rotation(shapes.points([(-25, -25), (25, -25), (25, 25), (-25, 25)]), 70, smoothing, -20)
   expect_rotation(resized(regular(360), 5), 100.25, smoothing, 0.25)
+}
+
+// Its one feature may be anything from plain to lost in rounding.
+fn nearly_round(edit rng: Rng) -> List<Point> {
+  var shape = regular(60 + rng.below(240))
+  size = (-3.0 - 15.0 * rng.float()).exp()
+  match rng.below(3) {
+    0 => _ = shape.remove(0)
+    1 => shape[0] = shape[0].scale(1.0 + size)
+    else => for edit point in shape { point.y *= 1.0 - size }
+  }
+
+  shape
+}
+
+// Returns the squared distance that comes of moving each vertex by up to 32 roundings.
+fn explained_by_rounding(shape: [Point], offset: Point, edit rng: Rng) -> F64 {
+  reach = 32.0 * F64.epsilon() * offset.length()
+  shaken = shape.map(point => point + point.map(_ => reach * (2.0 * rng.float() - 1.0)))
+  squared_gap(Overlay.new(Curve.of(shape), Curve.of(shaken), 0.0, 0.0).pieces())
+}
+
+// The best fit of two copies is exact, so all of the reported fit's difference has to be rounding.
+test "wherever a copy lies, its fit is as good as rounding allows" (seed: u32) {
+  set_time_limit(120s)
+  var rng = random.new(seed)
+  shape = nearly_round(edit rng)
+  offset = Point { x: rng.float(), y: 1 }.scale((8.0 + 11.0 * rng.float()).exp())
+  copied = shapes.any_pose(shape, edit rng).map(point => point + offset)
+  found = compare(Outline(shape), Outline(copied))
+  laid = Overlay.new(Curve.of(shape), Curve.of(copied), found.shift(), found.rotation)
+  allowed = 4.0 * explained_by_rounding(shape, offset, edit rng) + 1e-11
+  expect squared_gap(laid.pieces()) < allowed and found.distance.powi(2) < allowed
+}
+
+test "a slight feature also counts as a difference, and as a hand" {
+  disk = disk_with_flat(1000)
+  expect not compare(Outline(regular(1000)), Outline(far(disk))).main_differences().is_empty()
+
+  handed = disk[..100] + disk[101..300] + disk[301..]
+  image = Outline(far(shapes.mirrored(handed)))
+  expect compare(Outline(handed), image, try_mirror: true, mirror_margin: 0.0).is_mirrored
+}
+
+// Turning a shape that's already far away rounds it more than moving it does.
+fn anywhere(shape: [Point], angle: F64, edit rng: Rng) -> Outline {
+  offset = Point { x: 5e5, y: 5e6 }.scale((-12.0 * rng.float().powi(2)).exp())
+  from_any_start(rotated(shape.map(point => point + offset), angle), edit rng)
+}
+
+// The rest are the other side of the line: what rounding does explain mustn't count.
+test "wherever two gears lie, they're the same shape, and are turned least" (
+  seed: u32,
+  gear: Gear,
+) {
+  set_time_limit(120s)
+  var rng = random.new(seed)
+  smoothing: Smoothing = if rng.chance(0.5) { 0.0 } else { 0.01 + 0.48 * rng.float().powi(2) }
+  teeth = 3 + rng.below(if gear == :polygon { 300 } else if smoothing == 0.0 { 60 } else { 12 })
+  shape = gear.draw(edit rng, teeth)
+  pitch = tau / F64(teeth)
+  least = pitch * (if rng.chance(0.5) { 0.5 } else { rng.float() - 0.5 })
+  query = anywhere(shape, 1.0, edit rng)
+  candidate = anywhere(shape, 1.0 + least + pitch * F64(rng.below(teeth)), edit rng)
+  found = compare(query, candidate, false, smoothing)
+  expect found.rotation.is_near(least, 1e-5) and found.main_differences().is_empty()
+}
+
+test "wherever a symmetric part lies, it has no hand, and is turned least" (seed: u32) {
+  set_time_limit(120s)
+  var rng = random.new(seed)
+  smoothing: Smoothing = if rng.chance(0.5) { 0.0 } else { 0.01 + 0.48 * rng.float().powi(2) }
+  sides = 3 + rng.below(if rng.chance(0.5) { 6 } else { 300 })
+  part =
+    anywhere(shapes.with_split_edges(regular(sides), 1 + rng.below(300 / sides + 1)), 1.0, edit rng)
+  other = anywhere(shapes.any_shape(edit rng), tau * rng.float(), edit rng)
+  found = compare(part, other, true, smoothing, mirror_margin: 0.0)
+  expect not found.is_mirrored and found.rotation.abs() < pi / F64(sides) + 1e-5
+}
+
+test "tall fins are the same shape far away, though smoothing leaves little of their length" {
+  set_time_limit(120s)
+  sink = shapes.heat_sink(16, each(100.0, 1000.0))
+  found = compare(Outline(sink), Outline(turned_and_far(sink, 100)), smoothing: 0.125)
+  expect found.main_differences().is_empty()
 }

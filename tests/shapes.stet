@@ -294,6 +294,12 @@ pub fn with_rounded_vertices(
   changed
 }
 
+pub fn with_split_edges(shape: [Point], parts: Size) -> List<Point> {
+  List.filled_by(shape.size * parts, i => {
+    shape[i / parts].mix(shape[(i / parts + 1) % shape.size], F64(i % parts) / F64(parts))
+  })
+}
+
 // Replaces each corner but the first with a curve of short edges, which begins this far from it.
 pub fn with_fillets(shape: [Point], setback: F64, pieces: Size) -> List<Point> {
   var changed = copy shape[..1]
