@@ -23,6 +23,7 @@ None.
 - Consecutive vertices within 32 grid units of each other are one vertex, so a closing vertex needn't equal the first exactly.
 - If a mirror image is no closer than an F64's rounding could explain, the match isn't mirrored, however small the margin.
 - Fits are equally good if only an F64's rounding could explain the difference in their distances. A file's decimals don't count. Of those fits, the one whose rotation is nearest to 0 is reported, and of two that are equally near, rounding aside, the positive one. The shift, positions, arcs, overlay and gap all come from it. The choice doesn't change the distance.
+- Far from the origin, rounding explains less between round parts than between sharp-cornered ones, and the same allowance decides ties, the mirror label and whether two outlines are the same shape.
 - The fits that are tried for a tie set a corner of each outline together. One that clearly gets better as it slides toward a neighboring fit isn't a fit of its own.
 - Half a revolution, give or take rounding, is reported as pi and never as -pi. That goes for a rotation and for an overlay's turn.
 - A match gives both the arcs that cover each boundary and the main ones, which hold most of the difference.

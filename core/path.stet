@@ -7,6 +7,9 @@ import ./ticks { Partition, lap }
 // A point along an edge has this many bits below the grid, which is all that fit in an i128.
 const fraction_bits = 72
 
+// Converts the length of a chord, which has those bits too.
+pub fn in_grid_units(length: F64) -> F64 { length.ldexp(-fraction_bits) }
+
 // Edge i runs from point i to the next, and takes part i of the lap.
 pub data Path { ring: List<GridPoint>, edges: Partition } where ring.size == edges.count()
 

@@ -15,8 +15,15 @@ pub data Profile {
   route: Route,
   sources: Partition,  // The part of the route that each step stands for.
   blur: F64,
+  averaging: Averaging?,
   drawing: Drawing,  // It stays as it was drawn, even if the profile is smoothed or mirrored.
 } where headings.size == steps.count() and sources.count() == steps.count()
+
+// How smoothing changes the effect of rounding. Both are shares of the boundary's perimeter.
+pub data Averaging {
+  span: F64,       // No heading is measured over less than this.
+  perimeter: F64,  // The smoothed outline's.
+}
 
 pub spec fn Profile.is_unsmoothed(self) -> Bool { identical(@steps, @sources) }
 
@@ -41,6 +48,7 @@ pub fn Profile.of(boundary: Boundary) -> Profile {
     route: Route {},
     sources: steps,
     blur: boundary.blur,
+    averaging: none,
     drawing: Drawing.of(boundary),
   }
 
@@ -75,6 +83,7 @@ fn Profile.backward(self, new_heading: fn(F64) -> F64) -> Profile {
     route: @route.reversed(),
     sources: @sources.reversed(),
     blur: @blur,
+    averaging: @averaging,
     drawing: @drawing,
   }
 }

@@ -8,8 +8,8 @@
 import ./boundary { Boundary }
 import ./drawing { Drawing }
 import ./heading { Heading }
-import ./path { Path, Place }
-import ./profile { Profile }
+import ./path { Path, Place, in_grid_units }
+import ./profile { Averaging, Profile }
 import ./skeleton { Skeleton }
 import ./ticks { Partition, Route, Ticks, lap }
 
@@ -56,6 +56,10 @@ pub fn profile_of(boundary: Boundary, width: F64) -> Profile {
     route: Route { origin: stops[0] },
     sources: Partition { cuts: List<Ticks>.filled_by(stops.size, step => stops[step] - stops[0]) },
     blur: boundary.blur,
+    averaging: Averaging {
+      span: max(width, ticks.to_share(boundary.edges.shortest())),
+      perimeter: in_grid_units(lengths.sum() / F64(2 * reach)) / actual.perimeter(),
+    },
     drawing: Drawing.of(boundary),
   }
 

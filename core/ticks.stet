@@ -47,6 +47,12 @@ pub fn Partition.start(self, index: Size) -> Ticks { @cuts[index] }
 pub fn Partition.end(self, index: Size) -> Ticks { @cuts[index + 1] }
 pub fn Partition.length(self, index: Size) -> Ticks { @end(index) - @start(index) }
 
+pub fn Partition.shortest(self) -> Ticks {
+  var least: Ticks = lap
+  for index in 0..@count() { least = min(least, @length(index)) }
+  least
+}
+
 // Returns the tick that's this fraction of the way through a part.
 pub fn Partition.tick_in(self, index: Size, fraction: F64) -> Ticks {
   past = (fraction * F64(@length(index))).round().to_int(0, @length(index))

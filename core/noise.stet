@@ -1,0 +1,68 @@
+// Estimates how much of a fit's figures could come from rounding.
+//
+// Moving a corner changes the gap beside it by the size of its turn. So the mean gap moves by up to
+// the blur times the total turn, and so does the mean square if the gaps are near a radian. But
+// between two round parts the gaps are tiny, and the square moves far less. Far from the origin,
+// where the blur is large, the rough figure would hide a real feature of such a part.
+
+import math { tau }
+import ./pieces { Piece, pieces_at, remove_mean, squared_gap }
+import ./profile { Profile }
+import ./ticks { Ticks, lap, to_share }
+
+// This much blur always counts at the rough figure, since the search for a shift has rounding of
+// its own, which doesn't shrink with the gaps. An outline that's near the origin has no more.
+const search_blur = to_share(1024)
+
+// The blur allows for the worst vertex. On average, they slip by well under this share of it.
+const usual_share = 0.25
+
+pub data Noise { squared_distance: F64, rotation: F64 }
+
+// It's for the fit at this shift, and for any that ties with it.
+pub fn Noise.of(query: Profile, candidate: Profile, shift: Ticks) -> Noise {
+  var laid = pieces_at(query, candidate, shift)
+  _ = remove_mean(edit laid)
+  (here, there) = (caused_by(query, 0, laid), caused_by(candidate, shift, laid))
+
+  // Each piece that's added to the mean gap is rounded too.
+  Noise {
+    squared_distance: here.squared_distance + there.squared_distance,
+    rotation: here.rotation + there.rotation + F64(laid.size) * tau * F64.epsilon(),
+  }
+}
+
+// The pieces begin at this tick of the outline.
+fn caused_by(outline: Profile, first: Ticks, laid: [Piece]) -> Noise {
+  total_turn = outline.corners().sum(corner => corner.turn.abs())
+  rough = outline.blur * total_turn
+  if outline.blur <= search_blur { return Noise { squared_distance: rough, rotation: rough } }
+
+  // The slip is a share of the profile's own lap, which smoothing may have made far shorter.
+  slip = min(usual_share * outline.blur / (outline.averaging?.perimeter else 1.0), 0.5)
+  close = search_blur * total_turn
+    + from_sliding(outline, slip)
+    + from_tilting(outline, slip, first, laid)
+  Noise { squared_distance: min(rough, close), rotation: rough }
+}
+
+// Corners that slip along the boundary fall out of step with those that they met.
+fn from_sliding(outline: Profile, slip: F64) -> F64 {
+  squared_gap(pieces_at(outline, outline, ticks.from_share(slip)))
+}
+
+// Corners that slip across it tilt each heading, by the slip over the span that it's measured on.
+// That adds twice the tilt times the gap, which is a random walk from span to span. It also adds
+// the tilt's own square, for which half the slip is plenty.
+fn from_tilting(outline: Profile, slip: F64, first: Ticks, laid: [Piece]) -> F64 {
+  var products = 0.0, squares = 0.0
+  for piece in laid {
+    span = outline.averaging?.span
+      else to_share(outline.steps.length(outline.steps.part_at((first + piece.start) % lap)))
+    tilt = slip / span
+    products += (tilt * piece.gap).powi(2) * span * piece.length()
+    squares += (0.5 * tilt).powi(2) * piece.length()
+  }
+
+  2.0 * products.sqrt() + squares
+}
