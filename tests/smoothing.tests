@@ -1,5 +1,8 @@
-import outlines { Outline, Point, Smoothing, compare }
+import math { pi }
+import outlines { Catalog, Outline, Point, Smoothing, compare }
 import random
+import sim
+import tasks
 import ./coverage
 import ./model
 import ./overlay { Curve }
@@ -222,4 +225,24 @@ test "with smoothing, rounding is neither a difference nor a reason to mirror" (
 
 test "a width from outside can be checked" {
   expect Smoothing.of(each(-0.1, 0.6, F64.nan())) is none
+}
+
+test "an L that's upside down is turned over, even at the greatest width" {
+  var rng = random.new(each(0..12))
+  part = shapes.from_any_start(shapes.ell(), edit rng)
+  upside_down = shapes.from_any_start(shapes.resized(shapes.ell(), -1.0), edit rng)
+  found = compare(part, upside_down, smoothing: 0.49)
+  expect found.rotation.is_near(pi, 1e-9) and found.overlay().gap().distance == 0.0
+  expect (found.overlay().to_candidate(Point { x: 15, y: 10 }) + Point { x: 15, y: 10 }).length()
+    < 1e-9
+}
+
+test "a wider one is the caller's mistake" {
+  width = each(0.491, 0.5, 0.6)
+  expect Smoothing.of(width) is none
+
+  outline = Outline(shapes.ell())
+  sim.allow_panics(2)
+  expect tasks.isolated(() => compare(outline, outline, smoothing: width).distance) fails _
+  expect tasks.isolated(() => Catalog<Int>.new(width).size()) fails _
 }
