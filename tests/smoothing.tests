@@ -246,3 +246,12 @@ test "a wider one is the caller's mistake" {
   expect tasks.isolated(() => compare(outline, outline, smoothing: width).distance) fails _
   expect tasks.isolated(() => Catalog<Int>.new(width).size()) fails _
 }
+
+// The width is generated from its type, so this tries the ends of whatever range that allows.
+test "at any width that's allowed, a turned copy is laid on itself" (width: Smoothing, seed: u32) {
+  set_time_limit(120s)
+  var rng = random.new(seed)
+  shape = shapes.star(edit rng, 3 + rng.below(6))
+  found = compare(Outline(shape), Outline(shapes.any_pose(shape, edit rng)), smoothing: width)
+  expect found.overlay().gap().distance < 1e-9
+}
