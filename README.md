@@ -103,7 +103,7 @@ Fits are equally good only if an F64's rounding could explain the difference in 
 
 **Mirroring.** With `try_mirror`, the query's mirror image is used only if it lessens the distance by more than `mirror_margin`. Otherwise the whole match is the one that you'd get without asking. The margin is 0.01 unless you give another, with or without smoothing. Coordinates can't tell rounding from a slight handedness, so a part whose two hands are within the margin counts as symmetric, and coarse files may need a larger margin. For a 100 by 60 plate, 0.01 is enough at two decimals, but not at one. If the gain is very near the margin, rounding can tip the label, and the distance then moves by about the margin. A margin of 0 takes the mirror image whenever it's closer by more than an F64's rounding could explain.
 
-**Smoothing.** Without it, even a small notch counts for a lot. Its sides point the wrong way, and its extra length puts distant corners out of step, so those can be among the main differences. `smoothing: 0.05` first averages each point over 5% of the perimeter, which fades any notch or bump whose way around is well under that. The most is 0.5. Positions and arcs still refer to your own outlines. The average is followed in steps of about 3 degrees, so smoothed distances are good to about 0.02, and corresponding positions to about 0.003 of the smoothed perimeter. A vertex that's added along an edge and written to a few decimals doesn't move those steps, so it usually counts for less with smoothing than without. It can move them, and the distance by up to that 0.02, if it's far enough off the edge to be a corner or is very near a shallow one. Now and then, so can a tiny fillet, or moving a finely drawn outline some 100,000 times its size from the origin.
+**Smoothing.** Without it, even a small notch counts for a lot. Its sides point the wrong way, and its extra length puts distant corners out of step, so those can be among the main differences. `smoothing: 0.05` first averages each point over 5% of the perimeter, which fades any notch or bump whose way around is well under that. The most is 0.49, since at 0.5 any outline would fit as well upside down. Positions and arcs still refer to your own outlines. The average is followed in steps of about 3 degrees, so smoothed distances are good to about 0.02, and corresponding positions to about 0.003 of the smoothed perimeter. A vertex that's added along an edge and written to a few decimals doesn't move those steps, so it usually counts for less with smoothing than without. It can move them, and the distance by up to that 0.02, if it's far enough off the edge to be a corner or is very near a shallow one. Now and then, so can a tiny fillet, or moving a finely drawn outline some 100,000 times its size from the origin.
 
 ## Speed
 A comparison takes time in proportion to the product of the two numbers of corners. A search skips the outlines that a quick bound rules out, so it's fastest with a small count and a close match. These times are from bench/main.stet, on one core.
@@ -165,7 +165,7 @@ These hold for every call that returns. The proofs count positions in whole tick
 - Restarting or reversing either outline changes no rotation, nor where an overlay takes a point, beyond rounding. That's tried on shapes whose fits tie, with or without mirroring and smoothing.
 - The reported label, shift and rotation give the reported distance, and each arc's share is the part of the difference that lies on it. Those, `on_query` and the cuts between arcs are compared with a model.
 - The label agrees with a model on nearly symmetric shapes, at drawn margins. Symmetric shapes that are written to 6 to 12 decimals aren't labeled, nor are a plate and a T at 3.
-- Smoothed distances, shifts, rotations and shares agree with the exact average, at drawn widths up to 0.5, on shapes of up to 24 vertices.
+- Smoothed distances, shifts, rotations and shares agree with the exact average, at drawn widths up to 0.49, on shapes of up to 24 vertices. A turned copy of a star is laid on itself at any width.
 - Moving, resizing, rotating, reversing, restarting or adding a vertex on an edge changes no distance beyond rounding, with or without smoothing. Nor does a near repeat of a vertex, without smoothing. With smoothing, added vertices are also tried at 3 to 12 decimals, and fine fillets far from the origin. Those two tests allow the rare exceptions that are described under Smoothing. In 2,000 fixed draws of each, at most 10 with fillets may be exceptions, and none with added vertices.
 - The scale, the overlay's turn and where it takes a point agree with a model, with or without mirroring. With smoothing, the scale is tried too, and the turn is compared with that of the exact averages. It's good to 0.02 radians for like outlines, and less good for unlike ones. Scans of an L, at any angle, are laid within half a degree.
 - No point of either boundary is further from the other than the gap, and its two positions are that far apart. The arcs that are out of tolerance are just the stretches that are too far. A model checks both along whole edges, to 1e-11 of the longer perimeter, on drawn shapes and on seven pairs of 2,000 vertices. With a pin up to 1e9 away, it checks the gap to a millionth.

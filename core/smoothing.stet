@@ -29,7 +29,7 @@ const shortest_reach = 1 << 27
 
 // The window's width is a share of the perimeter.
 pub fn profile_of(boundary: Boundary, width: F64) -> Profile {
-  require 0.0 <= width <= 0.5
+  require 0.0 <= width <= 0.49
   claim if width == 0.0 { result.is_unsmoothed() }
 
   if width < 2.0 * ticks.to_share(shortest_reach) { return Profile.of(boundary) }

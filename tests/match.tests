@@ -93,7 +93,7 @@ test "a smoothed match describes the exact averages" (seed: u32, try_mirror: Boo
 
 test "it does where the average slows down along a spike" {
   spiked = shapes.points([(0, 0), (2, 0), (2, 1), (1.05, 1), (1, 5), (0.95, 1), (0, 1)])
-  expect_smoothed_match(spiked, shapes.bracket(), false, each(0.2, 0.3, 0.4, 0.5))
+  expect_smoothed_match(spiked, shapes.bracket(), false, each(0.2, 0.3, 0.4, 0.49))
 }
 
 test "and where two copies of a shape turn sharply" {

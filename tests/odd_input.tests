@@ -39,7 +39,7 @@ test "a walk on a small grid is an outline just if it visits no point twice" (se
 
 fn expect_refused_or_comparable(shape: [Point]) {
   outline = Outline(shape) catch _ { return }
-  widths: List<Smoothing> = [0.0, 6e-8, 0.1, 0.5]
+  widths: List<Smoothing> = [0.0, 6e-8, 0.1, 0.49]
   for smoothing in widths {
     expect compare(outline, outline, smoothing: smoothing).distance == 0.0
     expect compare(outline, outline, smoothing: smoothing).overlay().gap().distance == 0.0

@@ -237,8 +237,10 @@ pub fn any_pose(shape: [Point], edit rng: Rng) -> List<Point> {
   started_at(rotated(shape, tau * rng.float()), rng.below(shape.size))
 }
 
-// Half of these are over 0.1, where a window holds several corners.
-pub fn drawn_width(edit rng: Rng) -> Smoothing { 0.5 * (-12.0 * rng.float().powi(3)).exp() }
+// Half of these are over 0.1, where a window holds several corners. Some are the greatest.
+pub fn drawn_width(edit rng: Rng) -> Smoothing {
+  min(0.5 * (-12.0 * rng.float().powi(3)).exp(), 0.49)
+}
 
 pub type Disguise = move | resize | rotate | restart | turn_back | add_vertex
 

@@ -13,7 +13,7 @@ fn distance(a: [Point], b: [Point], smoothing: Smoothing) -> F64 {
   compare(Outline(a), Outline(b), smoothing: smoothing).distance
 }
 
-const widths: List<F64> = [1e-300, 1e-15, 2e-12, 6e-8, 1e-6, 0.01, 0.05, 0.1, 0.125, 0.25, 0.5]
+const widths: List<F64> = [1e-300, 1e-15, 2e-12, 6e-8, 1e-6, 0.01, 0.05, 0.1, 0.125, 0.25, 0.49]
 
 fn any_width(edit rng: random.Rng) -> Smoothing { widths[rng.below(widths.size)] }
 
@@ -129,7 +129,7 @@ test "a vertex that's written to a few decimals counts for less with smoothing t
   triangle = shapes.points([(0, 0), (3, 1), (0, 2)])
   added = Point { x: 0.2, y: each(0.067, 0.0667, 0.06667, 0.066667, 0.0666667) }
   split = triangle[..1] + [added] + triangle[1..]
-  expect distance(triangle, split, each(0.01, 0.1, 0.5)) < distance(triangle, split, 0.0)
+  expect distance(triangle, split, each(0.01, 0.1, 0.49)) < distance(triangle, split, 0.0)
 }
 
 // Returns how far some added vertices move a shape, without smoothing and with it.
