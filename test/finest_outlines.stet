@@ -1,8 +1,10 @@
 // Checks that very finely drawn outlines are turned least, and the same from every start.
 
 import cores
-import outlines { Match, Outline, Point, compare }
-import /tests/shapes { ell, regular, resized, started_at }
+import math { pi, tau }
+import outlines { Match, Outline, Point, Smoothing, compare }
+import random
+import /tests/shapes { ell, from_any_start, regular, resized, started_at }
 
 fn hole_in(found: Match) -> Point { found.overlay().to_candidate(Point { x: 15, y: 10 }) }
 
@@ -24,8 +26,36 @@ fn fault_in_circle_and_ell() -> Text? {
   none
 }
 
+// Draws a circle or an oval of up to 400,000 vertices, and a coarse part as the query or the
+// candidate. The fine one is the same after a turn by its pitch, so half of that is enough.
+fn fault_in_draw(seed: Int) -> Text? {
+  var rng = random.new(seed)
+  count: Size = 2 * (10_000 + rng.below(if seed % 4 == 0 { 190_000 } else { 60_000 }))
+  (height, pitch) = if rng.chance(0.7) { (50.0, tau / F64(count)) } else { (40.0, pi) }
+  fine = regular(count).map(point => Point { x: 50.0 * point.x, y: height * point.y })
+  coarse = shapes.any_pose([ell(), shapes.rectangle(100, 60), regular(3)][rng.below(3)], edit rng)
+  smoothing: Smoothing = [0.0, 0.01, 0.05, 0.1, 0.3][seed % 5]
+  is_query = rng.chance(0.5)
+  matches = List.filled_by(2, _ => {
+    (a, b) = (from_any_start(fine, edit rng), from_any_start(coarse, edit rng))
+    if is_query { compare(a, b, false, smoothing) } else { compare(b, a, false, smoothing) }
+  })
+
+  (first, second) = (matches[0], matches[1])
+  is_right = first.rotation.abs() <= 0.5 * pitch + 1e-9
+    and second.rotation.is_near(first.rotation, 1e-9)
+    and (hole_in(second) - hole_in(first)).length() < 1e-6
+  if is_right {
+    none
+  } else {
+    "seed {seed}: the rotations are {first.rotation} and {second.rotation}"
+  }
+}
+
 fn main() -> u8 {
-  faults = [fault_in_circle_and_ell()].filter_map(fault => fault)
+  checked = [fault_in_circle_and_ell()]
+    + cores.map(List.filled_by(16, seed => seed), seed => fault_in_draw(seed))
+  faults = checked.filter_map(fault => fault)
   for fault in faults { Log.line("{fault}") }
   if faults.is_empty() { 0 } else { 1 }
 }
