@@ -218,8 +218,10 @@ fn bin_ends(bins: [Bin]) -> List<Sample> {
   var fine = 0.0
   var ends = List.filled(bins.size + 1, Sample { shift: 0, cost: 0.0, slope: 0.0 })
   for index, bin in bins {
-    coarse += bin.coarse_kink
-    fine += bin.fine_kink
+    // A very fine outline's kinks are mostly fine parts, so their sum is kept small by carrying.
+    (carried, rest) = split(fine + bin.fine_kink)
+    coarse += bin.coarse_kink + carried
+    fine = rest
     edit end = ends[index + 1]
     end.shift = width * (index + 1)
     end.slope = coarse + fine - 2.0 * tau * tau * to_share(end.shift)
