@@ -26,6 +26,12 @@ fn fault_in_circle_and_ell() -> Text? {
   none
 }
 
+fn fault_in_circle(count: Size, first: Size) -> Text? {
+  circle = Outline(started_at(resized(regular(count), 50), first))
+  rotation = compare(circle, Outline(ell()), smoothing: 0.1).rotation
+  if rotation.abs() <= pi / F64(count) { none } else { "{count} sides: the rotation is {rotation}" }
+}
+
 // Draws a circle or an oval of up to 400,000 vertices, and a coarse part as the query or the
 // candidate. The fine one is the same after a turn by its pitch, so half of that is enough.
 fn fault_in_draw(seed: Int) -> Text? {
@@ -53,7 +59,10 @@ fn fault_in_draw(seed: Int) -> Text? {
 }
 
 fn main() -> u8 {
+  // These two circles are right at the limits of what smoothing takes to be straight.
+  circles: List<(Size, Size)> = [(119_513, 31_000), (119_513, 50_000), (628_318, 0)]
   checked = [fault_in_circle_and_ell()]
+    + cores.map(circles, ((count, first)) => fault_in_circle(count, first))
     + cores.map(List.filled_by(16, seed => seed), seed => fault_in_draw(seed))
   faults = checked.filter_map(fault => fault)
   for fault in faults { Log.line("{fault}") }
