@@ -1,12 +1,13 @@
 import math { tau }
+import random
 import vectors { Vec2 }
 import ./boundary { Boundary }
 
-// Returns the indexes of the corners, for a window of a tenth of the lap.
-fn corners_of(pairs: [(F64, F64)]) -> List<Int> {
+// Returns the indexes of the corners, by default for a window of a tenth of the lap.
+fn corners_of(pairs: [(F64, F64)], reach: Ticks = ticks.lap / 20) -> List<Int> {
   outline = Boundary.new(pairs.map(((x, y)) => Vec2 { x, y }))
   actual = Path { ring: outline.ring, edges: outline.edges }
-  Skeleton.of(actual, outline.blur, ticks.lap / 20).corners.map(tick => actual.place_at(tick).edge)
+  Skeleton.of(actual, outline.blur, reach).corners.map(tick => actual.place_at(tick).edge)
 }
 
 test "a vertex is a corner once it's clearly off its edge, even if it's the first" {
@@ -34,4 +35,15 @@ test "a wave has corners, even if each of its vertices hardly turns" {
   corners = corners_of(wave + [(1, 1), (0, 1)])
   expect corners.any(vertex => 0 < vertex < count / 2)
   expect corners.any(vertex => count / 2 < vertex < count)
+}
+
+// The window is chosen so that every run of some length has just the most slack that's allowed.
+test "rounding doesn't choose among a circle's equal vertices" (seed: u32) {
+  var rng = random.new(seed)
+  (count, edges) = (500 + rng.below(500), F64(2 + rng.below(2)))
+  half_turn = 0.5 * tau / F64(count)
+  slack = (edges - (edges * half_turn).sin() / half_turn.sin()) / F64(count)
+  angles = List.filled_by(count, i => tau * F64(i) / F64(count))
+  circle = angles.map(angle => (angle.cos(), angle.sin()))
+  expect corners_of(circle, ticks.from_share(slack / most_slack_per_reach)).size == count
 }
