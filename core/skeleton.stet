@@ -20,6 +20,9 @@ const most_slack_per_reach = 1e-5
 // Less slack than this is too near to rounding for two copies of a shape to agree on it.
 const least_slack = 1e-11
 
+// Two equal runs' slacks differ by less than this, from counting their lengths in ticks.
+const slack_rounding = to_share(16)
+
 // The path has all of the outline's vertices, at the same ticks.
 pub data Skeleton { path: Path, corners: List<Ticks> }
 
@@ -63,8 +66,9 @@ fn turning_vertices(path: Path, blur: F64, reach: Ticks) -> List<Size> {
     turn > straight and turn_at(path, path.tick_of(vertex), 1) > turn / 10.0
   })
 
-  // A circle can be drawn so finely that none of its vertices stands out.
-  if turning.is_empty() { all } else { turning }
+  // A circle can be drawn so finely that none of its vertices stands out, or only by rounding.
+  has_corner = turning.any(vertex => turn_at(path, path.tick_of(vertex), clear) > 1.01 * straight)
+  if has_corner { turning } else { all }
 }
 
 // Returns the angle between the chords that reach this far to each side of a tick.
@@ -111,17 +115,23 @@ fn Gauge.is_straight(self, from: Int, to: Int, blur: F64) -> Bool {
 // runs may overlap, so there are no ties to break, and the first vertex makes no difference. On an
 // evenly drawn curve, every vertex is kept.
 fn Gauge.run_ends(self, vertices: [Size], slack: F64) -> List<Size> {
-  var is_end = List.filled(vertices.size, false), last = 0
+  var is_end = List.filled(vertices.size, false)
 
-  // The run from -1 only shows whether the one from 0 is part of it.
-  for first in -1..vertices.size {
-    from = number_at(@path, vertices, first)
-    reached = last
-    last = max(last, first + 1)
-    while @slack(from, number_at(@path, vertices, last + 1)) <= slack { last += 1 }
-    if first >= 0 and last > reached {
-      is_end[first] = true
-      is_end[last % vertices.size] = true
+  // If such a curve's runs have just this slack, rounding picks among them. It can't at both
+  // limits.
+  for limit in [slack, slack + slack_rounding] {
+    var last = 0
+
+    // The run from -1 only shows whether the one from 0 is part of it.
+    for first in -1..vertices.size {
+      from = number_at(@path, vertices, first)
+      reached = last
+      last = max(last, first + 1)
+      while @slack(from, number_at(@path, vertices, last + 1)) <= limit { last += 1 }
+      if first >= 0 and last > reached {
+        is_end[first] = true
+        is_end[last % vertices.size] = true
+      }
     }
   }
 
