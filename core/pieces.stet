@@ -13,11 +13,13 @@ pub fn Piece.length(self) -> F64 { to_share(@end - @start) }
 // The shift is the candidate's tick that's set against the query's first.
 pub fn pieces_at(query: Profile, candidate: Profile, shift: Ticks) -> List<Piece> {
   var pieces = List<Piece>(), start: Ticks = 0
+  var query_step: Size = 0, candidate_step = candidate.steps.part_at(shift % lap)
   while start < lap {
     laps = (start + shift) / lap
     across = (start + shift) % lap
-    query_step = query.steps.part_at(start)
-    candidate_step = candidate.steps.part_at(across)
+    if across == 0 { candidate_step = 0 }
+    while query.steps.end(query_step) <= start { query_step += 1 }
+    while candidate.steps.end(candidate_step) <= across { candidate_step += 1 }
 
     end = min(query.steps.end(query_step), start + candidate.steps.end(candidate_step) - across)
     gap = candidate.headings[candidate_step] + tau * F64(laps) - query.headings[query_step]
