@@ -58,12 +58,17 @@ fn fault_in_draw(seed: Int) -> Text? {
   }
 }
 
+type Check = circle(Size, Size) | draw(Int)
+
 fn main() -> u8 {
-  // These two circles are right at the limits of what smoothing takes to be straight.
-  circles: List<(Size, Size)> = [(119_513, 31_000), (119_513, 50_000), (628_318, 0)]
-  checked = [fault_in_circle_and_ell()]
-    + cores.map(circles, ((count, first)) => fault_in_circle(count, first))
-    + cores.map(List.filled_by(16, seed => seed), seed => fault_in_draw(seed))
+  // These circles are right at the limits of what smoothing takes to be straight.
+  circles: List<Check> = [:circle(628_318, 0), :circle(119_513, 31_000), :circle(119_513, 50_000)]
+  checks = circles + List.filled_by(16, seed => Check.draw(seed))
+  checked = [fault_in_circle_and_ell()] + cores.map(checks, check => match check {
+    :circle(count, first) => fault_in_circle(count, first)
+    :draw(seed) => fault_in_draw(seed)
+  })
+
   faults = checked.filter_map(fault => fault)
   for fault in faults { Log.line("{fault}") }
   if faults.is_empty() { 0 } else { 1 }
