@@ -93,15 +93,17 @@ A *position* is a share of an outline's perimeter, from 0 up to 1, measured from
 | `gap()` | Its `distance` is the furthest that any point of either boundary is from the other, in the candidate's units. Of its `query_position` and `candidate_position`, one is that point and the other is the nearest to it. `furthest_on` says which, as `:query` or `:candidate`. |
 | `out_of_tolerance(tolerance)` | The `query` and `candidate` arcs that are further than that from the other boundary, in order of their starts. An arc runs on through corners and the first vertex, and may be the whole boundary. |
 
-**Symmetric parts.** If several fits are equally good, you get the one that turns the query least, wherever either outline starts. That's the one whose `rotation` is nearest to 0, or the positive one of two that are equally near. Half a revolution is always pi. The shift, positions, arcs and overlay come from that fit, and so does the gap that `max_gap` goes by, though a fit that ties may have another gap. The choice doesn't change the distance, and a mirror image is never used just because it turns less.
+**Symmetric parts.** If several fits are equally good, you get the one that turns the query least, wherever either outline starts. That's the one whose `rotation` is nearest to 0, or the positive one of two that are equally near. Half a revolution is always pi. The shift, positions, arcs and overlay come from that fit, and so does the gap that `max_gap` goes by. A fit that ties may have another gap, so **the way that a drawing lies on its sheet can, rarely, decide a search.** The choice doesn't change the distance, and a mirror image is never used just because it turns less.
 
-Fits are equally good only if an F64's rounding could explain the difference in their distances. So **a part that's symmetric only to a file's decimals may still be turned further than it needs.** The allowance for rounding grows as a part gets further from the origin for its size. If a fit is right at the edge of it, rounding can tip whether it counts, and then the starting vertex can matter. That happened to about 1 in 10,000 symmetric pairs that were written to 8 to 15 decimals, and it can happen to an outline that's a circle to about that precision.
+Fits are equally good only if an F64's rounding could explain the difference in their distances. A file's decimals don't count, so **a part that's symmetric only to those may still be turned further than it needs.** If a fit only just ties, **rounding may tip it,** and then the starting vertex can matter. That's commonest at about 10 decimals, where it happened to about 1 in 200 pairs of regular polygons, and it can happen to an outline that's a circle to about that precision.
+
+The allowance for rounding grows as a part gets further from the origin for its size, but far less for a round part than for one with sharp corners. Between copies of a disk of 1,000 vertices, fits tie at distances up to about 1e-6 near the origin. With a radius of 1 at (500000, 5000000), it's about 2e-5. A flat that's 2e-5 deep counts for more than that, but smoothing can fade it until it doesn't.
 
 **Overlays.** Scales, centers, gaps and tolerances go by the outlines as drawn, even with smoothing. A match's rotation is a mean, so a notch leaves it askew. An overlay's turn averages only the middle tenth, by length, of the angles between corresponding edges, so edges that mostly agree come out parallel. With smoothing, those are the smoothed outlines' angles. **A scan needs smoothing,** such as 0.05, or an outline that's traced around its pixels is laid along them. But **wide smoothing can leave a notched part slightly askew,** since it spreads a notch along the edges beside it. A gap is right to a millionth of the longer perimeter, as laid, and usually to about 1e-12 of it. A gap that's as small as that may be reported as 0, and a stretch that's over a tolerance by so little isn't listed.
 
 **Rounding.** The distance is a square root, so rounding shows in it more than you might expect. Two copies of a shape are usually under 1e-5 apart. That grows if they're very jagged, or far from the origin for their size. Copies that were written to a few decimals are further apart. Rounding also decides whether a vertex that's on a slanted edge touches it, and so whether that outline is refused.
 
-**Mirroring.** With `try_mirror`, the query's mirror image is used only if it lessens the distance by more than `mirror_margin`. Otherwise the whole match is the one that you'd get without asking. The margin is 0.01 unless you give another, with or without smoothing. Coordinates can't tell rounding from a slight handedness, so a part whose two hands are within the margin counts as symmetric, and coarse files may need a larger margin. For a 100 by 60 plate, 0.01 is enough at two decimals, but not at one. If the gain is very near the margin, rounding can tip the label, and the distance then moves by about the margin. A margin of 0 takes the mirror image whenever it's closer by more than an F64's rounding could explain.
+**Mirroring.** With `try_mirror`, the query's mirror image is used only if it lessens the distance by more than `mirror_margin`. Otherwise the whole match is the one that you'd get without asking. The margin is 0.01 unless you give another, with or without smoothing. So **smoothing can hide a small notch's handedness,** unless you give a smaller margin. Coordinates can't tell rounding from a slight handedness, so a part whose two hands are within the margin counts as symmetric, and coarse files may need a larger margin. For a 100 by 60 plate, 0.01 is enough at two decimals, but not at one. If the gain is very near the margin, rounding can tip the label, and the distance then moves by about the margin. A margin of 0 takes the mirror image whenever it's closer by more than an F64's rounding could explain.
 
 **Smoothing.** Without it, even a small notch counts for a lot. Its sides point the wrong way, and its extra length puts distant corners out of step, so those can be among the main differences. `smoothing: 0.05` first averages each point over 5% of the perimeter, which fades any notch or bump whose way around is well under that. The most is 0.49, since at 0.5 any outline would fit as well upside down. Positions and arcs still refer to your own outlines. The average is followed in steps of about 3 degrees, so smoothed distances are good to about 0.02, and corresponding positions to about 0.003 of the smoothed perimeter. A vertex that's added along an edge and written to a few decimals doesn't move those steps, so it usually counts for less with smoothing than without. It can move them, and the distance by up to that 0.02, if it's far enough off the edge to be a corner or is very near a shallow one. Now and then, so can a tiny fillet, or moving a finely drawn outline some 100,000 times its size from the origin.
 
@@ -128,7 +130,7 @@ A comparison takes time in proportion to the product of the two numbers of corne
 
 Against an evenly drawn circle, every shift nearly ties and none can be skipped, whatever the other outline is. The ellipse is the slowest such case that's been measured, and isn't a bound. Mirroring doubles a comparison's time. Smoothing is far slower if an outline is all spikes that are too tall for it to fade. Two of those with 10,000 vertices take minutes.
 
-A search skips an outline without comparing it if its scale is out, or if it reaches further from its center or nearer to it than a greatest gap allows. If most of a catalog gets past that and few pass, most are compared and measured, which takes up to about 8 s for those 20,000, or 35 s with smoothing. Boundaries that cross each other millions of times are slow too. Two combs of 10,000 vertices with their teeth across each other take 5 s for the gap, and a minute for their 18 million arcs at a tolerance of 0. A catalog keeps each outline's corners, and those 20,000 take about 150 MB without smoothing.
+A search skips an outline without comparing it if its scale is out, or if it reaches further from its center or nearer to it than a greatest gap allows. If most of a catalog gets past that and few pass, most are compared and measured, which takes up to about 8 s for those 20,000, or 35 s with smoothing. Boundaries that cross each other millions of times are slow too. Two combs of 10,000 vertices with their teeth across each other take 5 s for the gap, and a minute for their 18 million arcs at a tolerance of 0. **A catalog that's all disks may be slow to search,** since none can be skipped, and rounding may order equal shapes. One of 20,000 disks of 100 vertices took 79 s, with mirroring and smoothing. A catalog keeps each outline's corners, and those 20,000 take about 150 MB without smoothing.
 
 Making an outline is quick unless thousands of its edges span the same x. A comb of 100,000 vertices takes 15 ms with its teeth upright, and 20 s with them lying flat. `remove` takes time in proportion to the catalog's size, so emptying one of 20,000 an id at a time takes 10 s.
 
@@ -161,8 +163,9 @@ These hold for every call that returns. The proofs count positions in whole tick
 
 **Only tested,** mostly on generated shapes
 - The distance is the least over all shifts and rotations. It's compared with a slow model on small shapes, and with a sweep of every shift on seven kinds of larger ones: drawn at up to about 400 vertices, and one pair of each kind at 10,000.
-- No fit that's as good turns the query less. The rotation is compared with a slow model on small shapes whose fits tie, with or without mirroring. It's also checked on four kinds of gear, of up to 10,000 vertices, and the small ones are tried with smoothing too.
-- Restarting or reversing either outline changes no rotation, nor where an overlay takes a point, beyond rounding. That's tried on shapes whose fits tie, with or without mirroring and smoothing.
+- No fit that's as good turns the query less. The rotation is compared with a slow model on small shapes whose fits tie, with or without mirroring. It's also checked on four kinds of gear, of up to 10,000 vertices, and the small ones are tried with smoothing too. So are gears and polygons that are far from the origin, and circles and ovals of up to 628,318 vertices against a coarse part.
+- Wherever a nearly round part lies, its fit to a copy is as good as rounding allows. That's held to twice the distance that comes of moving each vertex by up to 32 roundings, on parts of up to 300 vertices, without smoothing. With smoothing there's one fixed case.
+- Restarting or reversing either outline changes no rotation, nor where an overlay takes a point, beyond rounding. That's tried on shapes whose fits tie, with or without mirroring and smoothing, and on circles and ovals of 20,000 to 400,000 vertices.
 - The reported label, shift and rotation give the reported distance, and each arc's share is the part of the difference that lies on it. Those, `on_query` and the cuts between arcs are compared with a model.
 - The label agrees with a model on nearly symmetric shapes, at drawn margins. Symmetric shapes that are written to 6 to 12 decimals aren't labeled, nor are a plate and a T at 3.
 - Smoothed distances, shifts, rotations and shares agree with the exact average, at drawn widths up to 0.49, on shapes of up to 24 vertices. A turned copy of a star is laid on itself at any width.
