@@ -138,6 +138,17 @@ pub fn closest<Id: Key>(
     }
   }
 
+  prove every index in 0..candidates.size {
+    candidate = candidates.value_at(index)
+    if best_match(query, candidate.profile) returns found
+        and candidate.qualifies(query, limits, found) {
+      is_placed(unsorted, limit, found.distance, index)
+    }
+  } by {
+    spec k = floors.find_where(entry => entry.1 == index) else 0
+    prove k < floors.size and floors[k].1 == index
+  }
+
   prove every hit in unsorted { hit.comparison.distance >= 0.0 }
   hits.sort_by(hit => hit.order())
   prove hits.all_distinct(hit => hit.index)
@@ -151,17 +162,6 @@ pub fn closest<Id: Key>(
     every index: Size {
       if is_placed(unsorted, limit, distance, index) { is_placed(hits, limit, distance, index) }
     }
-  }
-
-  prove every index in 0..candidates.size {
-    candidate = candidates.value_at(index)
-    if best_match(query, candidate.profile) returns found
-        and candidate.qualifies(query, limits, found) {
-      is_placed(hits, limit, found.distance, index)
-    }
-  } by {
-    spec k = floors.find_where(entry => entry.1 == index) else 0
-    prove k < floors.size and floors[k].1 == index
   }
 
   hits
