@@ -1,5 +1,7 @@
 import outlines { Outline, compare }
 import random
+import sim
+import tasks
 import ./coverage
 import ./shapes
 
@@ -59,6 +61,18 @@ test "the main differences are the fewest that reach the portion" (seed: u32) {
   shares = found.main_differences(portion).map(pair => pair.share)
   expect shares == found.arcs.map(pair => pair.share).sorted().reversed().first_items(shares.size)
   expect shares[..shares.size - 1].sum() < portion <= shares.sum()
+}
+
+test "there are no main differences for a portion of 0" {
+  found = compare(Outline(shapes.ell()), Outline(shapes.rectangle(100, 60)))
+  expect found.main_differences(0.0).is_empty()
+}
+
+test "a portion that isn't from 0 to 1 is the caller's mistake" {
+  portion = each(-0.1, 1.1, F64.nan())
+  found = compare(Outline(shapes.ell()), Outline(shapes.rectangle(100, 60)))
+  sim.allow_panics(1)
+  expect tasks.isolated(() => found.main_differences(portion).size) fails _
 }
 
 test "rounding isn't reported as a difference" (seed: u32) { expect_no_difference(seed) }

@@ -144,6 +144,19 @@ test "one that's just past it is seen, but only on request" {
   expect not unasked.is_mirrored and unasked.distance.to_fixed(5) == "0.01100"
 }
 
+test "smoothing can hide a small notch's hand, until the margin is smaller" {
+  notch = shapes.points([(0, 0), (20, 0), (20, 1), (21, 1), (21, 0)])
+  plate = notch + shapes.rectangle(100, 60)[1..]
+  (query, candidate) = (Outline(plate), Outline(shapes.mirrored(plate)))
+  sharp = compare(query, candidate, try_mirror: true)
+  expect sharp.is_mirrored and sharp.overlay().gap().distance == 0.0
+
+  faded = compare(query, candidate, try_mirror: true, smoothing: 0.05)
+  expect not faded.is_mirrored and faded.distance.is_near(0.009, 0.001)
+  expect faded.overlay().gap().distance.is_near(1.0, 0.001)
+  expect compare(query, candidate, true, smoothing: 0.05, mirror_margin: 0.001).is_mirrored
+}
+
 test "a gain of exactly the margin isn't enough, with or without smoothing" {
   smoothing: Smoothing = each(0.0, 0.05)
   (left, right) = (Outline(shapes.bracket()), Outline(shapes.mirrored(shapes.bracket())))

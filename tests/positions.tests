@@ -1,5 +1,7 @@
 import outlines { Outline, Point, compare }
 import random
+import sim
+import tasks
 import ./shapes
 
 test "the shift is where the query's first vertex is on the candidate" {
@@ -27,4 +29,24 @@ test "each point corresponds to its own image" (seed: u32, is_reversed: Bool, is
 fn image(point: Point, is_mirrored: Bool) -> Point {
   flipped = if is_mirrored { Point { ..point, x: -point.x } } else { point }
   flipped.perpendicular().scale(3.0) + Point { x: 5, y: -2 }
+}
+
+test "an arc has a position in any lap just if it has it in the first" {
+  found = compare(Outline(shapes.ell()), Outline(shapes.rectangle(100, 60)))
+  arcs = found.arcs.flat_map(pair => [pair.query, pair.candidate])
+  expect arcs.count(arc => arc.has(0.25)) == 2
+  for arc in arcs {
+    expect arc.has(1.25) == arc.has(0.25) and arc.has(-0.75) == arc.has(0.25)
+  }
+}
+
+test "a position that isn't finite is the caller's mistake" {
+  position = each(F64.nan(), F64.infinity(), -F64.infinity())
+  part = Outline(shapes.ell())
+  found = compare(part, Outline(shapes.rectangle(100, 60)))
+  sim.allow_panics(4)
+  expect tasks.isolated(() => part.point_at(position)) fails _
+  expect tasks.isolated(() => found.on_candidate(position)) fails _
+  expect tasks.isolated(() => found.on_query(position)) fails _
+  expect tasks.isolated(() => found.arcs[0].query.has(position)) fails _
 }

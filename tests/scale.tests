@@ -24,6 +24,17 @@ test "a scale is right even if an area is too large or small for an F64" {
   expect scale_between(part, shapes.resized(part, 3.0)).is_near(3.0, 1e-14)
 }
 
+test "a scale that an F64 can't hold is infinite or 0, and a search goes by that" {
+  small = Outline(shapes.resized(shapes.ell(), 1e-300))
+  large = Outline(shapes.resized(shapes.ell(), 1e300))
+  expect compare(small, large).scale == F64.infinity() and compare(large, small).scale == 0.0
+
+  var catalog = Catalog<Text>.new()
+  catalog.put("large", large)
+  expect catalog.rank(small, 1, min_scale: 1e308).size == 1
+  expect catalog.rank(small, 1, max_scale: 1e308).is_empty()
+}
+
 fn plate_outline() -> Outline {
   Outline(shapes.rectangle(5, 3)) catch _ { panic("a rectangle is an outline") }
 }

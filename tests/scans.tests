@@ -57,6 +57,16 @@ test "with smoothing, a scan is laid along the part and not along its pixels" {
   expect catalog.rank(traced, 1, max_gap: 1.0).size == 1
 }
 
+test "a search finds a scan that lay face down, but only with mirroring" {
+  face_down = Outline(shapes.mirrored(scanned_ell(20)))
+  var catalog = Catalog<Text>.new(0.05)
+  catalog.put("L", Outline(ell()))
+  ranking = catalog.rank(face_down, 1, try_mirror: true, max_gap: 1.0)
+  expect ranking.size == 1 and ranking[0].comparison.is_mirrored
+  expect fits_at(ranking[0].comparison.overlay(), -20)
+  expect catalog.rank(face_down, 1, max_gap: 1.0).is_empty()
+}
+
 test "without smoothing, it's laid along its pixels" {
   expect compare(Outline(scanned_ell(20)), Outline(ell())).overlay().turn == 0.0
 }

@@ -223,6 +223,16 @@ test "with smoothing, rounding is neither a difference nor a reason to mirror" (
   expect not compare(symmetric, other, true, width, mirror_margin: 0.0).is_mirrored
 }
 
+test "a width under 2^-24 is exactly the same as none" {
+  (part, plate) = (Outline(shapes.ell()), Outline(shapes.rectangle(100, 60)))
+  plain = compare(part, plate)
+  expect plain.distance.is_near(0.785, 0.001)
+
+  found = compare(part, plate, smoothing: each(1e-300, 5e-8))
+  expect found.distance == plain.distance and found.rotation == plain.rotation
+  expect found.shift() == plain.shift() and found.arcs == plain.arcs
+}
+
 test "a width from outside can be checked" {
   expect Smoothing.of(each(-0.1, 0.6, F64.nan())) is none
 }

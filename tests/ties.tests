@@ -114,6 +114,25 @@ test "a search lists a plate unturned, wherever it starts" {
   }
 }
 
+test "a greatest gap goes by the reported fit, though one that ties with it has a smaller gap" {
+  notched = points([(0, 0), (55, 0), (55, 1), (60, 1), (60, 0), (100, 0), (100, 60), (0, 60)])
+  tabbed =
+    Outline.from_pairs([(-1, 1), (54, 1), (54, 0), (60, 0), (60, 1), (100, 1), (100, 60), (-1, 60)])
+  var catalog = Catalog<Text>.new()
+  catalog.put("tabbed", tabbed)
+
+  upright = compare(Outline(notched), tabbed)
+  expect upright.distance.is_near(0.247, 0.001) and turns_by(upright, 0.559)
+  expect upright.overlay().gap().distance.is_near(1.445, 0.001)
+  expect catalog.rank(Outline(notched), 1, max_gap: 1.0).is_empty()
+
+  on_its_side = Outline(notched.map(point => Point { x: -point.y, y: point.x }))
+  sideways = compare(on_its_side, tabbed)
+  expect sideways.distance.is_near(upright.distance, 1e-12) and turns_by(sideways, 89.441)
+  expect sideways.overlay().gap().distance.is_near(0.506, 0.001)
+  expect catalog.rank(on_its_side, 1, max_gap: 1.0).size == 1
+}
+
 test "a polygon of 360 sides is turned by less than one of them" {
   set_time_limit(120s)
   queries = from_each_start(regular(360))
