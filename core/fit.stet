@@ -1,58 +1,52 @@
-// Lays one profile over another, and measures how far apart they are.
+// Chooses the way that two profiles agree best, and says how far apart they are.
 
 import math { tau }
 import ./heading
 import ./noise { Noise }
-import ./pieces { Piece, pieces_at, remove_mean, squared_gap }
+import ./pieces { Alignment }
 import ./profile { Profile }
 import ./shift { Sweep }
 import ./ticks { Ticks, lap }
 
-pub data Fit {
-  shift: Ticks,  // The candidate's tick that's set against the query's first.
-  rotation: F64,
-  pieces: List<Piece>,    // Their gaps are what's left after the rotation.
-  squared_distance: F64,  // What the pieces add up to.
-  reported_square: F64,   // The closest fit's, so that choosing among ties changes no distance.
-  noise: F64,             // How much of the squared distance could come from rounding.
-}
+// A symmetric outline fits in several ways, and `chosen` is the one that turns the query least. The
+// distance is the least of any, so that choosing among ties never changes it.
+pub data Fit { chosen: Alignment, squared_distance: F64, noise: Noise }
 
-// A symmetric outline fits in several ways, and this is the one that turns the query least.
 pub fn Fit.best(query: Profile, candidate: Profile) -> Fit {
   sweep = Sweep.of(query.corners(), candidate.corners())
-  noise = Noise.of(query, candidate, sweep.best_shift())
-  shifted = Fit.at(query, candidate, sweep.best_shift(), noise)
+  swept = Alignment.at(query, candidate, sweep.best_shift())
+  noise = Noise.of(query, candidate, swept)
+  closest = Fit.closer_of(swept, Alignment.at(query, candidate, 0), noise)
 
-  // The search may be off by a tick or two, and an outline should be exactly 0 from itself.
-  unshifted = Fit.at(query, candidate, 0, noise)
-  reported_square = min(shifted.squared_distance, unshifted.squared_distance)
-  closest = if shifted.clearly_beats(unshifted) { shifted } else { unshifted }
+  shift = closest.least_turning_tie(sweep) else return closest
+  Fit { ..closest, chosen: Alignment.at(query, candidate, shift) }
+}
 
+// The sweep may be off by a tick or two, and an outline should be exactly 0 from itself. So a
+// shift of 0 is tried too, and is chosen unless the sweep's is clearly better.
+fn Fit.closer_of(take swept: Alignment, take unshifted: Alignment, noise: Noise) -> Fit {
+  squared_distance = min(swept.mean_square, unshifted.mean_square)
+  is_better = noise.clearly_less(swept.mean_square, unshifted.mean_square)
+  Fit { chosen: if is_better { swept } else { unshifted }, squared_distance, noise }
+}
+
+// Of the shifts that tie with this fit, returns the one that turns the query least. It's none if
+// that's this fit's own, give or take rounding.
+fn Fit.least_turning_tie(self, sweep: Sweep) -> Ticks? {
   // The rotation grows evenly with the shift, by a revolution in a lap.
-  unturned = (closest.shift - ticks.from_share(closest.rotation / tau)).floor_mod(lap)
-  slack = ticks.from_share(min(noise.rotation / tau, 0.5))
-  shift = sweep.tie_nearest(unturned, noise.squared_distance, slack)
-  is_closest = ticks.between(closest.shift, shift).abs() <= slack
-  chosen = if is_closest { closest } else { Fit.at(query, candidate, shift, noise) }
-  Fit { ..chosen, reported_square }
+  unturned = (@chosen.shift - ticks.from_share(@rotation() / tau)).floor_mod(lap)
+  slack = ticks.from_share(min(@noise.rotation / tau, 0.5))
+  shift = sweep.tie_nearest(unturned, @noise.squared_distance, slack)
+  if ticks.between(@chosen.shift, shift).abs() <= slack { none } else { shift }
 }
 
-fn Fit.at(query: Profile, candidate: Profile, shift: Ticks, noise: Noise) -> Fit {
-  var pieces = pieces_at(query, candidate, shift)
-  mean_gap = remove_mean(edit pieces)
-  squared_distance = squared_gap(pieces)
-  Fit {
-    shift,
-    rotation: heading.principal(mean_gap, noise.rotation),
-    squared_distance,
-    reported_square: squared_distance,
-    pieces,
-    noise: noise.squared_distance,
-  }
-}
+pub fn Fit.distance(self) -> F64 { @squared_distance.sqrt() }
 
-pub fn Fit.distance(self) -> F64 { @reported_square.sqrt() }
+pub fn Fit.rotation(self) -> F64 { heading.principal(@chosen.mean_gap, @noise.rotation) }
 
 pub fn Fit.clearly_beats(self, other: Fit) -> Bool {
-  @reported_square + @noise < other.reported_square
+  @noise.clearly_less(@squared_distance, other.squared_distance)
 }
+
+// Whether rounding could explain all of the difference between the two outlines.
+pub fn Fit.is_same_shape(self) -> Bool { @chosen.mean_square <= @noise.squared_distance }

@@ -63,8 +63,8 @@ internal spec fn Match.reports(self, best: Fit, query: Profile, candidate: Profi
   identical(@query.value, query)
     and identical(@candidate, candidate)
     and @distance == best.distance()
-    and identical(@rotation, best.rotation)
-    and @shift_ticks == best.shift
+    and identical(@rotation, best.rotation())
+    and @shift_ticks == best.chosen.shift
 }
 
 pub fn best_match(query: Query, candidate: Profile) -> Match {
@@ -103,12 +103,12 @@ fn describe(best: Fit, query: Frozen<Profile>, candidate: Profile, is_mirrored: 
   Match {
     distance: best.distance(),
     is_mirrored,
-    rotation: best.rotation,
+    rotation: best.rotation(),
     scale: query.drawing.scale_to(candidate.drawing).value(),
     arcs: arc_pairs(best, query.value, candidate),
     query,
     candidate,
-    shift_ticks: best.shift,
+    shift_ticks: best.chosen.shift,
   }
 }
 
@@ -122,14 +122,16 @@ fn arc_pairs(best: Fit, query: Profile, candidate: Profile) -> List<ArcPair> {
     pair.query.follows(query.route, query.traveled(start), query.traveled(end) + laps)
       and pair.candidate.follows(
         candidate.route,
-        candidate.traveled(start + best.shift),
-        candidate.traveled(end + best.shift) + laps,
+        candidate.traveled(start + best.chosen.shift),
+        candidate.traveled(end + best.chosen.shift) + laps,
       )
       and identical(pair.share, cuts[index].share)
   }
 
   claim if query.is_unsmoothed() and candidate.is_unsmoothed() {
-    every pair in result { pair.lines_up(query.route, candidate.route, best.shift) }
+    every pair in result {
+      pair.lines_up(query.route, candidate.route, best.chosen.shift)
+    }
   }
 
   claim cover_once(result.map(pair => pair.query))
@@ -137,7 +139,7 @@ fn arc_pairs(best: Fit, query: Profile, candidate: Profile) -> List<ArcPair> {
 
   parts = stretches.of(best, query.blur + candidate.blur)
   on_query = query.arcs_between(parts.map(stretch => Int(stretch.start)))
-  on_candidate = candidate.arcs_between(parts.map(stretch => stretch.start + best.shift))
+  on_candidate = candidate.arcs_between(parts.map(stretch => stretch.start + best.chosen.shift))
   List.filled_by(parts.size, index => {
     ArcPair { query: on_query[index], candidate: on_candidate[index], share: parts[index].share }
   })

@@ -1,12 +1,21 @@
-// Estimates how much of a fit's figures could come from rounding.
+// Estimates how much of a fit's figures could come from rounding. It goes from cause to effect:
+//
+// - An outline's *blur* is how far rounding may have moved its worst vertex, as a share of its
+//   perimeter. Its Boundary works that out, and it grows as the outline gets further from the
+//   origin.
+// - A profile's *slip* is how far its corners usually move for that blur, as a share of its own
+//   lap.
+// - A fit's *noise* is what both outlines' blurs and slips could do to its squared distance and its
+//   rotation. Figures that differ by no more than that count as equal.
 //
 // Moving a corner changes the gap beside it by the size of its turn. So the mean gap moves by up to
 // the blur times the total turn, and so does the mean square if the gaps are near a radian. But
 // between two round parts the gaps are tiny, and the square moves far less. Far from the origin,
-// where the blur is large, the rough figure would hide a real feature of such a part.
+// where the blur is large, the rough figure would hide a real feature of such a part. So there a
+// closer figure is worked out from the slip, and the square's noise is the lesser of the two.
 
 import math { tau }
-import ./pieces { Piece, pieces_at, remove_mean, squared_gap }
+import ./pieces { Alignment, Piece, pieces_at, squared_gap }
 import ./profile { Profile }
 import ./ticks { Ticks, lap, to_share }
 
@@ -19,17 +28,21 @@ const usual_share = 0.25
 
 pub data Noise { squared_distance: F64, rotation: F64 }
 
-// It's for the fit at this shift, and for any that ties with it.
-pub fn Noise.of(query: Profile, candidate: Profile, shift: Ticks) -> Noise {
-  var laid = pieces_at(query, candidate, shift)
-  _ = remove_mean(edit laid)
-  (here, there) = (caused_by(query, 0, laid), caused_by(candidate, shift, laid))
+// It's for this alignment, and for any that ties with it.
+pub fn Noise.of(query: Profile, candidate: Profile, aligned: Alignment) -> Noise {
+  here = caused_by(query, 0, aligned.pieces)
+  there = caused_by(candidate, aligned.shift, aligned.pieces)
 
   // Each piece that's added to the mean gap is rounded too.
   Noise {
     squared_distance: here.squared_distance + there.squared_distance,
-    rotation: here.rotation + there.rotation + F64(laid.size) * tau * F64.epsilon(),
+    rotation: here.rotation + there.rotation + F64(aligned.pieces.size) * tau * F64.epsilon(),
   }
+}
+
+// Whether one squared distance is below another by more than rounding could explain.
+pub fn Noise.clearly_less(self, square: F64, other: F64) -> Bool {
+  square + @squared_distance < other
 }
 
 // The pieces begin at this tick of the outline.
@@ -38,7 +51,7 @@ fn caused_by(outline: Profile, first: Ticks, laid: [Piece]) -> Noise {
   rough = outline.blur * total_turn
   if outline.blur <= search_blur { return Noise { squared_distance: rough, rotation: rough } }
 
-  // The slip is a share of the profile's own lap, which smoothing may have made far shorter.
+  // Smoothing may have made the profile's lap far shorter than the outline's.
   slip = min(usual_share * outline.blur / (outline.averaging?.perimeter else 1.0), 0.5)
   close = search_blur * total_turn
     + from_sliding(outline, slip)

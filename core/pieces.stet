@@ -30,11 +30,19 @@ pub fn pieces_at(query: Profile, candidate: Profile, shift: Ticks) -> List<Piece
   pieces
 }
 
-// Takes the mean gap out of each piece's, and returns it.
-pub fn remove_mean(edit pieces: [Piece]) -> F64 {
+// Two profiles at one shift, with the query given the rotation that suits that shift best.
+pub data Alignment {
+  shift: Ticks,
+  mean_gap: F64,        // That rotation, which may include whole turns.
+  pieces: List<Piece>,  // Their gaps are what's left after the rotation.
+  mean_square: F64,     // What the pieces add up to.
+}
+
+pub fn Alignment.at(query: Profile, candidate: Profile, shift: Ticks) -> Alignment {
+  var pieces = pieces_at(query, candidate, shift)
   mean_gap = pieces.sum(piece => piece.gap * piece.length())
   for edit piece in pieces { piece.gap -= mean_gap }
-  mean_gap
+  Alignment { shift, mean_gap, mean_square: squared_gap(pieces), pieces }
 }
 
 // Returns what these pieces add to the squared distance.

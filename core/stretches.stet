@@ -28,24 +28,25 @@ pub data Stretch { start: Ticks, share: F64 }
 pub fn of(best: Fit, blur: F64) -> List<Stretch> {
   // Unless the outlines are the same shape, pieces that veer differently are in different
   // stretches.
-  spec veers = best.pieces.map(piece => veer_of(piece, best.distance(), blur))
-  claim if not (best.squared_distance <= best.noise) {
-    every j in 0..best.pieces.size {
+  spec veers = best.chosen.pieces.map(piece => veer_of(piece, best.distance(), blur))
+  claim if not best.is_same_shape() {
+    every j in 0..best.chosen.pieces.size {
       every i in 0..j {
         if differ(veers[i], veers[j]) {
-          result.size >= 2
-            and any k in i + 1..=j { result.any(stretch => stretch.start == best.pieces[k].start) }
+          result.size >= 2 and any k in i + 1..=j {
+            result.any(stretch => stretch.start == best.chosen.pieces[k].start)
+          }
         }
       }
     }
   }
 
-  if best.squared_distance <= best.noise { return [Stretch { start: 0, share: 0.0 }] }
+  if best.is_same_shape() { return [Stretch { start: 0, share: 0.0 }] }
 
-  firsts = changes_of_veer(best.pieces.map(piece => veer_of(piece, best.distance(), blur)))
+  pieces = best.chosen.pieces
+  firsts = changes_of_veer(pieces.map(piece => veer_of(piece, best.distance(), blur)))
   if firsts.is_empty() { return [Stretch { start: 0, share: 1.0 }] }
 
-  pieces = best.pieces
   List.filled_by(firsts.size, index => {
     first = firsts[index]
     total = if index + 1 < firsts.size {
@@ -54,7 +55,7 @@ pub fn of(best: Fit, blur: F64) -> List<Stretch> {
       squared_gap(pieces[first..]) + squared_gap(pieces[..firsts[0]])
     }
 
-    Stretch { start: pieces[first].start, share: total / best.squared_distance }
+    Stretch { start: pieces[first].start, share: total / best.chosen.mean_square }
   })
 }
 
