@@ -13,19 +13,24 @@ pub data Profile {
   steps: Partition,
   headings: List<F64>,
   route: Route,
-  sources: Partition,  // The part of the route that each step stands for.
   blur: F64,
-  averaging: Averaging?,
-  drawing: Drawing,  // It stays as it was drawn, even if the profile is smoothed or mirrored.
-} where headings.size == steps.count() and sources.count() == steps.count()
+  averaging: Averaging?,  // There's one just if the profile is smoothed.
+  drawing: Drawing,       // It stays as it was drawn, even if the profile is smoothed or mirrored.
+}
+  where headings.size == steps.count()
+    and (if averaging is some(smoothed) { smoothed.sources.count() == steps.count() })
 
-// How smoothing changes the effect of rounding. Both are shares of the boundary's perimeter.
+// How a smoothed profile relates to its boundary. The span and the perimeter are shares of the
+// boundary's, and change the effect of rounding.
 pub data Averaging {
-  span: F64,       // No heading is measured over less than this.
-  perimeter: F64,  // The smoothed outline's.
+  sources: Partition,  // The part of the route that each step stands for.
+  span: F64,           // No heading is measured over less than this.
+  perimeter: F64,      // The smoothed outline's.
 }
 
-pub spec fn Profile.is_unsmoothed(self) -> Bool { identical(@steps, @sources) }
+fn Averaging.reversed(self) -> Averaging { Averaging { ..self, sources: @sources.reversed() } }
+
+pub spec fn Profile.is_unsmoothed(self) -> Bool { @averaging is none }
 
 pub fn Profile.of(boundary: Boundary) -> Profile {
   claim result.is_unsmoothed()
@@ -41,12 +46,10 @@ pub fn Profile.of(boundary: Boundary) -> Profile {
     headings.push(heading.radians)
   }
 
-  steps = Partition { cuts: cuts + [lap] }
   as_given = Profile {
-    steps,
+    steps: Partition { cuts: cuts + [lap] },
     headings,
     route: Route {},
-    sources: steps,
     blur: boundary.blur,
     averaging: none,
     drawing: Drawing.of(boundary),
@@ -81,9 +84,8 @@ fn Profile.backward(self, new_heading: fn(F64) -> F64) -> Profile {
     steps: @steps.reversed(),
     headings: @headings.reversed().map(new_heading),
     route: @route.reversed(),
-    sources: @sources.reversed(),
     blur: @blur,
-    averaging: @averaging,
+    averaging: @averaging.map(averaging => averaging.reversed()),
     drawing: @drawing,
   }
 }
@@ -94,7 +96,8 @@ pub fn Profile.to_boundary(self, tick: Int) -> Ticks { @route.tick_after(@travel
 pub fn Profile.from_boundary(self, tick: Ticks) -> Ticks {
   claim if @is_unsmoothed() { result == @route.distance_to(tick) }
 
-  @sources.carry(@route.distance_to(tick), @steps)
+  averaging = @averaging else return @route.distance_to(tick)
+  averaging.sources.carry(@route.distance_to(tick), @steps)
 }
 
 // Cuts the boundary at these ticks of the profile, which rise, and may go on into a second lap.
@@ -116,7 +119,8 @@ pub fn Profile.arcs_between(self, cuts: [Int]) -> List<Arc> {
 pub fn Profile.traveled(self, tick: Int) -> Int {
   claim if @is_unsmoothed() { result == tick }
 
-  @steps.carry(tick.floor_mod(lap), @sources) + tick.floor_div(lap) * lap
+  averaging = @averaging else return tick
+  @steps.carry(tick.floor_mod(lap), averaging.sources) + tick.floor_div(lap) * lap
 }
 
 // A turn is in radians, and is positive to the left. A step may be empty, so corners may share a

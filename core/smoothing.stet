@@ -54,9 +54,11 @@ pub fn profile_of(boundary: Boundary, width: F64) -> Profile {
     steps: Partition.proportional_to(lengths),
     headings,
     route: Route { origin: stops[0] },
-    sources: Partition { cuts: List<Ticks>.filled_by(stops.size, step => stops[step] - stops[0]) },
     blur: boundary.blur,
     averaging: Averaging {
+      sources: Partition {
+        cuts: List<Ticks>.filled_by(stops.size, step => stops[step] - stops[0]),
+      },
       span: max(width, ticks.to_share(boundary.edges.shortest())),
       perimeter: in_grid_units(lengths.sum() / F64(2 * reach)) / actual.perimeter(),
     },
