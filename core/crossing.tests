@@ -15,10 +15,10 @@ fn share_a_point(a: GridPoint, b: GridPoint, c: GridPoint, d: GridPoint) -> Bool
 }
 
 fn is_between(a: GridPoint, middle: GridPoint, b: GridPoint) -> Bool {
-  gap(a, middle) + gap(middle, b) < gap(a, b) + 1e-9
+  distance(a, middle) + distance(middle, b) < distance(a, b) + 1e-9
 }
 
-fn gap(a: GridPoint, b: GridPoint) -> F64 { F64(a.x - b.x).hypot(F64(a.y - b.y)) }
+fn distance(a: GridPoint, b: GridPoint) -> F64 { F64(a.x - b.x).hypot(F64(a.y - b.y)) }
 
 test "every pair of edges on a small grid meets just if it shares a point" {
   points = List.filled_by(16, i => GridPoint { x: i % 4, y: i / 4 })

@@ -35,14 +35,14 @@ fn Fit.closer_of(take swept: Alignment, take unshifted: Alignment, noise: Noise)
 fn Fit.least_turning_tie(self, sweep: Sweep) -> Ticks? {
   // The rotation grows evenly with the shift, by a revolution in a lap.
   unturned = (@chosen.shift - ticks.from_share(@rotation() / tau)).floor_mod(lap)
-  slack = ticks.from_share(min(@noise.rotation / tau, 0.5))
-  shift = sweep.tie_nearest(unturned, @noise.squared_distance, slack)
-  if ticks.between(@chosen.shift, shift).abs() <= slack { none } else { shift }
+  leeway = ticks.from_share(min(@noise.rotation / tau, 0.5))
+  shift = sweep.tie_nearest(unturned, @noise.squared_distance, leeway)
+  if ticks.between(@chosen.shift, shift).abs() <= leeway { none } else { shift }
 }
 
 pub fn Fit.distance(self) -> F64 { @squared_distance.sqrt() }
 
-pub fn Fit.rotation(self) -> F64 { heading.principal(@chosen.mean_gap, @noise.rotation) }
+pub fn Fit.rotation(self) -> F64 { heading.principal(@chosen.mean_angle, @noise.rotation) }
 
 pub fn Fit.clearly_beats(self, other: Fit) -> Bool {
   @noise.clearly_less(@squared_distance, other.squared_distance)

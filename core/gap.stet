@@ -14,8 +14,8 @@ const whole_edge = Span { start: 0, end: 1 }
 const most_rounds = 64
 
 // Returns the point of `own` that's furthest from the other chain. None is further by more than
-// the slack, which has to be well above the rounding in a distance.
-pub fn furthest(own: Chain, other: Chain, slack: F64) -> Furthest {
+// the resolution, which has to be well above the rounding in a distance.
+pub fn furthest(own: Chain, other: Chain, resolution: F64) -> Furthest {
   var best = probe(own, Spot {}, other)
   for edge in 1..own.edges.size { best.keep_further(probe(own, Spot { edge }, other)) }
 
@@ -23,9 +23,12 @@ pub fn furthest(own: Chain, other: Chain, slack: F64) -> Furthest {
   for edge, segment in own.edges {
     var spans: List<Span> = [whole_edge]
     for round in 0..=most_rounds {
-      other.keep_far(segment, best.nearest.distance + slack, edit spans)
+      other.keep_far(segment, best.nearest.distance + resolution, edit spans)
       if spans.is_empty() { break }
-      if round == most_rounds { panic("the slack is more than the rounding in a distance") }
+      if round == most_rounds {
+        panic("the resolution is more than the rounding in a distance")
+      }
+
       for span in spans {
         best.keep_further(probe(own, Spot { edge, fraction: (span.start + span.end) / 2.0 }, other))
       }

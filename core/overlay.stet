@@ -34,7 +34,7 @@ pub type Overlay {
   query: Frozen<Profile>,  // Its drawing is shared with the match.
   candidate: Drawing,
   is_mirrored: Bool,
-  heading: Vec2<F64>,  // The turn's cosine and sine.
+  turn_vector: Vec2<F64>,  // The turn's cosine and sine.
   scale: Scale,
   pin: Pin,
 }
@@ -52,33 +52,33 @@ pub fn lay(
     query,
     candidate,
     is_mirrored,
-    heading: heading_of(turn),
+    turn_vector: turn_vector_of(turn),
     scale: if resize { query.drawing.scale_to(candidate) } else { Scale {} },
     pin: pin else Pin { query: query.drawing.center, candidate: candidate.center },
   }
 }
 
 // Whole quarter turns are exact, so that a part that's drawn on its side measures the same.
-fn heading_of(turn: F64) -> Vec2<F64> {
+fn turn_vector_of(turn: F64) -> Vec2<F64> {
   quarters = (turn / (0.5 * pi)).round()
   rest = turn - quarters * 0.5 * pi
-  var heading = Vec2 { x: rest.cos(), y: rest.sin() }
+  var vector = Vec2 { x: rest.cos(), y: rest.sin() }
   for _ in 0..(quarters.floor_mod(4.0).to_int() else panic("a turn is finite")) {
-    heading = heading.perpendicular()
+    vector = vector.perpendicular()
   }
 
-  heading
+  vector
 }
 
 // Returns where a point of the query's drawing falls on the candidate's.
 pub fn Overlay.to_candidate(self, query_point: Vec2<F64>) -> Vec2<F64> {
-  turned = @flipped(query_point - @pin.query).rotate(@heading)
+  turned = @flipped(query_point - @pin.query).rotate(@turn_vector)
   @pin.candidate + times_power_of_two(turned.scale(@scale.ratio), @scale.exponent)
 }
 
 // Returns the point of the query's drawing that falls on this one of the candidate's.
 pub fn Overlay.to_query(self, candidate_point: Vec2<F64>) -> Vec2<F64> {
-  turned = (candidate_point - @pin.candidate).rotate(Vec2 { ..@heading, y: -@heading.y })
+  turned = (candidate_point - @pin.candidate).rotate(Vec2 { ..@turn_vector, y: -@turn_vector.y })
   @pin.query + times_power_of_two(@flipped(turned).scale(1.0 / @scale.ratio), -@scale.exponent)
 }
 
@@ -87,12 +87,13 @@ fn Overlay.flipped(self, vector: Vec2<F64>) -> Vec2<F64> {
 }
 
 // Both boundaries as they're laid, measured from the candidate's center. The unit is two to the
-// exponent, and is large enough that nothing overflows.
-data Scene { query: Chain, candidate: Chain, unit_exponent: Int, slack: F64 }
+// exponent, and is large enough that nothing overflows. Distances that differ by less than the
+// resolution aren't told apart.
+data Scene { query: Chain, candidate: Chain, unit_exponent: Int, resolution: F64 }
 
 // Distances in a scene are good to a few times 1e-16 of its largest coordinate. They're compared
 // with this share of that to spare.
-const slack_share = 2.5e-13
+const resolution_share = 2.5e-13
 
 fn Overlay.scene(self) -> Scene {
   // A pin can put the query further away than an F64 goes. Any gap is infinite by then.
@@ -109,7 +110,7 @@ fn Overlay.scene(self) -> Scene {
   query_unit = @scale.ratio.ldexp(query_exponent - unit_exponent)
   candidate_unit = 1.0.ldexp(@candidate.unit_exponent - unit_exponent)
   query = @query.drawing.corners.map(
-    corner => center + @flipped(corner).rotate(@heading).scale(query_unit)
+    corner => center + @flipped(corner).rotate(@turn_vector).scale(query_unit)
   )
   candidate = @candidate.corners.map(corner => corner.scale(candidate_unit))
 
@@ -119,15 +120,15 @@ fn Overlay.scene(self) -> Scene {
     query: Chain.new(query),
     candidate: Chain.new(candidate),
     unit_exponent,
-    slack: slack_share * largest,
+    resolution: resolution_share * largest,
   }
 }
 
 // Points inside edges count. Another placing may have a smaller gap.
 pub fn Overlay.gap(self) -> Gap {
   scene = @scene()
-  outward = furthest(scene.query, scene.candidate, scene.slack)
-  inward = furthest(scene.candidate, scene.query, scene.slack)
+  outward = furthest(scene.query, scene.candidate, scene.resolution)
+  inward = furthest(scene.candidate, scene.query, scene.resolution)
   (furthest_on, on_query, on_candidate) = if outward.nearest.distance >= inward.nearest.distance {
     (Side.query, outward.spot, outward.nearest.spot)
   } else {
@@ -137,7 +138,7 @@ pub fn Overlay.gap(self) -> Gap {
   // Copies of a part should pass a greatest gap of 0.
   distance = max(outward.nearest.distance, inward.nearest.distance)
   Gap {
-    distance: if distance <= scene.slack { 0.0 } else { distance.ldexp(scene.unit_exponent) },
+    distance: if distance <= scene.resolution { 0.0 } else { distance.ldexp(scene.unit_exponent) },
     query_position: position_of(on_query, @query.drawing.edges),
     candidate_position: position_of(on_candidate, @candidate.edges),
     furthest_on,
@@ -147,9 +148,9 @@ pub fn Overlay.gap(self) -> Gap {
 // Returns every stretch that's further than the tolerance from the other boundary. The tolerance is
 // in the candidate's units.
 pub fn Overlay.out_of_tolerance(self, tolerance: Limit) -> OutOfTolerance {
-  // The gap may be short by twice the slack, and as a tolerance it should leave nothing out.
+  // The gap may be short by twice the resolution, and as a tolerance it should leave nothing out.
   scene = @scene()
-  reach = tolerance.ldexp(-scene.unit_exponent) + 3.0 * scene.slack
+  reach = tolerance.ldexp(-scene.unit_exponent) + 3.0 * scene.resolution
   OutOfTolerance {
     query: arcs_beyond(scene.query, @query.drawing.edges, scene.candidate, reach),
     candidate: arcs_beyond(scene.candidate, @candidate.edges, scene.query, reach),

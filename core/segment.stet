@@ -47,12 +47,12 @@ pub fn Segment.distance_to(self, point: Vec2<F64>) -> F64 {
 // with a disk at each end. That's convex, so there's just one part.
 pub fn Segment.part_near(self, other: Segment, reach: F64) -> Span? {
   start = other.resolve(@from - other.from)
-  heading = other.resolve(@direction)
-  beside = in_band(start.x, heading.x, 0.0, other.length)
-    .common(in_band(start.y, heading.y, -reach, reach))
+  direction = other.resolve(@direction)
+  beside = in_band(start.x, direction.x, 0.0, other.length)
+    .common(in_band(start.y, direction.y, -reach, reach))
   near = beside
-    .joined(in_disk(start, heading, reach))
-    .joined(in_disk(Vec2 { ..start, x: start.x - other.length }, heading, reach))
+    .joined(in_disk(start, direction, reach))
+    .joined(in_disk(Vec2 { ..start, x: start.x - other.length }, direction, reach))
 
   if near.high < 0.0 or near.low > @length { return none }
   Span {
@@ -87,10 +87,10 @@ fn in_band(start: F64, rate: F64, low: F64, high: F64) -> Passage {
 }
 
 // The disk is around the origin.
-fn in_disk(start: Vec2<F64>, heading: Vec2<F64>, radius: F64) -> Passage {
-  aside = heading.cross(start).abs()
+fn in_disk(start: Vec2<F64>, direction: Vec2<F64>, radius: F64) -> Passage {
+  aside = direction.cross(start).abs()
   if aside > radius { return missed }
-  middle = -heading.dot(start)
+  middle = -direction.dot(start)
   half = ((radius - aside) * (radius + aside)).sqrt()
   Passage { low: middle - half, high: middle + half }
 }

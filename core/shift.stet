@@ -110,15 +110,15 @@ fn Sweep.search(take a: List<Corner>, take b: List<Corner>, is_swapped: Bool) ->
 pub fn Sweep.best_shift(self) -> Ticks { @oriented(@best.shift) }
 
 // Of the shifts that cost no more than `noise` over the best, returns the nearest to `aim`, either
-// way around. If two are equally near, give or take `slack`, it's the one that's past the aim.
-pub fn Sweep.tie_nearest(self, aim: Ticks, noise: F64, slack: Ticks) -> Ticks {
+// way around. If two are equally near, give or take `leeway`, it's the one that's past the aim.
+pub fn Sweep.tie_nearest(self, aim: Ticks, noise: F64, leeway: Ticks) -> Ticks {
   nearest =
     @meeting_nearest(@oriented(aim), lap / 2, @best.cost + noise, only_dips: true) else @best
   past = ticks.between(aim, @oriented(nearest.shift))
   if past >= 0 { return @oriented(nearest.shift) }
 
   // Its opposite only has to tie with it, or rounding could part two that both barely tie.
-  opposite = @meeting_nearest(@oriented(aim - past), slack, nearest.cost + noise, only_dips: false)
+  opposite = @meeting_nearest(@oriented(aim - past), leeway, nearest.cost + noise, only_dips: false)
     else nearest
   @oriented(opposite.shift)
 }

@@ -2,12 +2,12 @@
 // hundreds of tiny pieces, and none of them alone would stand out.
 
 import ./fit { Fit }
-import ./pieces { Piece, squared_gap }
+import ./pieces { Piece, squared_angles }
 import ./ticks { Ticks }
 
-// A gap is slight if it's within this share of the distance. So all of the slight gaps together
-// make up at most about a ninth of the squared distance. It's just over a third, since everyday
-// shapes have long gaps of exactly a third, which would otherwise be too close to call.
+// A piece's angle is slight if it's within this share of the distance. So all of the slight angles
+// together make up at most about a ninth of the squared distance. It's just over a third, since
+// everyday shapes have long pieces at exactly a third, which would otherwise be too close to call.
 const slight = 0.333_334
 
 // Which way the candidate heads, as seen from the query.
@@ -16,9 +16,9 @@ type Veer = left | level | right
 // Returns none if rounding could have decided it. Rounding leaves a sliver where two corners meet,
 // and swings the heading of a very short edge.
 fn veer_of(piece: Piece, distance: F64, blur: F64) -> Veer? {
-  excess = piece.gap.abs() - slight * distance
+  excess = piece.angle.abs() - slight * distance
   if piece.length() <= blur or excess.abs() * piece.length() <= blur { return none }
-  if excess < 0.0 { :level } else if piece.gap > 0.0 { :left } else { :right }
+  if excess < 0.0 { :level } else if piece.angle > 0.0 { :left } else { :right }
 }
 
 // It begins at a tick of the query, and ends where the next begins.
@@ -50,9 +50,9 @@ pub fn of(best: Fit, blur: F64) -> List<Stretch> {
   List.filled_by(firsts.size, index => {
     first = firsts[index]
     total = if index + 1 < firsts.size {
-      squared_gap(pieces[first..firsts[index + 1]])
+      squared_angles(pieces[first..firsts[index + 1]])
     } else {
-      squared_gap(pieces[first..]) + squared_gap(pieces[..firsts[0]])
+      squared_angles(pieces[first..]) + squared_angles(pieces[..firsts[0]])
     }
 
     Stretch { start: pieces[first].start, share: total / best.chosen.mean_square }

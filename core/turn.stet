@@ -23,7 +23,7 @@ data Slant { angle: F64, length: Ticks }
 // is from -pi to pi.
 pub fn between(query: Profile, candidate: Profile, shift: Ticks, rotation: F64) -> F64 {
   slants = pieces_at(query, candidate, shift).map(piece => Slant {
-    angle: equivalent_near(piece.gap, rotation + tie_break),
+    angle: equivalent_near(piece.angle, rotation + tie_break),
     length: piece.end - piece.start,
   })
 
