@@ -15,7 +15,7 @@ import ./core/matching
 import ./core/overlay
 import ./core/query { Query }
 import ./core/ranking { Candidate }
-import ./core/smoothing { profile_of }
+import ./core/smoothing { smoothed_profile }
 import ./core/ticks
 
 pub type Point = Vec2<F64>
@@ -28,7 +28,7 @@ pub type Pin = overlay.Pin
 pub type Gap = overlay.Gap
 pub type Side = overlay.Side
 pub type OutOfTolerance = overlay.OutOfTolerance
-pub type Limit = overlay.Limit
+pub type Limit = limits.Limit
 
 // The share of the perimeter that each point is averaged over before outlines are compared. Notches
 // and bumps fade if the way around them is well under that. 0 is no smoothing, and 0.05 is a good
@@ -88,8 +88,8 @@ pub fn compare(
   claim if smoothing == 0.0 { matching.is_unsmoothed(result) }
 
   matching.best_match(
-    Query.new(profile_of(query.boundary, smoothing), try_mirror, mirror_margin),
-    profile_of(candidate.boundary, smoothing),
+    Query.new(smoothed_profile(query.boundary, smoothing), try_mirror, mirror_margin),
+    smoothed_profile(candidate.boundary, smoothing),
   )
 }
 
@@ -107,14 +107,14 @@ pub fn Catalog.size(self) -> Size { @entries.size }
 // Adds an outline, or replaces the one that has this id.
 pub fn Catalog.put(edit self, take id: Id, outline: Outline) {
   claim @entries.get(id) is some(entry)
-    and identical(entry.profile, profile_of(outline.boundary, @smoothing))
+    and identical(entry.profile, smoothed_profile(outline.boundary, @smoothing))
   claim every other: Id {
     other == id or identical(@entries.get(other), (old @entries).get(other))
   }
 
   claim identical(@smoothing, old @smoothing)
 
-  @entries.put(id, Candidate.new(profile_of(outline.boundary, @smoothing)))
+  @entries.put(id, Candidate.new(smoothed_profile(outline.boundary, @smoothing)))
 }
 
 // Returns whether there was an outline with this id. It takes time in proportion to the catalog's
@@ -163,7 +163,7 @@ pub fn Catalog.rank(
   }
 
   // Each id is listed once, with the match of its own outline.
-  spec wanted = Query.new(profile_of(query.boundary, @smoothing), try_mirror, mirror_margin)
+  spec wanted = Query.new(smoothed_profile(query.boundary, @smoothing), try_mirror, mirror_margin)
   claim result.all_distinct(ranked => ranked.id)
   claim every ranked in result {
     @entries.get(ranked.id) is some(entry)
@@ -181,7 +181,7 @@ pub fn Catalog.rank(
     }
   }
 
-  sought = Query.new(profile_of(query.boundary, @smoothing), try_mirror, mirror_margin)
+  sought = Query.new(smoothed_profile(query.boundary, @smoothing), try_mirror, mirror_margin)
   hits =
     ranking.closest(sought, @entries, limit, Limits { min_scale, max_scale, max_distance, max_gap })
   listed =

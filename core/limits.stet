@@ -1,7 +1,9 @@
 // What a match has to meet to be ranked.
 
 import ./matching { Match }
-import ./overlay { Limit }
+
+// A limit on a search, or an overlay's tolerance.
+pub type Limit = F64 where 0.0 <= it < F64.infinity()
 
 pub data Limits { min_scale: Limit?, max_scale: Limit?, max_distance: Limit?, max_gap: Limit? }
 

@@ -7,14 +7,12 @@ import ./chain { Chain, Spot }
 import ./drawing { Drawing, Scale, times_power_of_two }
 import ./gap { arcs_beyond, furthest }
 import ./grid
+import ./limits { Limit }
 import ./profile { Profile }
 import ./ticks { Partition, lap, to_share }
 
 // A point of the query's drawing, and the point of the candidate's that it's laid on.
 pub data Pin { query: Vec2<F64>, candidate: Vec2<F64> }
-
-// A tolerance, or a limit on a search.
-pub type Limit = F64 where 0.0 <= it < F64.infinity()
 
 pub type Side = query | candidate
 

@@ -32,7 +32,7 @@ fn Averaging.reversed(self) -> Averaging { Averaging { ..self, sources: @sources
 
 pub spec fn Profile.is_unsmoothed(self) -> Bool { @averaging is none }
 
-pub fn Profile.of(boundary: Boundary) -> Profile {
+pub fn Profile.unsmoothed(boundary: Boundary) -> Profile {
   claim result.is_unsmoothed()
 
   ring = boundary.ring

@@ -1,15 +1,15 @@
 import vectors { Vec2 }
 
-fn profile_of(pairs: [(F64, F64)]) -> Profile {
-  Profile.of(Boundary.new(pairs.map(((x, y)) => Vec2 { x, y })))
+fn profile_through(pairs: [(F64, F64)]) -> Profile {
+  Profile.unsmoothed(Boundary.new(pairs.map(((x, y)) => Vec2 { x, y })))
 }
 
 fn turns_in_degrees(pairs: [(F64, F64)]) -> List<F64> {
-  profile_of(pairs).corners().map(corner => corner.turn.to_degrees().round())
+  profile_through(pairs).corners().map(corner => corner.turn.to_degrees().round())
 }
 
 test "a rectangle has a step for each side, however many vertices are on it" {
-  plate = profile_of([(0, 0), (1, 0), (3, 0), (3, 1), (0, 1)])
+  plate = profile_through([(0, 0), (1, 0), (3, 0), (3, 1), (0, 1)])
   expect plate.steps.cuts.map(cut => F64(cut) / F64(lap)) == [0.0, 0.375, 0.5, 0.875, 1.0]
   expect plate.headings == [0.0, 0.5 * pi, pi, 1.5 * pi]
 }

@@ -7,7 +7,7 @@ import /tests/shapes
 
 // Returns the floor for two shapes' gap, and the gap.
 fn floor_and_gap(a: [Vec2<F64>], b: [Vec2<F64>]) -> (F64, F64) {
-  (query, candidate) = (Profile.of(Boundary.new(a)), Profile.of(Boundary.new(b)))
+  (query, candidate) = (Profile.unsmoothed(Boundary.new(a)), Profile.unsmoothed(Boundary.new(b)))
   floor = Radii.of(query.drawing).gap_floor(Radii.of(candidate.drawing))
   (floor, best_match(Query.new(query, true, 0.0), candidate).overlay().gap().distance)
 }

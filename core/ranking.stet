@@ -59,11 +59,11 @@ fn Candidate.match_within(self, query: Query, query_radii: Radii, limits: Limits
 pub fn closest<Id: Key>(
   query: Query,
   candidates: Map<Id, Candidate>,
-  limit: Size,
+  count: Size,
   limits: Limits,
 ) -> List<Hit> {
-  claim result.size <= limit
-  claim if limits.are_absent() { result.size == min(limit, candidates.size) }
+  claim result.size <= count
+  claim if limits.are_absent() { result.size == min(count, candidates.size) }
   claim every hit in result { limits.hold_for(hit.comparison) }
   claim every hit in result { query.tries_mirror() or not hit.comparison.is_mirrored }
   claim every j in 0..result.size {
@@ -82,18 +82,18 @@ pub fn closest<Id: Key>(
     candidate = candidates.value_at(index)
     if best_match(query, candidate.profile) returns found
         and candidate.qualifies(query, limits, found) {
-      is_placed(result, limit, found.distance, index)
+      is_placed(result, count, found.distance, index)
     }
   }
 
-  if limit == 0 { return [] }
+  if count == 0 { return [] }
 
   var best = Heap<Hit>()
   radii = Radii.of(query.direct.drawing)
   floors = floors_from_lowest(query.direct.value, candidates)
   for rank, (floor, index) in floors {
-    invariant best.size <= limit and is_heap(best.items(), is_further)
-    invariant if limits.are_absent() { best.size == min(rank, limit) }
+    invariant best.size <= count and is_heap(best.items(), is_further)
+    invariant if limits.are_absent() { best.size == min(rank, count) }
     invariant every hit in best.items() { limits.hold_for(hit.comparison) }
     invariant best.items().all_distinct(hit => hit.index)
     invariant every hit in best.items() {
@@ -110,12 +110,12 @@ pub fn closest<Id: Key>(
       candidate = candidates.value_at(floors[k].1)
       if best_match(query, candidate.profile) returns found
           and candidate.qualifies(query, limits, found) {
-        is_placed(best.items(), limit, found.distance, floors[k].1)
+        is_placed(best.items(), count, found.distance, floors[k].1)
       }
     }
 
     if limits.max_distance is some(greatest) and floor > greatest { break }
-    if best.size == limit and best.peek() is some(last) and floor > last.comparison.distance {
+    if best.size == count and best.peek() is some(last) and floor > last.comparison.distance {
       prove is_strict_weak_order(best.items(), is_further)
 
       // The top of the heap is the furthest hit, and the floors that are left are no lower.
@@ -125,7 +125,7 @@ pub fn closest<Id: Key>(
     }
 
     comparison = candidates.value_at(index).match_within(query, radii, limits) else continue
-    offer(edit best, Hit { index, comparison }, limit)
+    offer(edit best, Hit { index, comparison }, count)
   }
 
   var hits = best.into_list()
@@ -134,7 +134,7 @@ pub fn closest<Id: Key>(
     candidate = candidates.value_at(floors[k].1)
     if best_match(query, candidate.profile) returns found
         and candidate.qualifies(query, limits, found) {
-      is_placed(unsorted, limit, found.distance, floors[k].1)
+      is_placed(unsorted, count, found.distance, floors[k].1)
     }
   }
 
@@ -142,7 +142,7 @@ pub fn closest<Id: Key>(
     candidate = candidates.value_at(index)
     if best_match(query, candidate.profile) returns found
         and candidate.qualifies(query, limits, found) {
-      is_placed(unsorted, limit, found.distance, index)
+      is_placed(unsorted, count, found.distance, index)
     }
   } by {
     spec k = floors.find_where(entry => entry.1 == index) else 0
@@ -160,7 +160,7 @@ pub fn closest<Id: Key>(
 
   prove every distance: F64 {
     every index: Size {
-      if is_placed(unsorted, limit, distance, index) { is_placed(hits, limit, distance, index) }
+      if is_placed(unsorted, count, distance, index) { is_placed(hits, count, distance, index) }
     }
   }
 

@@ -27,12 +27,12 @@ const step_speedup = (-2.0).exp()
 // boundary's blur. Such a window is under a ten-millionth of a lap, and is treated as none.
 const shortest_reach = 1 << 27
 
-// The window's width is a share of the perimeter.
-pub fn profile_of(boundary: Boundary, width: F64) -> Profile {
+// The window's width is a share of the perimeter. One that's 0 or nearly so smooths nothing.
+pub fn smoothed_profile(boundary: Boundary, width: F64) -> Profile {
   require 0.0 <= width <= 0.49
   claim if width == 0.0 { result.is_unsmoothed() }
 
-  if width < 2.0 * ticks.to_share(shortest_reach) { return Profile.of(boundary) }
+  if width < 2.0 * ticks.to_share(shortest_reach) { return Profile.unsmoothed(boundary) }
   reach = ticks.from_share(width / 2.0)
 
   // The skeleton only says where the steps are. It may cross itself, so their headings come from

@@ -2,11 +2,11 @@ import random
 import ./boundary { Boundary }
 import ./matching { best_match }
 import ./query { Query }
-import ./smoothing { profile_of }
+import ./smoothing { smoothed_profile }
 import /tests/shapes { Family }
 
 fn radial(count: Size, radius_at: fn(F64) -> F64) -> Profile {
-  Profile.of(Boundary.new(List.filled_by(count, i => {
+  Profile.unsmoothed(Boundary.new(List.filled_by(count, i => {
     angle = tau * F64(i) / F64(count)
     Vec2 { x: angle.cos(), y: angle.sin() }.scale(radius_at(angle))
   })))
@@ -40,9 +40,9 @@ test "nor is it for large, smoothed or nearly equal outlines" (seed: u32, family
     shape.map(point => Vec2 { ..point, x: -stretch * point.x }),
   ]
 
-  a = profile_of(Boundary.new(shape), width)
+  a = smoothed_profile(Boundary.new(shape), width)
   for other in others {
-    b = profile_of(Boundary.new(other), width)
+    b = smoothed_profile(Boundary.new(other), width)
     expect floor_between(a, b) <= least_distance(a, b)
   }
 }
