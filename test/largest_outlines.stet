@@ -3,9 +3,9 @@
 import cores
 import outlines { Outline, compare }
 import random
-import /tests/overlay { Curve, Overlay, squared_gap }
+import /tests/models/pairing { Curve, Pairing, squared_angles }
+import /tests/models/sweep
 import /tests/shapes { Family }
-import /tests/sweep
 
 const size = 10_000
 
@@ -17,10 +17,10 @@ fn fault_in(family: Family) -> Text? {
   found = compare(Outline(a), Outline(b))
   reported = found.distance.powi(2)
 
-  laid = Overlay.new(Curve.of(a), Curve.of(b), found.shift(), found.rotation)
-  measured = squared_gap(laid.pieces())
-  least = sweep.squared_distance(laid.query, laid.candidate)
-  tolerance = 1e-13 * (laid.query.total_turn() + laid.candidate.total_turn())
+  paired = Pairing.new(Curve.of(a), Curve.of(b), found.shift(), found.rotation)
+  measured = squared_angles(paired.pieces())
+  least = sweep.squared_distance(paired.query, paired.candidate)
+  tolerance = 1e-13 * (paired.query.total_turn() + paired.candidate.total_turn())
   if reported.is_near(measured, tolerance) and reported.is_near(least, tolerance) { return none }
   "{family}: the squared distance is {reported}, its shift gives {measured}, and the least is {least}"
 }

@@ -3,7 +3,7 @@
 import cores
 import outlines { Outline, compare }
 import random
-import /tests/laying { Laid, are_just_the_far_parts }
+import /tests/models/laying { Laid, are_just_the_far_parts }
 import /tests/shapes { Family }
 
 // The model takes minutes at 10,000.

@@ -1,15 +1,56 @@
-import outlines { Outline, compare }
+import outlines { Arc, Match, Outline, Point, compare }
 import random
 import sim
 import tasks
-import ./coverage
 import ./shapes
+
+// Checks what must be true of any match's arcs.
+fn expect_sound_arcs(found: Match, query: [Point], candidate: [Point]) {
+  expect_covered_once(found.arcs.map(pair => pair.query), query)
+  expect_covered_once(found.arcs.map(pair => pair.candidate), candidate)
+
+  for pair in found.arcs {
+    expect pair.candidate.has(found.on_candidate(middle(pair.query)))
+    expect pair.query.has(found.on_query(middle(pair.candidate)))
+  }
+
+  if found.distance > 1e-4 {
+    expect found.arcs.sum(pair => pair.share).is_near(1.0, 1e-12)
+  }
+}
+
+fn middle(arc: Arc) -> F64 { (arc.start() + arc.end()) / 2.0 }
+
+fn expect_covered_once(arcs: [Arc], shape: [Point]) {
+  expect arcs.sum(arc => arc.length()) == 1.0
+  for arc in arcs {
+    for position in [arc.start(), middle(arc), arc.end()] {
+      expect arcs.count(other => other.has(position)) == 1
+    }
+  }
+
+  outline = Outline(shape)
+  var drawn = 0.0
+  for arc in arcs {
+    line = outline.points_along(arc)
+    for i in 1..line.size { drawn += (line[i] - line[i - 1]).length() }
+  }
+
+  expect (drawn / shapes.perimeter(shape)).is_near(1.0, 1e-11)
+}
 
 test "the arcs cover each boundary once" (seed: u32, try_mirror: Bool) {
   var rng = random.new(seed)
   a = shapes.disguised(shapes.any_shape(edit rng), edit rng)
   b = shapes.any_shape(edit rng)
-  coverage.expect_sound_arcs(compare(Outline(a), Outline(b), try_mirror), a, b)
+  expect_sound_arcs(compare(Outline(a), Outline(b), try_mirror), a, b)
+}
+
+test "smoothed arcs cover the original boundaries once" (seed: u32, try_mirror: Bool) {
+  var rng = random.new(seed)
+  a = shapes.disguised(shapes.any_shape(edit rng), edit rng)
+  b = shapes.any_shape(edit rng)
+  expect_sound_arcs(compare(Outline(a), Outline(b), try_mirror, shapes.any_width(edit rng)), a, b)
 }
 
 // Returns the points along each main difference, rounded and sorted.
@@ -33,8 +74,8 @@ test "a nick lengthens the boundary, which also puts corners out of step" {
     == [[(3, 0), (3.2, 0.2)], [(3.2, 0.2), (3.4, 0)], [(bottom, 0), (10, 0)], [(10, side), (10, 6)]]
 }
 
-test "an arc's share is its length times its squared gap" {
-  // The gap is 75 degrees on two twelfths of the way, and 15 degrees on the rest.
+test "an arc's share is its length times its squared angle" {
+  // The angle is 75 degrees on two twelfths of the way, and 15 degrees on the rest.
   found = compare(Outline(shapes.rectangle(1, 1)), Outline(shapes.rectangle(2, 1)))
   twelfths = found.main_differences(1.0).map(pair => {
     ((12.0 * pair.query.length()).round_to(9), (12.0 * pair.share).round_to(9))
@@ -43,8 +84,8 @@ test "an arc's share is its length times its squared gap" {
   expect twelfths == [(1, 5), (1, 5), (5, 1), (5, 1)]
 }
 
-test "a gap of just a third of the distance is level" {
-  // The gap is 81 degrees on two twentieths of the way, and 9 on the rest. The distance is 27.
+test "an angle of just a third of the distance is level" {
+  // The angle is 81 degrees on two twentieths of the way, and 9 on the rest. The distance is 27.
   plate = shapes.rotated(shapes.rectangle(3, 2), each(0.0, 0.3, 2.0))
   found = compare(Outline(shapes.rectangle(1, 1)), Outline(plate))
   twentieths = found.main_differences(1.0).map(pair => {

@@ -1,8 +1,10 @@
 import math { pi }
 import outlines { Outline, Point, compare }
 import random
-import ./model
-import ./shapes { Disguise }
+import ./models/pairing { Curve }
+import ./models/slow
+import ./models/sweep
+import ./shapes { Disguise, Family }
 
 fn distance(a: [Point], b: [Point]) -> F64 { compare(Outline(a), Outline(b)).distance }
 
@@ -21,9 +23,20 @@ test "the distance is the model's, in either order" (seed: u32) {
   var rng = random.new(seed)
   a = shapes.any_shape(edit rng)
   b = shapes.any_shape(edit rng)
-  expected = model.squared_distance(a, b)
+  expected = slow.squared_distance(a, b)
   expect distance(a, b).powi(2).is_near(expected, 1e-11)
   expect distance(b, a).powi(2).is_near(expected, 1e-11)
+}
+
+// test/largest_outlines.stet does the same at 10,000 vertices.
+test "the distance is the sweep's for hundreds of vertices" (seed: u32, family: Family) {
+  var rng = random.new(seed)
+  size = 20 + rng.below(400)
+  other_family = if rng.chance(0.5) { family } else { Family.all[rng.below(Family.all.size)] }
+  other_size = if rng.chance(0.5) { size } else { 8 + rng.below(400) }
+  a = shapes.any_pose(family.draw(edit rng, size), edit rng)
+  b = shapes.any_pose(other_family.draw(edit rng, other_size), edit rng)
+  expect distance(a, b).powi(2).is_near(sweep.squared_distance(Curve.of(a), Curve.of(b)), 1e-11)
 }
 
 test "no disguise changes a distance" (seed: u32) {

@@ -3,7 +3,7 @@
 import math { pi, tau }
 import outlines { Catalog, Match, Outline, Point, Smoothing, compare }
 import random { Rng }
-import ./overlay { Curve, Overlay, squared_gap }
+import ./models/pairing { Curve, Pairing, squared_angles }
 import ./shapes { Gear, from_any_start, regular, resized, rotated, started_at }
 
 fn far(shape: [Point]) -> List<Point> { shape.map(point => point + Point { x: 5e5, y: 5e6 }) }
@@ -71,7 +71,7 @@ fn nearly_round(edit rng: Rng) -> List<Point> {
 fn explained_by_rounding(shape: [Point], offset: Point, edit rng: Rng) -> F64 {
   reach = 32.0 * F64.epsilon() * offset.length()
   shaken = shape.map(point => point + point.map(_ => reach * (2.0 * rng.float() - 1.0)))
-  squared_gap(Overlay.new(Curve.of(shape), Curve.of(shaken), 0.0, 0.0).pieces())
+  squared_angles(Pairing.new(Curve.of(shape), Curve.of(shaken), 0.0, 0.0).pieces())
 }
 
 // The best fit of two copies is exact, so all of the reported fit's difference has to be rounding.
@@ -82,9 +82,9 @@ test "wherever a copy lies, its fit is as good as rounding allows" (seed: u32) {
   offset = Point { x: rng.float(), y: 1 }.scale((8.0 + 11.0 * rng.float()).exp())
   copied = shapes.any_pose(shape, edit rng).map(point => point + offset)
   found = compare(Outline(shape), Outline(copied))
-  laid = Overlay.new(Curve.of(shape), Curve.of(copied), found.shift(), found.rotation)
+  paired = Pairing.new(Curve.of(shape), Curve.of(copied), found.shift(), found.rotation)
   allowed = 4.0 * explained_by_rounding(shape, offset, edit rng) + 1e-11
-  expect squared_gap(laid.pieces()) < allowed and found.distance.powi(2) < allowed
+  expect squared_angles(paired.pieces()) < allowed and found.distance.powi(2) < allowed
 }
 
 test "a slight feature also counts as a difference, and as a hand" {

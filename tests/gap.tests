@@ -1,6 +1,6 @@
 import outlines { Gap, Outline, Pin, Point, Smoothing, compare }
 import random
-import ./laying { Laid }
+import ./models/laying { Laid }
 import ./shapes { Disguise, ell, perimeter }
 
 const origins = Pin { query: Point { x: 0, y: 0 }, candidate: Point { x: 0, y: 0 } }

@@ -1,45 +1,45 @@
-// Checks all that a match reports about two different shapes against the overlay that it describes.
+// Checks all that a match reports about two different shapes against the pairing that it describes.
 
 import outlines { Match, Outline, Point, Smoothing, compare }
 import random
-import ./overlay { Curve, Overlay, Piece, squared_gap }
+import ./models/pairing { Curve, Pairing, Piece, squared_angles }
 import ./shapes
 
-fn matched(seed: u32, try_mirror: Bool) -> (Match, Overlay) {
+fn matched(seed: u32, try_mirror: Bool) -> (Match, Pairing) {
   var rng = random.new(seed)
   a = shapes.any_pose(shapes.any_shape(edit rng), edit rng)
   b = shapes.any_pose(shapes.any_shape(edit rng), edit rng)
   found = compare(Outline(a), Outline(b), try_mirror)
-  laid = if found.is_mirrored { shapes.mirrored(a) } else { a }
-  (found, Overlay.new(Curve.of(laid), Curve.of(b), found.shift(), found.rotation))
+  query = if found.is_mirrored { shapes.mirrored(a) } else { a }
+  (found, Pairing.new(Curve.of(query), Curve.of(b), found.shift(), found.rotation))
 }
 
 test "the label, shift and rotation give the distance" (seed: u32, try_mirror: Bool) {
-  (found, laid) = matched(seed, try_mirror)
-  expect squared_gap(laid.pieces()).is_near(found.distance.powi(2), 1e-11)
+  (found, paired) = matched(seed, try_mirror)
+  expect squared_angles(paired.pieces()).is_near(found.distance.powi(2), 1e-11)
 
   // Any other rotation would add its square to that.
-  expect laid.mean_gap().abs() < 1e-11
+  expect paired.mean_angle().abs() < 1e-11
 }
 
 test "corresponding positions are equally far from the shift" (seed: u32, try_mirror: Bool) {
-  (found, laid) = matched(seed, try_mirror)
+  (found, paired) = matched(seed, try_mirror)
   for position in [0.0, 0.123, 0.5, 0.987] {
     there = found.on_candidate(position)
-    expect is_whole(laid.candidate_range(there, there).start - position)
-    expect is_whole(laid.candidate_range(position, position).start - found.on_query(position))
+    expect is_whole(paired.candidate_range(there, there).start - position)
+    expect is_whole(paired.candidate_range(position, position).start - found.on_query(position))
   }
 }
 
 fn is_whole(laps: F64, within: F64 = 1e-12) -> Bool { laps.is_near(laps.round(), within) }
 
 test "a pair's arcs lie on each other, and hold its share" (seed: u32, try_mirror: Bool) {
-  (found, laid) = matched(seed, try_mirror)
+  (found, paired) = matched(seed, try_mirror)
   for pair in found.arcs {
-    here = laid.query_range(pair.query.start(), pair.query.end())
-    there = laid.candidate_range(pair.candidate.start(), pair.candidate.end())
+    here = paired.query_range(pair.query.start(), pair.query.end())
+    there = paired.candidate_range(pair.candidate.start(), pair.candidate.end())
     expect is_whole(here.start - there.start) and pair.query.length() == pair.candidate.length()
-    expect squared_gap(laid.pieces(here)).is_near(pair.share * found.distance.powi(2), 1e-11)
+    expect squared_angles(paired.pieces(here)).is_near(pair.share * found.distance.powi(2), 1e-11)
   }
 }
 
@@ -49,16 +49,19 @@ type Veer = left | level | right
 fn veers_of(pieces: [Piece], distance: F64) -> List<Veer> {
   slight = 0.333_334 * distance
   pieces.filter(piece => piece.length > 1e-12).map(piece => {
-    if piece.gap > slight { Veer.left } else if piece.gap < -slight { :right } else { :level }
+    if piece.angle > slight { Veer.left } else if piece.angle < -slight { :right } else { :level }
   })
 }
 
 test "each arc is a longest stretch that veers one way" (seed: u32, try_mirror: Bool) {
-  (found, laid) = matched(seed, try_mirror)
+  (found, paired) = matched(seed, try_mirror)
   if found.distance < 1e-5 { return }
 
   veers = found.arcs.map(pair => {
-    veers_of(laid.pieces(laid.query_range(pair.query.start(), pair.query.end())), found.distance)
+    veers_of(
+      paired.pieces(paired.query_range(pair.query.start(), pair.query.end())),
+      found.distance,
+    )
   })
 
   for i, on_arc in veers {
@@ -71,15 +74,17 @@ test "each arc is a longest stretch that veers one way" (seed: u32, try_mirror: 
 fn expect_smoothed_match(a: [Point], b: [Point], try_mirror: Bool, width: Smoothing) {
   found = compare(Outline(a), Outline(b), try_mirror, width)
   query = Curve.smoothed(if found.is_mirrored { shapes.mirrored(a) } else { copy a }, width)
-  laid = Overlay.new(query, Curve.smoothed(b, width), found.shift(), found.rotation)
-  expect squared_gap(laid.pieces()).sqrt().is_near(found.distance, 0.02)
-  expect laid.mean_gap().abs() < 0.02
+  paired = Pairing.new(query, Curve.smoothed(b, width), found.shift(), found.rotation)
+  expect squared_angles(paired.pieces()).sqrt().is_near(found.distance, 0.02)
+  expect paired.mean_angle().abs() < 0.02
 
   for pair in found.arcs {
-    here = laid.query_range(pair.query.start(), pair.query.end())
-    there = laid.candidate_range(pair.candidate.start(), pair.candidate.end())
+    here = paired.query_range(pair.query.start(), pair.query.end())
+    there = paired.candidate_range(pair.candidate.start(), pair.candidate.end())
     expect is_whole(here.start - there.start, 0.003) and is_whole(here.end - there.end, 0.003)
-    expect squared_gap(laid.pieces(here)).sqrt().is_near(pair.share.sqrt() * found.distance, 0.03)
+    expect squared_angles(paired.pieces(here))
+      .sqrt()
+      .is_near(pair.share.sqrt() * found.distance, 0.03)
   }
 }
 

@@ -4,7 +4,7 @@ import outlines {
 import random
 import sim
 import tasks
-import ./model
+import ./models/slow
 import ./shapes
 
 test "a left-handed bracket only matches a right-handed one on request" {
@@ -44,8 +44,8 @@ test "the label is given just if the model's mirror image wins by the margin" (s
   var rng = random.new(seed)
   a = shapes.nearly_symmetric(edit rng)
   b = if rng.chance(0.7) { shapes.mirrored(a) } else { shapes.any_shape(edit rng) }
-  direct = model.squared_distance(a, b)
-  mirrored = max(model.squared_distance(shapes.mirrored(a), b), 0.0)
+  direct = slow.squared_distance(a, b)
+  mirrored = max(slow.squared_distance(shapes.mirrored(a), b), 0.0)
   gain = direct.sqrt() - mirrored.sqrt()
   margin: MirrorMargin = if rng.chance(0.5) { 0.01 } else { (-8.0 * rng.float()).exp() }
 
@@ -59,8 +59,8 @@ test "with no margin, the closer of the model's two distances is reported and la
   var rng = random.new(seed)
   a = shapes.any_shape(edit rng)
   b = shapes.any_shape(edit rng)
-  direct = model.squared_distance(a, b)
-  mirrored = model.squared_distance(shapes.mirrored(a), b)
+  direct = slow.squared_distance(a, b)
+  mirrored = slow.squared_distance(shapes.mirrored(a), b)
 
   found = compare(Outline(a), Outline(b), try_mirror: true, mirror_margin: 0.0)
   expect found.distance.powi(2).is_near(min(direct, mirrored), 1e-11)

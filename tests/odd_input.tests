@@ -2,7 +2,7 @@
 
 import outlines { Outline, Overlay, Pin, Point, Smoothing, compare }
 import random
-import ./model
+import ./models/slow
 import ./shapes
 
 // On a 3 by 3 grid, edges can only meet at a multiple of 1/120 of the way along them.
@@ -33,7 +33,7 @@ test "a walk on a small grid is an outline just if it visits no point twice" (se
 
     expect visits_no_point_twice(cells)
     distance = compare(outline, Outline(shapes.bracket())).distance
-    expect distance.powi(2).is_near(model.squared_distance(shape, shapes.bracket()), 1e-11)
+    expect distance.powi(2).is_near(slow.squared_distance(shape, shapes.bracket()), 1e-11)
   }
 }
 

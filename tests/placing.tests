@@ -5,7 +5,7 @@ import outlines { Match, Outline, Pin, Point, compare }
 import random
 import sim
 import tasks
-import ./laying { center_of_area }
+import ./models/laying { center_of_area }
 import ./shapes { ell, perimeter }
 
 fn is_at(point: Point, x: F64, y: F64) -> Bool { (point - Point { x, y }).length() < 1e-9 }

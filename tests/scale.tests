@@ -1,6 +1,6 @@
 import outlines { Catalog, Outline, Point, Smoothing, compare }
 import random
-import ./laying { signed_area }
+import ./models/laying { signed_area }
 import ./shapes
 
 fn scale_between(a: [Point], b: [Point]) -> F64 { compare(Outline(a), Outline(b)).scale }

@@ -242,6 +242,10 @@ pub fn drawn_width(edit rng: Rng) -> Smoothing {
   min(0.5 * (-12.0 * rng.float().powi(3)).exp(), 0.49)
 }
 
+const widths: List<F64> = [1e-300, 1e-15, 2e-12, 6e-8, 1e-6, 0.01, 0.05, 0.1, 0.125, 0.25, 0.49]
+
+pub fn any_width(edit rng: Rng) -> Smoothing { widths[rng.below(widths.size)] }
+
 pub type Disguise = move | resize | rotate | restart | turn_back | add_vertex
 
 pub fn Disguise.apply(self, shape: [Point], edit rng: Rng) -> List<Point> {

@@ -3,19 +3,14 @@ import outlines { Catalog, Outline, Point, Smoothing, compare }
 import random
 import sim
 import tasks
-import ./coverage
-import ./model
-import ./overlay { Curve }
-import ./shapes { Disguise, Family, drawn_width }
-import ./sweep
+import ./models/pairing { Curve }
+import ./models/slow
+import ./models/sweep
+import ./shapes { Disguise, Family, any_width, drawn_width }
 
 fn distance(a: [Point], b: [Point], smoothing: Smoothing) -> F64 {
   compare(Outline(a), Outline(b), smoothing: smoothing).distance
 }
-
-const widths: List<F64> = [1e-300, 1e-15, 2e-12, 6e-8, 1e-6, 0.01, 0.05, 0.1, 0.125, 0.25, 0.49]
-
-fn any_width(edit rng: random.Rng) -> Smoothing { widths[rng.below(widths.size)] }
 
 fn slotted_plate(width: F64, depth: F64) -> List<Point> {
   slot = shapes.points([(0, 0), (3, 0), (3, depth), (3.0 + width, depth), (3.0 + width, 0)])
@@ -35,7 +30,7 @@ test "it agrees with averaging points along the boundary" {
   var rng = random.new(each(0..6))
   a = shapes.any_shape(edit rng)
   b = shapes.any_shape(edit rng)
-  expected = distance(model.averaged(a, 0.1), model.averaged(b, 0.1), 0.0)
+  expected = distance(slow.averaged(a, 0.1), slow.averaged(b, 0.1), 0.0)
   expect distance(a, b, 0.1).is_near(expected, 0.003)
 }
 
@@ -46,7 +41,7 @@ test "it agrees with the exact average at any width" (seed: u32) {
   b = shapes.any_pose(shapes.any_shape(edit rng), edit rng)
   width = if rng.chance(0.2) { any_width(edit rng) } else { drawn_width(edit rng) }
   expected = if width < 1e-7 {
-    model.squared_distance(a, b)
+    slow.squared_distance(a, b)
   } else {
     sweep.squared_distance(Curve.smoothed(a, width), Curve.smoothed(b, width))
   }
@@ -192,13 +187,6 @@ test "a hairline slit is smoothed like a thin one" {
   hairline = shapes.rotated(tip + [Point { x: 3.0 + 1e-14, y: 0 }] + rest, angle)
   expect distance(hairline, tip + [Point { x: 3.0 + 1e-6, y: 0 }] + rest, each(0.0, 0.001, 0.1))
     < 0.002
-}
-
-test "smoothed arcs cover the original boundaries once" (seed: u32, try_mirror: Bool) {
-  var rng = random.new(seed)
-  a = shapes.disguised(shapes.any_shape(edit rng), edit rng)
-  b = shapes.any_shape(edit rng)
-  coverage.expect_sound_arcs(compare(Outline(a), Outline(b), try_mirror, any_width(edit rng)), a, b)
 }
 
 test "a smoothed match gives positions on the original outlines" {

@@ -3,7 +3,7 @@
 import math { pi, tau }
 import outlines { Catalog, Match, Outline, Point, Smoothing, compare }
 import random { Rng }
-import ./model
+import ./models/slow
 import ./shapes { Gear, from_any_start, points, rectangle, regular, rotated, started_at }
 
 fn plate() -> List<Point> { rectangle(100, 60) }
@@ -201,7 +201,7 @@ test "the rotation is the model's least turn" (seed: u32, try_mirror: Bool) {
 
   found = compare(from_any_start(a, edit rng), from_any_start(b, edit rng), try_mirror)
   laid = if found.is_mirrored { shapes.mirrored(a) } else { a }
-  expect found.rotation.is_near(model.rotation(laid, b), 1e-9)
+  expect found.rotation.is_near(slow.rotation(laid, b), 1e-9)
 }
 
 // test/largest_ties.stet does the same at 10,000 vertices.

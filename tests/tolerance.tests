@@ -2,7 +2,7 @@ import outlines { Arc, Limit, Outline, Pin, Point, Smoothing, compare }
 import random
 import sim
 import tasks
-import ./laying { Laid, are_just_the_far_parts }
+import ./models/laying { Laid, are_just_the_far_parts }
 import ./shapes { ell }
 
 const origins = Pin { query: Point { x: 0, y: 0 }, candidate: Point { x: 0, y: 0 } }

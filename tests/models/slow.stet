@@ -1,5 +1,5 @@
-// The distance and the rotation, worked out slowly from their definitions, with none of the
-// package's code.
+// A model of the search for the best fit, for small shapes. It works out the distance and the
+// rotation slowly from their definitions, with none of the package's code.
 
 import math { pi, tau }
 import vectors { Vec2 }

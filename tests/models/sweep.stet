@@ -1,8 +1,8 @@
-// A model of the distance for shapes too large for model.tests. It visits every shift at which two
-// corners meet, in order, and skips none.
+// A model of the distance, for shapes that are too large for the slow model. It visits every shift
+// at which two corners meet, in order, and skips none.
 
 import math { tau }
-import ./overlay { Curve, Overlay, squared_gap }
+import ./pairing { Curve, Pairing, squared_angles }
 
 // Corners and shifts are measured counterclockwise.
 data Corner { at: F64, turn: F64 }
@@ -64,7 +64,7 @@ fn meetings_between(a: [Corner], b: [Corner], low: F64, high: F64) -> List<Meeti
 }
 
 fn variance_at(query: Curve, candidate: Curve, shift: F64) -> F64 {
-  var laid = Overlay { query, candidate, offset: candidate.sense * shift }
-  laid.rotation = laid.mean_gap()
-  squared_gap(laid.pieces())
+  var paired = Pairing { query, candidate, offset: candidate.sense * shift }
+  paired.rotation = paired.mean_angle()
+  squared_angles(paired.pieces())
 }

@@ -1,5 +1,9 @@
-// Lays two shapes over each other as a match says to, with none of the package's code. The package
-// turns a clockwise shape around, but this follows each in the order of its vertices.
+// A model of what a match reports. It pairs two shapes' headings at a match's shift and rotation,
+// which checks the distance, the corresponding positions and the arcs. It also has the exact
+// average that smoothing follows.
+//
+// It uses none of the package's code. The package turns a clockwise shape around, but this follows
+// each in the order of its vertices.
 
 import math { pi, tau }
 import vectors { Vec2 }
@@ -102,38 +106,39 @@ fn Curve.length_at(self, position: F64) -> F64 {
   laps + @lengths[edge] + part * (@lengths[edge + 1] - @lengths[edge])
 }
 
-// Ranges and pieces are measured in the query's lengths. A range may be in any lap.
+// Ranges and pieces are measured in the query's lengths. A range may be in any lap. A piece's angle
+// is between the two headings, after the rotation.
 pub data Range { start: F64, end: F64 }
-pub data Piece { length: F64, gap: F64 }
+pub data Piece { length: F64, angle: F64 }
 
 // The offset is the length along the candidate at which the query's curve starts.
-pub data Overlay { query: Curve, candidate: Curve, offset: F64, rotation: F64 = 0.0 }
+pub data Pairing { query: Curve, candidate: Curve, offset: F64, rotation: F64 = 0.0 }
 
-pub fn Overlay.new(query: Curve, candidate: Curve, shift: F64, rotation: F64) -> Overlay {
+pub fn Pairing.new(query: Curve, candidate: Curve, shift: F64, rotation: F64) -> Pairing {
   offset = candidate.length_at(shift) - query.sense * candidate.sense * query.length_at(0.0)
-  var laid = Overlay { query, candidate, offset, rotation }
+  var paired = Pairing { query, candidate, offset, rotation }
 
   // A rotation doesn't say how many whole turns it stands for.
-  laid.rotation += tau * (laid.mean_gap() / tau).round()
-  laid
+  paired.rotation += tau * (paired.mean_angle() / tau).round()
+  paired
 }
 
-fn Overlay.sense(self) -> F64 { @query.sense * @candidate.sense }
+fn Pairing.sense(self) -> F64 { @query.sense * @candidate.sense }
 
-fn Overlay.from_candidate(self, length: F64) -> F64 { @sense() * (length - @offset) }
+fn Pairing.from_candidate(self, length: F64) -> F64 { @sense() * (length - @offset) }
 
-pub fn Overlay.query_range(self, start: F64, end: F64) -> Range {
+pub fn Pairing.query_range(self, start: F64, end: F64) -> Range {
   Range { start: @query.length_at(start), end: @query.length_at(end) }
 }
 
-pub fn Overlay.candidate_range(self, start: F64, end: F64) -> Range {
+pub fn Pairing.candidate_range(self, start: F64, end: F64) -> Range {
   first = @from_candidate(@candidate.length_at(start))
   second = @from_candidate(@candidate.length_at(end))
   Range { start: min(first, second), end: max(first, second) }
 }
 
 // Cuts a range at the corners of both curves.
-pub fn Overlay.pieces(self, range: Range = Range { start: 0, end: 1 }) -> List<Piece> {
+pub fn Pairing.pieces(self, range: Range = Range { start: 0, end: 1 }) -> List<Piece> {
   corners = @query.lengths + @candidate.lengths.map(length => @from_candidate(length))
   inside = corners
     .map(corner => range.start + (corner - range.start).floor_mod(1.0))
@@ -142,13 +147,14 @@ pub fn Overlay.pieces(self, range: Range = Range { start: 0, end: 1 }) -> List<P
   cuts = (inside + [range.start, range.end]).sorted()
   List.filled_by(cuts.size - 1, i => {
     middle = (cuts[i] + cuts[i + 1]) / 2.0
-    gap = @candidate.heading_at(@offset + @sense() * middle) - @query.heading_at(middle) - @rotation
-    Piece { length: cuts[i + 1] - cuts[i], gap }
+    angle =
+      @candidate.heading_at(@offset + @sense() * middle) - @query.heading_at(middle) - @rotation
+    Piece { length: cuts[i + 1] - cuts[i], angle }
   })
 }
 
-pub fn Overlay.mean_gap(self) -> F64 { @pieces().sum(piece => piece.length * piece.gap) }
+pub fn Pairing.mean_angle(self) -> F64 { @pieces().sum(piece => piece.length * piece.angle) }
 
-pub fn squared_gap(pieces: [Piece]) -> F64 {
-  pieces.sum(piece => piece.length * piece.gap * piece.gap)
+pub fn squared_angles(pieces: [Piece]) -> F64 {
+  pieces.sum(piece => piece.length * piece.angle * piece.angle)
 }

@@ -1,11 +1,12 @@
-// Measures shapes as they were drawn, in the plainest way and with none of the package's code.
-// The package only says how they're laid.
+// A model of an Overlay, which checks its turn, its gap and the arcs that are out of tolerance, and
+// a match's scale. It measures shapes in the plainest way and with none of the package's code. The
+// package only says how they're laid.
 
 import math { tau }
 import outlines { Arc, Match, Outline, Overlay, Pin, Point, Smoothing, compare }
 import random { Rng }
-import ./overlay { Curve }
-import ./shapes
+import ./pairing { Curve, Pairing }
+import /tests/shapes
 
 // This is negative if the shape runs clockwise.
 pub fn signed_area(shape: [Point]) -> F64 {
@@ -61,8 +62,8 @@ pub fn turn_of(found: Match, query: [Point], candidate: [Point]) -> F64 {
 // With smoothing, the angles and lengths are those of the exact averages.
 pub fn smoothed_turn_of(found: Match, query: [Point], candidate: [Point], width: F64) -> F64 {
   here = Curve.smoothed(if found.is_mirrored { shapes.mirrored(query) } else { copy query }, width)
-  laid = overlay.Overlay.new(here, Curve.smoothed(candidate, width), found.shift(), found.rotation)
-  middle_tenth(found, laid.pieces().map(piece => (piece.gap + found.rotation, piece.length)))
+  paired = Pairing.new(here, Curve.smoothed(candidate, width), found.shift(), found.rotation)
+  middle_tenth(found, paired.pieces().map(piece => (piece.angle + found.rotation, piece.length)))
 }
 
 // Takes each angle with its share of the query's length.

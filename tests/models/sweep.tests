@@ -1,0 +1,10 @@
+import random
+import ./slow
+import /tests/shapes
+
+test "the sweep agrees with the slow model" (seed: u32) {
+  var rng = random.new(seed)
+  a = shapes.any_pose(shapes.any_shape(edit rng), edit rng)
+  b = shapes.any_pose(shapes.any_shape(edit rng), edit rng)
+  expect squared_distance(Curve.of(a), Curve.of(b)).is_near(slow.squared_distance(a, b), 1e-11)
+}
