@@ -4,7 +4,7 @@
 import outlines { Catalog, Outline }
 import random
 import unix
-import /tests/shapes { Family }
+import /tests/shapes/drawn { Family }
 
 const parts = 1000
 
@@ -13,7 +13,7 @@ const most_bytes = 100_000_000
 
 fn main() -> u8 {
   var rng = random.new(1), catalog = Catalog<Int>.new()
-  for id in 0..parts { catalog.put(id, Outline(shapes.star(edit rng, 4))) }
+  for id in 0..parts { catalog.put(id, Outline(drawn.star(edit rng, 4))) }
 
   query = Outline(Family.blob.draw(edit rng, 10_000))
   ranking = catalog.rank(query, parts, try_mirror: true, mirror_margin: 0.0)

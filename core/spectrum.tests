@@ -3,7 +3,8 @@ import ./boundary { Boundary }
 import ./matching { best_match }
 import ./query { Query }
 import ./smoothing { smoothed_profile }
-import /tests/shapes { Family }
+import /tests/shapes/disguises
+import /tests/shapes/drawn { Family }
 
 fn radial(count: Size, radius_at: fn(F64) -> F64) -> Profile {
   Profile.unsmoothed(Boundary.new(List.filled_by(count, i => {
@@ -29,14 +30,14 @@ test "the floor is never above the distance" (seed: u32) {
 test "nor is it for large, smoothed or nearly equal outlines" (seed: u32, family: Family) {
   set_time_limit(120s)
   var rng = random.new(seed)
-  width = if family != :star and rng.chance(0.3) { shapes.drawn_width(edit rng) } else { 0.0 }
+  width = if family != :star and rng.chance(0.3) { drawn.width(edit rng) } else { 0.0 }
   size = 8 + rng.below(if width > 0.0 { 40 } else { 400 })
   shape = family.draw(edit rng, size)
   stretch = 1.0 + (-30.0 * rng.float()).exp()
   others = [
     family.draw(edit rng, size),
-    shapes.any_shape(edit rng),
-    shapes.disguised(shape, edit rng),
+    drawn.any_shape(edit rng),
+    disguises.disguised(shape, edit rng),
     shape.map(point => Vec2 { ..point, x: -stretch * point.x }),
   ]
 

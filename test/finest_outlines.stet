@@ -4,7 +4,8 @@ import cores
 import math { pi, tau }
 import outlines { Match, Outline, Point, Smoothing, compare }
 import random
-import /tests/shapes { ell, from_any_start, regular, resized, started_at }
+import /tests/shapes/disguises { from_any_start, resized, started_at }
+import /tests/shapes/fixed { ell, regular }
 
 fn hole_in(found: Match) -> Point { found.overlay().to_candidate(Point { x: 15, y: 10 }) }
 
@@ -39,7 +40,7 @@ fn fault_in_draw(seed: Int) -> Text? {
   count: Size = 2 * (10_000 + rng.below(if seed % 4 == 0 { 190_000 } else { 60_000 }))
   (height, pitch) = if rng.chance(0.7) { (50.0, tau / F64(count)) } else { (40.0, pi) }
   fine = regular(count).map(point => Point { x: 50.0 * point.x, y: height * point.y })
-  coarse = shapes.any_pose([ell(), shapes.rectangle(100, 60), regular(3)][rng.below(3)], edit rng)
+  coarse = disguises.any_pose([ell(), fixed.rectangle(100, 60), regular(3)][rng.below(3)], edit rng)
   smoothing: Smoothing = [0.0, 0.01, 0.05, 0.1, 0.3][seed % 5]
   is_query = rng.chance(0.5)
   matches = List.filled_by(2, _ => {

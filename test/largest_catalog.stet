@@ -2,14 +2,14 @@
 
 import outlines { Catalog, Outline, compare }
 import random
-import /tests/shapes
+import /tests/shapes/drawn
 
 fn main() -> u8 {
   var rng = random.new(1), catalog = Catalog<Int>.new()
-  query = Outline(shapes.rippled_disk(edit rng, 100))
+  query = Outline(drawn.rippled_disk(edit rng, 100))
   var sizes = List<(F64, F64)>()
   var expected = List.filled_by(20_000, id => {
-    outline = Outline(shapes.rippled_disk(edit rng, 100))
+    outline = Outline(drawn.rippled_disk(edit rng, 100))
     catalog.put(id, outline)
     found = compare(query, outline, try_mirror: true)
     sizes.push((found.scale, found.overlay().gap().distance))

@@ -5,15 +5,16 @@ import outlines { Outline, compare }
 import random
 import /tests/models/pairing { Curve, Pairing, squared_angles }
 import /tests/models/sweep
-import /tests/shapes { Family }
+import /tests/shapes/disguises
+import /tests/shapes/drawn { Family }
 
 const size = 10_000
 
 // Returns what's wrong with the match of two shapes of this family, if anything is.
 fn fault_in(family: Family) -> Text? {
   var rng = random.new(1)
-  a = shapes.any_pose(family.draw(edit rng, size), edit rng)
-  b = shapes.any_pose(family.draw(edit rng, size), edit rng)
+  a = disguises.any_pose(family.draw(edit rng, size), edit rng)
+  b = disguises.any_pose(family.draw(edit rng, size), edit rng)
   found = compare(Outline(a), Outline(b))
   reported = found.distance.powi(2)
 

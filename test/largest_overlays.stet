@@ -4,14 +4,17 @@ import cores
 import outlines { Outline, compare }
 import random
 import /tests/models/laying { Laid, are_just_the_far_parts }
-import /tests/shapes { Family }
+import /tests/shapes/disguises
+import /tests/shapes/drawn { Family }
+import /tests/shapes/fixed
 
 // The model takes minutes at 10,000.
 const size = 2000
 
 fn fault_in_circles() -> Text? {
-  circle = shapes.regular(10_000)
-  found = compare(Outline(shapes.resized(circle, 100.0)), Outline(shapes.resized(circle, 101.0)))
+  circle = fixed.regular(10_000)
+  found =
+    compare(Outline(disguises.resized(circle, 100.0)), Outline(disguises.resized(circle, 101.0)))
 
   start = Clock.monotonic()
   laid = found.overlay()
@@ -26,8 +29,8 @@ fn fault_in_circles() -> Text? {
 
 fn fault_in(family: Family) -> Text? {
   var rng = random.new(1)
-  a = shapes.any_pose(family.draw(edit rng, size), edit rng)
-  b = shapes.any_pose(family.draw(edit rng, size), edit rng)
+  a = disguises.any_pose(family.draw(edit rng, size), edit rng)
+  b = disguises.any_pose(family.draw(edit rng, size), edit rng)
   overlay = compare(Outline(a), Outline(b)).overlay()
   laid = Laid { overlay, query: a.map(point => overlay.to_candidate(point)), candidate: b }
   if not laid.has_true_gap(1e-11) { return "{family}: the gap is wrong" }

@@ -4,7 +4,9 @@ import cores
 import math { tau }
 import outlines { Outline, Point, compare }
 import random
-import /tests/shapes { Gear }
+import /tests/shapes/disguises
+import /tests/shapes/drawn { Gear }
+import /tests/shapes/fixed
 
 fn fault_in(gear: Gear) -> Text? {
   var rng = random.new(1)
@@ -18,8 +20,8 @@ fn fault_in(gear: Gear) -> Text? {
   shape = gear.draw(edit rng, teeth)
   pitch = tau / F64(teeth)
   for least in [0.5 * pitch, -0.3 * pitch] {
-    turned = shapes.rotated(shape, least + pitch * F64(rng.below(teeth)))
-    restarted = shapes.started_at(turned, rng.below(shape.size)).reversed()
+    turned = disguises.rotated(shape, least + pitch * F64(rng.below(teeth)))
+    restarted = disguises.started_at(turned, rng.below(shape.size)).reversed()
     found = compare(Outline(shape), Outline(restarted))
     if not found.rotation.is_near(least, 1e-9) {
       return "{gear}: the rotation is {found.rotation}, and not {least}"
@@ -31,15 +33,15 @@ fn fault_in(gear: Gear) -> Text? {
 
 // All hundred million of their fits tie, so the least turn is within half the step between those.
 fn fault_in_circles() -> Text? {
-  other = shapes.started_at(shapes.rotated(shapes.regular(10_001), 2.0), 1234)
-  rotation = compare(Outline(shapes.regular(10_000)), Outline(other)).rotation
+  other = disguises.started_at(disguises.rotated(fixed.regular(10_001), 2.0), 1234)
+  rotation = compare(Outline(fixed.regular(10_000)), Outline(other)).rotation
   if rotation.abs() <= 0.5 * tau / 1e8 { none } else { "circles: the rotation is {rotation}" }
 }
 
 // Rounding tilts these edges. A quarter turn is exact, so that fit is perfect, and those that tie
 // with it are not.
 fn fault_in_far_circles() -> Text? {
-  circle = shapes.regular(10_001).map(point => point + Point { x: 3e9, y: 4e9 })
+  circle = fixed.regular(10_001).map(point => point + Point { x: 3e9, y: 4e9 })
   rotation = compare(Outline(circle), Outline(circle.map(point => point.perpendicular()))).rotation
   if rotation.abs() <= 0.5 * tau / 1e4 { none } else { "far circles: the rotation is {rotation}" }
 }

@@ -1,18 +1,20 @@
 import outlines { Catalog, Match, MirrorMargin, Outline, Smoothing, compare, default_mirror_margin }
 import random
-import ./shapes
+import ./shapes/disguises
+import ./shapes/drawn
+import ./shapes/fixed
 
 fn parts() -> Catalog<Text> {
   var catalog = Catalog<Text>.new()
-  catalog.put("square", Outline(shapes.rectangle(1, 1)))
-  catalog.put("bracket", Outline(shapes.bracket()))
-  catalog.put("plate", Outline(shapes.rectangle(2, 1)))
-  catalog.put("tile", Outline(shapes.rectangle(1, 1)))
+  catalog.put("square", Outline(fixed.rectangle(1, 1)))
+  catalog.put("bracket", Outline(fixed.bracket()))
+  catalog.put("plate", Outline(fixed.rectangle(2, 1)))
+  catalog.put("tile", Outline(fixed.rectangle(1, 1)))
   catalog
 }
 
 fn ids(catalog: Catalog<Text>, limit: Size) -> List<Text> {
-  catalog.rank(Outline(shapes.rectangle(19, 10)), limit).map(ranked => ranked.id)
+  catalog.rank(Outline(fixed.rectangle(19, 10)), limit).map(ranked => ranked.id)
 }
 
 test "the closest comes first, and a tie goes to the first added" {
@@ -23,14 +25,14 @@ test "the closest comes first, and a tie goes to the first added" {
 
 test "an outline can be replaced or removed" {
   var catalog = parts()
-  catalog.put("bracket", Outline(shapes.rectangle(10, 19)))
+  catalog.put("bracket", Outline(fixed.rectangle(10, 19)))
   expect catalog.remove("plate")
   expect not catalog.remove("plate")
   expect catalog.size() == 3 and ids(catalog, 9) == ["bracket", "square", "tile"]
 }
 
 test "a mirror image is found on request" {
-  query = Outline(shapes.mirrored(shapes.bracket()))
+  query = Outline(disguises.mirrored(fixed.bracket()))
   expect parts().rank(query, 1)[0].comparison.distance > 0.3
 
   best = parts().rank(query, 1, try_mirror: true)[0]
@@ -38,10 +40,10 @@ test "a mirror image is found on request" {
 }
 
 test "a ranking goes by the distances that it reports" {
-  right = Outline(shapes.mirrored(shapes.tapered_plate(60.9)))
+  right = Outline(disguises.mirrored(fixed.tapered_plate(60.9)))
   var catalog = Catalog<Text>.new()
-  catalog.put("plate", Outline(shapes.tapered_plate(60)))
-  catalog.put("left", Outline(shapes.tapered_plate(60.9)))
+  catalog.put("plate", Outline(fixed.tapered_plate(60)))
+  catalog.put("left", Outline(fixed.tapered_plate(60.9)))
   catalog.put("right", right)
 
   ranking = catalog.rank(right, 3, try_mirror: true)
@@ -53,12 +55,12 @@ test "a ranking goes by the distances that it reports" {
 test "a ranking is the start of every comparison in order" (seed: u32, try_mirror: Bool) {
   var rng = random.new(seed)
   smoothing: Smoothing = if rng.chance(0.1) { 0.05 } else { 0.0 }
-  shape = shapes.any_shape(edit rng)
+  shape = drawn.any_shape(edit rng)
 
   // Disguises of the query give distances that only rounding tells apart.
   candidates = List.filled_by(12, _ => {
     Outline(
-      if rng.chance(0.2) { shapes.disguised(shape, edit rng) } else { shapes.any_shape(edit rng) }
+      if rng.chance(0.2) { disguises.disguised(shape, edit rng) } else { drawn.any_shape(edit rng) }
     )
   })
 
@@ -109,12 +111,12 @@ type Changes = List<Change> where it.size <= 20
 test "a catalog agrees with a plain list after each change" (changes: Changes, try_mirror: Bool) {
   // With so few outlines, many entries tie.
   stock = [
-    shapes.rectangle(1, 1),
-    shapes.rectangle(2, 1),
-    shapes.bracket(),
-    shapes.mirrored(shapes.bracket()),
-    shapes.regular(3),
-    shapes.nicked_plate(),
+    fixed.rectangle(1, 1),
+    fixed.rectangle(2, 1),
+    fixed.bracket(),
+    disguises.mirrored(fixed.bracket()),
+    fixed.regular(3),
+    fixed.nicked_plate(),
   ]
   var catalog = Catalog<Int>.new(), entries = List<(Int, Outline)>()
   for change in changes {
@@ -135,7 +137,7 @@ test "a catalog agrees with a plain list after each change" (changes: Changes, t
     }
 
     expect catalog.size() == entries.size
-    expect_full_search(catalog, entries, Outline(shapes.bracket()), [1, 3, 9], try_mirror, 0.0)
+    expect_full_search(catalog, entries, Outline(fixed.bracket()), [1, 3, 9], try_mirror, 0.0)
   }
 }
 
@@ -148,12 +150,12 @@ test "at any margin, a search among both hands of a part skips none that would r
   // The margin holds back some of the opposite hands, which then rank far behind their floors.
   var catalog = Catalog<Int>.new(smoothing)
   entries = List.filled_by(16, id => {
-    plate = shapes.tapered_plate(60.0 + 5.0 * rng.float())
-    (id, Outline(if rng.chance(0.5) { plate } else { shapes.mirrored(plate) }))
+    plate = fixed.tapered_plate(60.0 + 5.0 * rng.float())
+    (id, Outline(if rng.chance(0.5) { plate } else { disguises.mirrored(plate) }))
   })
 
   for (id, outline) in entries { catalog.put(id, outline) }
-  query = Outline(shapes.tapered_plate(60.0 + 5.0 * rng.float()))
+  query = Outline(fixed.tapered_plate(60.0 + 5.0 * rng.float()))
   expect_full_search(catalog, entries, query, [1, 2, 5, 16], true, smoothing, margin)
 }
 
@@ -165,10 +167,10 @@ test "a search of many near copies skips none that would rank" (seed: u32, try_m
   var catalog = Catalog<Int>.new(smoothing)
   entries = List.filled_by(
     if smoothing > 0.0 { 30 } else { 200 },
-    id => (id, Outline(shapes.rippled_disk(edit rng, size))),
+    id => (id, Outline(drawn.rippled_disk(edit rng, size))),
   )
   for (id, outline) in entries { catalog.put(id, outline) }
-  query = Outline(shapes.rippled_disk(edit rng, size))
+  query = Outline(drawn.rippled_disk(edit rng, size))
   expect_full_search(
     catalog,
     entries,

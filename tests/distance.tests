@@ -4,25 +4,27 @@ import random
 import ./models/pairing { Curve }
 import ./models/slow
 import ./models/sweep
-import ./shapes { Disguise, Family }
+import ./shapes/disguises { Disguise }
+import ./shapes/drawn { Family }
+import ./shapes/fixed
 
 fn distance(a: [Point], b: [Point]) -> F64 { compare(Outline(a), Outline(b)).distance }
 
 test "a square and a 2 by 1 rectangle are a right angle apart on a sixth of the way" {
   expected = pi / 2.0 * (1.0 / 6.0 * 5.0 / 6.0).sqrt()
-  expect distance(shapes.regular(4), shapes.rectangle(2, 1)).is_near(expected, 1e-12)
+  expect distance(fixed.regular(4), fixed.rectangle(2, 1)).is_near(expected, 1e-12)
 }
 
 test "a regular polygon differs from a circle by a sawtooth" {
   sides = each(3, 4, 7)
   expected = pi / F64(sides) / 3.0.sqrt()
-  expect distance(shapes.regular(sides), shapes.regular(1000)).is_near(expected, 1e-4)
+  expect distance(fixed.regular(sides), fixed.regular(1000)).is_near(expected, 1e-4)
 }
 
 test "the distance is the model's, in either order" (seed: u32) {
   var rng = random.new(seed)
-  a = shapes.any_shape(edit rng)
-  b = shapes.any_shape(edit rng)
+  a = drawn.any_shape(edit rng)
+  b = drawn.any_shape(edit rng)
   expected = slow.squared_distance(a, b)
   expect distance(a, b).powi(2).is_near(expected, 1e-11)
   expect distance(b, a).powi(2).is_near(expected, 1e-11)
@@ -34,15 +36,15 @@ test "the distance is the sweep's for hundreds of vertices" (seed: u32, family: 
   size = 20 + rng.below(400)
   other_family = if rng.chance(0.5) { family } else { Family.all[rng.below(Family.all.size)] }
   other_size = if rng.chance(0.5) { size } else { 8 + rng.below(400) }
-  a = shapes.any_pose(family.draw(edit rng, size), edit rng)
-  b = shapes.any_pose(other_family.draw(edit rng, other_size), edit rng)
+  a = disguises.any_pose(family.draw(edit rng, size), edit rng)
+  b = disguises.any_pose(other_family.draw(edit rng, other_size), edit rng)
   expect distance(a, b).powi(2).is_near(sweep.squared_distance(Curve.of(a), Curve.of(b)), 1e-11)
 }
 
 test "no disguise changes a distance" (seed: u32) {
   var rng = random.new(seed)
-  shape = shapes.any_shape(edit rng)
-  other = shapes.any_shape(edit rng)
+  shape = drawn.any_shape(edit rng)
+  other = drawn.any_shape(edit rng)
   expected = distance(shape, other).powi(2)
   for disguise in Disguise.all {
     changed = disguise.apply(shape, edit rng)
@@ -53,42 +55,42 @@ test "no disguise changes a distance" (seed: u32) {
 
 test "the rotation turns the query into the candidate" {
   angle = each(-3.0, -0.5, 0.0, 1.0, 3.1)
-  turned = shapes.started_at(shapes.rotated(shapes.bracket(), angle), each(0, 4))
+  turned = disguises.started_at(disguises.rotated(fixed.bracket(), angle), each(0, 4))
   candidate = if each(false, true) { turned.reversed() } else { turned }
-  expect compare(Outline(shapes.bracket()), Outline(candidate)).rotation.is_near(angle, 1e-12)
+  expect compare(Outline(fixed.bracket()), Outline(candidate)).rotation.is_near(angle, 1e-12)
 }
 
 test "a symmetric outline matches itself without turning" {
-  outline = Outline(shapes.regular(each(3, 4, 6, 50)))
+  outline = Outline(fixed.regular(each(3, 4, 6, 50)))
   found = compare(outline, outline)
   expect found.distance == 0.0 and found.rotation == 0.0
 }
 
 test "a slight flaw in a symmetric outline is lined up" {
-  var flawed = shapes.regular(200)
+  var flawed = fixed.regular(200)
   flawed[0] = flawed[0].scale(1.0001)
-  found = compare(Outline(flawed), Outline(shapes.started_at(flawed, 77)))
+  found = compare(Outline(flawed), Outline(disguises.started_at(flawed, 77)))
   expect found.distance < 1e-7 and found.rotation.abs() < 1e-9
 }
 
 test "a jagged outline of a thousand vertices is recognized" {
   var rng = random.new(1)
-  shape = shapes.star(edit rng, 1000)
-  expect distance(shape, shapes.disguised(shape, edit rng)) < 1e-4
+  shape = drawn.star(edit rng, 1000)
+  expect distance(shape, disguises.disguised(shape, edit rng)) < 1e-4
 }
 
 test "a closing vertex that just misses the first doesn't change a distance" {
-  sink = shapes.started_at(shapes.heat_sink(73, 115), 99)
+  sink = disguises.started_at(fixed.heat_sink(73, 115), 99)
   closed = sink + [sink[0] + Point { x: 0, y: 1e-12 }]
-  expect distance(shapes.bracket(), closed).is_near(distance(shapes.bracket(), sink), 1e-9)
+  expect distance(fixed.bracket(), closed).is_near(distance(fixed.bracket(), sink), 1e-9)
 }
 
 // On so long a perimeter, the edge between the two is often too short to have a position of its
 // own.
 test "nor does a near repeat of any vertex, wherever the outline starts" (seed: u32) {
   var rng = random.new(seed)
-  shape = shapes.any_pose(shapes.star(edit rng, 600), edit rng)
-  other = shapes.any_shape(edit rng)
+  shape = disguises.any_pose(drawn.star(edit rng, 600), edit rng)
+  other = drawn.any_shape(edit rng)
   miss =
     Point { x: rng.float() - 0.5, y: rng.float() - 0.5 }.scale((-33.0 + 5.0 * rng.float()).exp())
   repeated = shape + [shape[0] + miss]
@@ -97,7 +99,7 @@ test "nor does a near repeat of any vertex, wherever the outline starts" (seed: 
   _ = Outline(repeated) catch :crosses_itself(_, _) { return }
   expected = distance(other, shape)
   for first in [0, shape.size, rng.below(shape.size)] {
-    restarted = shapes.started_at(repeated, first)
+    restarted = disguises.started_at(repeated, first)
     expect distance(other, restarted).is_near(expected, 1e-9)
     expect distance(restarted.reversed(), other).is_near(expected, 1e-9)
   }

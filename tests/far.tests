@@ -4,7 +4,9 @@ import math { pi, tau }
 import outlines { Catalog, Match, Outline, Point, Smoothing, compare }
 import random { Rng }
 import ./models/pairing { Curve, Pairing, squared_angles }
-import ./shapes { Gear, from_any_start, regular, resized, rotated, started_at }
+import ./shapes/disguises { from_any_start, resized, rotated, started_at }
+import ./shapes/drawn { Gear }
+import ./shapes/fixed { regular }
 
 fn far(shape: [Point]) -> List<Point> { shape.map(point => point + Point { x: 5e5, y: 5e6 }) }
 
@@ -50,7 +52,7 @@ test "so is an oval that's nearly round" {
 
 test "real ties still get the least turn" {
   smoothing: Smoothing = each(0.0, 0.05)
-  expect_rotation(shapes.points([(-25, -25), (25, -25), (25, 25), (-25, 25)]), 70, smoothing, -20)
+  expect_rotation(fixed.points([(-25, -25), (25, -25), (25, 25), (-25, 25)]), 70, smoothing, -20)
   expect_rotation(resized(regular(360), 5), 100.25, smoothing, 0.25)
 }
 
@@ -80,7 +82,7 @@ test "wherever a copy lies, its fit is as good as rounding allows" (seed: u32) {
   var rng = random.new(seed)
   shape = nearly_round(edit rng)
   offset = Point { x: rng.float(), y: 1 }.scale((8.0 + 11.0 * rng.float()).exp())
-  copied = shapes.any_pose(shape, edit rng).map(point => point + offset)
+  copied = disguises.any_pose(shape, edit rng).map(point => point + offset)
   found = compare(Outline(shape), Outline(copied))
   paired = Pairing.new(Curve.of(shape), Curve.of(copied), found.shift(), found.rotation)
   allowed = 4.0 * explained_by_rounding(shape, offset, edit rng) + 1e-11
@@ -92,7 +94,7 @@ test "a slight feature also counts as a difference, and as a hand" {
   expect not compare(Outline(regular(1000)), Outline(far(disk))).main_differences().is_empty()
 
   handed = disk[..100] + disk[101..300] + disk[301..]
-  image = Outline(far(shapes.mirrored(handed)))
+  image = Outline(far(disguises.mirrored(handed)))
   expect compare(Outline(handed), image, try_mirror: true, mirror_margin: 0.0).is_mirrored
 }
 
@@ -125,16 +127,19 @@ test "wherever a symmetric part lies, it has no hand, and is turned least" (seed
   var rng = random.new(seed)
   smoothing: Smoothing = if rng.chance(0.5) { 0.0 } else { 0.01 + 0.48 * rng.float().powi(2) }
   sides = 3 + rng.below(if rng.chance(0.5) { 6 } else { 300 })
-  part =
-    anywhere(shapes.with_split_edges(regular(sides), 1 + rng.below(300 / sides + 1)), 1.0, edit rng)
-  other = anywhere(shapes.any_shape(edit rng), tau * rng.float(), edit rng)
+  part = anywhere(
+    disguises.with_split_edges(regular(sides), 1 + rng.below(300 / sides + 1)),
+    1.0,
+    edit rng,
+  )
+  other = anywhere(drawn.any_shape(edit rng), tau * rng.float(), edit rng)
   found = compare(part, other, true, smoothing, mirror_margin: 0.0)
   expect not found.is_mirrored and found.rotation.abs() < pi / F64(sides) + 1e-5
 }
 
 test "tall fins are the same shape far away, though smoothing leaves little of their length" {
   set_time_limit(120s)
-  sink = shapes.heat_sink(16, each(100.0, 1000.0))
+  sink = fixed.heat_sink(16, each(100.0, 1000.0))
   found = compare(Outline(sink), Outline(turned_and_far(sink, 100)), smoothing: 0.125)
   expect found.main_differences().is_empty()
 }

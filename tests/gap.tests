@@ -1,7 +1,10 @@
 import outlines { Gap, Outline, Pin, Point, Smoothing, compare }
 import random
 import ./models/laying { Laid }
-import ./shapes { Disguise, ell, perimeter }
+import ./shapes/disguises { Disguise }
+import ./shapes/drawn
+import ./shapes/fixed { ell }
+import ./shapes/measure { perimeter }
 
 const origins = Pin { query: Point { x: 0, y: 0 }, candidate: Point { x: 0, y: 0 } }
 
@@ -22,12 +25,12 @@ test "a larger part has no gap when it's resized, and is furthest at a tip when 
 }
 
 test "a plate that's 2 longer has a gap of just 1, on its side too" {
-  longer = each(shapes.rectangle(102, 60), shapes.rectangle(60, 102))
-  expect gap_between(shapes.rectangle(100, 60), longer).distance == 1.0
+  longer = each(fixed.rectangle(102, 60), fixed.rectangle(60, 102))
+  expect gap_between(fixed.rectangle(100, 60), longer).distance == 1.0
 }
 
 test "the furthest point may be inside an edge, with or without smoothing" {
-  slotted = Outline(shapes.slotted_ell())
+  slotted = Outline(fixed.slotted_ell())
   gap = compare(slotted, Outline(ell()), smoothing: each(0.0, 0.05)).overlay(pin: origins).gap()
   furthest = slotted.point_at(gap.query_position)
   expect gap.distance.is_near(10.0, 1e-9) and gap.furthest_on == :query
@@ -35,7 +38,7 @@ test "the furthest point may be inside an edge, with or without smoothing" {
 }
 
 test "a pin changes the gap" {
-  found = compare(Outline(shapes.started_at(ell(110), 2)), Outline(ell()))
+  found = compare(Outline(disguises.started_at(ell(110), 2)), Outline(ell()))
   expect found.scale.is_near(0.970, 0.001) and found.overlay().gap().distance.is_near(6.029, 0.001)
   expect found.overlay(pin: origins).gap().distance.is_near(10.0, 1e-9)
 }
@@ -48,7 +51,7 @@ test "no point is further than the gap, and its two positions are that far apart
 
 test "the gap keeps its accuracy when a pin is far away" (seed: u32) {
   var rng = random.new(seed)
-  (a, b) = (shapes.any_shape(edit rng), shapes.any_shape(edit rng))
+  (a, b) = (drawn.any_shape(edit rng), drawn.any_shape(edit rng))
   pin = Pin {
     query: a[0],
     candidate: Point { x: rng.float(), y: 1 }.scale(10.0.pow(9.0 * rng.float())),
@@ -61,8 +64,8 @@ test "the gap keeps its accuracy when a pin is far away" (seed: u32) {
 
 test "a turned copy has no gap at all" (seed: u32) {
   var rng = random.new(seed)
-  shape = shapes.any_shape(edit rng)
-  expect gap_between(shape, shapes.any_pose(shape, edit rng)).distance == 0.0
+  shape = drawn.any_shape(edit rng)
+  expect gap_between(shape, disguises.any_pose(shape, edit rng)).distance == 0.0
 }
 
 test "restarting, reversing or adding a vertex changes no scale or gap" (
@@ -74,8 +77,8 @@ test "restarting, reversing or adding a vertex changes no scale or gap" (
   smoothing: Smoothing = if rng.chance(0.1) { 0.05 } else { 0.0 }
 
   // Two drawn stars have no fits that tie.
-  a = shapes.star(edit rng, 4 + rng.below(9))
-  b = shapes.star(edit rng, 4 + rng.below(9))
+  a = drawn.star(edit rng, 4 + rng.below(9))
+  b = drawn.star(edit rng, 4 + rng.below(9))
   before = compare(Outline(a), Outline(b), try_mirror, smoothing)
   for disguise in [Disguise.restart, :turn_back, :add_vertex] {
     (c, d) = (disguise.apply(a, edit rng), disguise.apply(b, edit rng))
@@ -90,8 +93,8 @@ test "restarting, reversing or adding a vertex changes no scale or gap" (
 test "nor does it for square-cornered parts, whose angles tie" (seed: u32) {
   set_time_limit(120s)
   var rng = random.new(seed)
-  a = shapes.any_pose(shapes.Family.skyline.draw(edit rng, 4 + rng.below(10)), edit rng)
-  b = shapes.any_pose(shapes.Family.skyline.draw(edit rng, 4 + rng.below(10)), edit rng)
+  a = disguises.any_pose(drawn.Family.skyline.draw(edit rng, 4 + rng.below(10)), edit rng)
+  b = disguises.any_pose(drawn.Family.skyline.draw(edit rng, 4 + rng.below(10)), edit rng)
   before = compare(Outline(a), Outline(b))
   changed = Disguise.add_vertex.apply(Disguise.restart.apply(b.reversed(), edit rng), edit rng)
   after = compare(Outline(a), Outline(changed))
@@ -100,11 +103,11 @@ test "nor does it for square-cornered parts, whose angles tie" (seed: u32) {
 
 test "a gap is right at any size that an F64 holds" {
   size = each(1e-300, 1e300)
-  (a, b) = (shapes.resized(ell(), size), shapes.resized(ell(101), size))
+  (a, b) = (disguises.resized(ell(), size), disguises.resized(ell(101), size))
   expect (gap_between(a, b).distance / size).is_near(0.609, 0.001)
 
   // At true size, the smaller of these two is only a point beside the other.
-  found = compare(Outline(shapes.resized(ell(), 1.0 / size)), Outline(a))
+  found = compare(Outline(disguises.resized(ell(), 1.0 / size)), Outline(a))
   expect found.overlay(resize: true).gap().distance == 0.0
   expect (found.overlay().gap().distance / max(size, 1.0 / size)).is_near(66.606, 0.001)
 }

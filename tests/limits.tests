@@ -4,15 +4,17 @@ import outlines { Catalog, Limit, Outline, Ranked, Smoothing, compare }
 import random { Rng }
 import sim
 import tasks
-import ./shapes { ell }
+import ./shapes/disguises
+import ./shapes/drawn
+import ./shapes/fixed { ell }
 
 fn stock() -> Catalog<Text> {
   var catalog = Catalog<Text>.new()
-  catalog.put("double", Outline(shapes.resized(ell(), 2.0)))
-  catalog.put("big", Outline(shapes.resized(ell(), 1.04)))
+  catalog.put("double", Outline(disguises.resized(ell(), 2.0)))
+  catalog.put("big", Outline(disguises.resized(ell(), 1.04)))
   catalog.put("long", Outline(ell(110)))
   catalog.put("near", Outline(ell(101)))
-  catalog.put("other", Outline(shapes.mirrored(ell())))
+  catalog.put("other", Outline(disguises.mirrored(ell())))
   catalog
 }
 
@@ -44,8 +46,8 @@ test "a figure that's equal to its limit passes" {
 
 test "a limit goes by the reported match, and not by a mirror image that the margin holds back" {
   var catalog = Catalog<Text>.new()
-  catalog.put("left", Outline(shapes.tapered_plate(60.9)))
-  right = Outline(shapes.mirrored(shapes.tapered_plate(60.9)))
+  catalog.put("left", Outline(fixed.tapered_plate(60.9)))
+  right = Outline(disguises.mirrored(fixed.tapered_plate(60.9)))
   expect catalog.rank(right, 1, true, max_gap: 0.01).is_empty()
   expect catalog.rank(right, 1, true, max_distance: 0.001).is_empty()
   expect ids(catalog.rank(right, 1, true, 0.0, max_distance: 0.001, max_gap: 0.01)) == ["left"]
@@ -71,15 +73,16 @@ test "a ranking is the start of every comparison that passes, in order" (
   var rng = random.new(seed)
   smoothing: Smoothing = if rng.chance(0.1) { 0.05 } else { 0.0 }
   margin = if rng.chance(0.5) { 0.01 } else { rng.float().powi(3) }
-  shape = shapes.any_shape(edit rng)
+  shape = drawn.any_shape(edit rng)
 
   // Resized copies have the least gaps that their sizes allow, and repeats give ties.
   var catalog = Catalog<Int>.new(smoothing), all = List<Figures>(), latest = copy shape
   for id in 0..12 {
     if rng.chance(0.8) {
-      like = if rng.chance(0.6) { copy shape } else { shapes.any_shape(edit rng) }
-      handed = if rng.chance(0.3) { shapes.mirrored(like) } else { like }
-      latest = shapes.any_pose(shapes.resized(handed, 0.8 + 0.1 * F64(rng.below(5))), edit rng)
+      like = if rng.chance(0.6) { copy shape } else { drawn.any_shape(edit rng) }
+      handed = if rng.chance(0.3) { disguises.mirrored(like) } else { like }
+      latest =
+        disguises.any_pose(disguises.resized(handed, 0.8 + 0.1 * F64(rng.below(5))), edit rng)
     }
 
     catalog.put(id, Outline(latest))

@@ -3,14 +3,16 @@
 import outlines { Match, Outline, Point, Smoothing, compare }
 import random
 import ./models/pairing { Curve, Pairing, Piece, squared_angles }
-import ./shapes
+import ./shapes/disguises
+import ./shapes/drawn
+import ./shapes/fixed
 
 fn matched(seed: u32, try_mirror: Bool) -> (Match, Pairing) {
   var rng = random.new(seed)
-  a = shapes.any_pose(shapes.any_shape(edit rng), edit rng)
-  b = shapes.any_pose(shapes.any_shape(edit rng), edit rng)
+  a = disguises.any_pose(drawn.any_shape(edit rng), edit rng)
+  b = disguises.any_pose(drawn.any_shape(edit rng), edit rng)
   found = compare(Outline(a), Outline(b), try_mirror)
-  query = if found.is_mirrored { shapes.mirrored(a) } else { a }
+  query = if found.is_mirrored { disguises.mirrored(a) } else { a }
   (found, Pairing.new(Curve.of(query), Curve.of(b), found.shift(), found.rotation))
 }
 
@@ -73,7 +75,7 @@ test "each arc is a longest stretch that veers one way" (seed: u32, try_mirror: 
 // The tolerances are the error of following the average in steps.
 fn expect_smoothed_match(a: [Point], b: [Point], try_mirror: Bool, width: Smoothing) {
   found = compare(Outline(a), Outline(b), try_mirror, width)
-  query = Curve.smoothed(if found.is_mirrored { shapes.mirrored(a) } else { copy a }, width)
+  query = Curve.smoothed(if found.is_mirrored { disguises.mirrored(a) } else { copy a }, width)
   paired = Pairing.new(query, Curve.smoothed(b, width), found.shift(), found.rotation)
   expect squared_angles(paired.pieces()).sqrt().is_near(found.distance, 0.02)
   expect paired.mean_angle().abs() < 0.02
@@ -91,19 +93,19 @@ fn expect_smoothed_match(a: [Point], b: [Point], try_mirror: Bool, width: Smooth
 test "a smoothed match describes the exact averages" (seed: u32, try_mirror: Bool) {
   set_time_limit(120s)
   var rng = random.new(seed)
-  a = shapes.any_pose(shapes.any_shape(edit rng), edit rng)
-  b = shapes.any_pose(shapes.any_shape(edit rng), edit rng)
-  expect_smoothed_match(a, b, try_mirror, shapes.drawn_width(edit rng))
+  a = disguises.any_pose(drawn.any_shape(edit rng), edit rng)
+  b = disguises.any_pose(drawn.any_shape(edit rng), edit rng)
+  expect_smoothed_match(a, b, try_mirror, drawn.width(edit rng))
 }
 
 test "it does where the average slows down along a spike" {
-  spiked = shapes.points([(0, 0), (2, 0), (2, 1), (1.05, 1), (1, 5), (0.95, 1), (0, 1)])
-  expect_smoothed_match(spiked, shapes.bracket(), false, each(0.2, 0.3, 0.4, 0.49))
+  spiked = fixed.points([(0, 0), (2, 0), (2, 1), (1.05, 1), (1, 5), (0.95, 1), (0, 1)])
+  expect_smoothed_match(spiked, fixed.bracket(), false, each(0.2, 0.3, 0.4, 0.49))
 }
 
 test "and where two copies of a shape turn sharply" {
   var rng = random.new(832068542)
-  a = shapes.any_pose(shapes.any_shape(edit rng), edit rng)
-  b = shapes.any_pose(shapes.any_shape(edit rng), edit rng)
-  expect_smoothed_match(a, b, false, shapes.drawn_width(edit rng))
+  a = disguises.any_pose(drawn.any_shape(edit rng), edit rng)
+  b = disguises.any_pose(drawn.any_shape(edit rng), edit rng)
+  expect_smoothed_match(a, b, false, drawn.width(edit rng))
 }

@@ -1,7 +1,7 @@
 import outlines { Catalog, MirrorMargin, Outline, default_mirror_margin }
 import random
 import tasks
-import ./shapes { Family }
+import ./shapes/drawn { Family }
 
 const parts = 1000
 
@@ -11,7 +11,7 @@ const limits = tasks.Limits { memory: 100_000_000 }
 // Ranks quadrilaterals against a large outline, and fails the test if that's over the limit.
 fn mirrored_matches_within_limit(margin: MirrorMargin) -> Size {
   var rng = random.new(1), catalog = Catalog<Int>.new()
-  for id in 0..parts { catalog.put(id, Outline(shapes.star(edit rng, 4))) }
+  for id in 0..parts { catalog.put(id, Outline(drawn.star(edit rng, 4))) }
   query = Outline(Family.blob.draw(edit rng, 10_000))
 
   tasks.isolated(limits, f: () => {

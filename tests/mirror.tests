@@ -5,12 +5,14 @@ import random
 import sim
 import tasks
 import ./models/slow
-import ./shapes
+import ./shapes/disguises
+import ./shapes/drawn
+import ./shapes/fixed
 
 test "a left-handed bracket only matches a right-handed one on request" {
   angle = each(0.0, 0.7, -2.0)
-  left = Outline(shapes.bracket())
-  right = Outline(shapes.rotated(shapes.mirrored(shapes.bracket()), angle))
+  left = Outline(fixed.bracket())
+  right = Outline(disguises.rotated(disguises.mirrored(fixed.bracket()), angle))
 
   direct = compare(left, right)
   expect direct.distance > 0.3 and not direct.is_mirrored
@@ -21,8 +23,8 @@ test "a left-handed bracket only matches a right-handed one on request" {
 
 test "a match with a symmetric outline is never labeled as mirrored" (seed: u32) {
   var rng = random.new(seed)
-  symmetric = Outline(shapes.disguised(shapes.regular(3 + rng.below(6)), edit rng))
-  other = Outline(shapes.disguised(shapes.any_shape(edit rng), edit rng))
+  symmetric = Outline(disguises.disguised(fixed.regular(3 + rng.below(6)), edit rng))
+  other = Outline(disguises.disguised(drawn.any_shape(edit rng), edit rng))
   margin: MirrorMargin = each(0.0, 1e-300, 0.01)
   expect not compare(symmetric, other, try_mirror: true, mirror_margin: margin).is_mirrored
   expect not compare(other, symmetric, try_mirror: true, mirror_margin: margin).is_mirrored
@@ -30,11 +32,11 @@ test "a match with a symmetric outline is never labeled as mirrored" (seed: u32)
 
 test "nor is a match with one that was written to a few decimals" (seed: u32) {
   var rng = random.new(seed)
-  shape = shapes.symmetric_star(edit rng, 2 + rng.below(4))
+  shape = drawn.symmetric_star(edit rng, 2 + rng.below(4))
   decimals = 6 + rng.below(7)
-  part = Outline(shapes.rounded(shapes.any_pose(shape, edit rng), decimals))
-  twin = Outline(shapes.rounded(shapes.any_pose(shape, edit rng), decimals))
-  for other in [twin, Outline(shapes.any_shape(edit rng))] {
+  part = Outline(disguises.rounded(disguises.any_pose(shape, edit rng), decimals))
+  twin = Outline(disguises.rounded(disguises.any_pose(shape, edit rng), decimals))
+  for other in [twin, Outline(drawn.any_shape(edit rng))] {
     expect not compare(part, other, try_mirror: true).is_mirrored
     expect not compare(other, part, try_mirror: true).is_mirrored
   }
@@ -42,10 +44,10 @@ test "nor is a match with one that was written to a few decimals" (seed: u32) {
 
 test "the label is given just if the model's mirror image wins by the margin" (seed: u32) {
   var rng = random.new(seed)
-  a = shapes.nearly_symmetric(edit rng)
-  b = if rng.chance(0.7) { shapes.mirrored(a) } else { shapes.any_shape(edit rng) }
+  a = drawn.nearly_symmetric(edit rng)
+  b = if rng.chance(0.7) { disguises.mirrored(a) } else { drawn.any_shape(edit rng) }
   direct = slow.squared_distance(a, b)
-  mirrored = max(slow.squared_distance(shapes.mirrored(a), b), 0.0)
+  mirrored = max(slow.squared_distance(disguises.mirrored(a), b), 0.0)
   gain = direct.sqrt() - mirrored.sqrt()
   margin: MirrorMargin = if rng.chance(0.5) { 0.01 } else { (-8.0 * rng.float()).exp() }
 
@@ -57,10 +59,10 @@ test "the label is given just if the model's mirror image wins by the margin" (s
 
 test "with no margin, the closer of the model's two distances is reported and labeled" (seed: u32) {
   var rng = random.new(seed)
-  a = shapes.any_shape(edit rng)
-  b = shapes.any_shape(edit rng)
+  a = drawn.any_shape(edit rng)
+  b = drawn.any_shape(edit rng)
   direct = slow.squared_distance(a, b)
-  mirrored = slow.squared_distance(shapes.mirrored(a), b)
+  mirrored = slow.squared_distance(disguises.mirrored(a), b)
 
   found = compare(Outline(a), Outline(b), try_mirror: true, mirror_margin: 0.0)
   expect found.distance.powi(2).is_near(min(direct, mirrored), 1e-11)
@@ -68,7 +70,7 @@ test "with no margin, the closer of the model's two distances is reported and la
 }
 
 fn ell() -> List<Point> {
-  shapes.points([(0, 0), (100, 0), (100, 20), (30, 20), (30, 60), (0, 60)])
+  fixed.points([(0, 0), (100, 0), (100, 20), (30, 20), (30, 60), (0, 60)])
 }
 
 // A 100 by 60 plate that was turned by 20 degrees, and written to three decimals.
@@ -115,7 +117,7 @@ test "nor do two copies of a T" {
 }
 
 fn against_opposite(shape: [Point], try_mirror: Bool, margin: MirrorMargin) -> Match {
-  compare(Outline(shapes.mirrored(shape)), Outline(shape), try_mirror, mirror_margin: margin)
+  compare(Outline(disguises.mirrored(shape)), Outline(shape), try_mirror, mirror_margin: margin)
 }
 
 test "a wide margin makes even an L symmetric" {
@@ -127,8 +129,8 @@ test "a wide margin makes even an L symmetric" {
 }
 
 test "a hand that's just within the usual margin is only seen with a smaller one" {
-  plate = shapes.tapered_plate(60.9)
-  usual = compare(Outline(shapes.mirrored(plate)), Outline(plate), try_mirror: true)
+  plate = fixed.tapered_plate(60.9)
+  usual = compare(Outline(disguises.mirrored(plate)), Outline(plate), try_mirror: true)
   expect not usual.is_mirrored and usual.distance.to_fixed(5) == "0.00900"
 
   fine = against_opposite(plate, true, 0.005)
@@ -136,8 +138,8 @@ test "a hand that's just within the usual margin is only seen with a smaller one
 }
 
 test "one that's just past it is seen, but only on request" {
-  plate = shapes.tapered_plate(61.1)
-  usual = compare(Outline(shapes.mirrored(plate)), Outline(plate), try_mirror: true)
+  plate = fixed.tapered_plate(61.1)
+  usual = compare(Outline(disguises.mirrored(plate)), Outline(plate), try_mirror: true)
   expect usual.is_mirrored and usual.distance < 1e-5
 
   unasked = against_opposite(plate, false, each(0.0, 0.01, 0.7))
@@ -145,9 +147,9 @@ test "one that's just past it is seen, but only on request" {
 }
 
 test "smoothing can hide a small notch's hand, until the margin is smaller" {
-  notch = shapes.points([(0, 0), (20, 0), (20, 1), (21, 1), (21, 0)])
-  plate = notch + shapes.rectangle(100, 60)[1..]
-  (query, candidate) = (Outline(plate), Outline(shapes.mirrored(plate)))
+  notch = fixed.points([(0, 0), (20, 0), (20, 1), (21, 1), (21, 0)])
+  plate = notch + fixed.rectangle(100, 60)[1..]
+  (query, candidate) = (Outline(plate), Outline(disguises.mirrored(plate)))
   sharp = compare(query, candidate, try_mirror: true)
   expect sharp.is_mirrored and sharp.overlay().gap().distance == 0.0
 
@@ -159,7 +161,7 @@ test "smoothing can hide a small notch's hand, until the margin is smaller" {
 
 test "a gain of exactly the margin isn't enough, with or without smoothing" {
   smoothing: Smoothing = each(0.0, 0.05)
-  (left, right) = (Outline(shapes.bracket()), Outline(shapes.mirrored(shapes.bracket())))
+  (left, right) = (Outline(fixed.bracket()), Outline(disguises.mirrored(fixed.bracket())))
   direct = compare(left, right, false, smoothing)
   gain = direct.distance - compare(left, right, true, smoothing).distance
   expect not compare(left, right, true, smoothing, gain).is_mirrored

@@ -3,7 +3,9 @@
 import outlines { Outline, Overlay, Pin, Point, Smoothing, compare }
 import random
 import ./models/slow
-import ./shapes
+import ./shapes/disguises
+import ./shapes/drawn
+import ./shapes/fixed
 
 // On a 3 by 3 grid, edges can only meet at a multiple of 1/120 of the way along them.
 fn visits_no_point_twice(cells: [Int]) -> Bool {
@@ -32,8 +34,8 @@ test "a walk on a small grid is an outline just if it visits no point twice" (se
     }
 
     expect visits_no_point_twice(cells)
-    distance = compare(outline, Outline(shapes.bracket())).distance
-    expect distance.powi(2).is_near(slow.squared_distance(shape, shapes.bracket()), 1e-11)
+    distance = compare(outline, Outline(fixed.bracket())).distance
+    expect distance.powi(2).is_near(slow.squared_distance(shape, fixed.bracket()), 1e-11)
   }
 }
 
@@ -44,7 +46,7 @@ fn expect_refused_or_comparable(shape: [Point]) {
     expect compare(outline, outline, smoothing: smoothing).distance == 0.0
     expect compare(outline, outline, smoothing: smoothing).overlay().gap().distance == 0.0
 
-    found = compare(outline, Outline(shapes.bracket()), true, smoothing)
+    found = compare(outline, Outline(fixed.bracket()), true, smoothing)
     expect found.distance.is_finite() and found.rotation.is_finite() and 0.0 <= found.shift() < 1.0
     for pair in found.arcs {
       expect outline.points_along(pair.query).all(point => point.is_finite())
@@ -68,14 +70,15 @@ fn expect_measurable(laid: Overlay) {
 }
 
 test "any floats are refused or can be compared" (pairs: [(F64, F64); 5]) {
-  for size in 3..=5 { expect_refused_or_comparable(shapes.points(pairs[..size])) }
+  for size in 3..=5 { expect_refused_or_comparable(fixed.points(pairs[..size])) }
 }
 
 test "so are outlines that are barely wider than rounding" (seed: u32) {
   var rng = random.new(seed)
-  shape = shapes.any_shape(edit rng)
+  shape = drawn.any_shape(edit rng)
   squeeze = 10.0.pow(-12.0 - 5.0 * rng.float())
-  sliver = shapes.rotated(shape.map(point => Point { ..point, y: point.y * squeeze }), rng.float())
+  sliver =
+    disguises.rotated(shape.map(point => Point { ..point, y: point.y * squeeze }), rng.float())
   speck = shape.map(point => point.scale(squeeze) + Point { x: 1, y: 1 })
   expect_refused_or_comparable(sliver)
   expect_refused_or_comparable(speck)

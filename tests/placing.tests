@@ -6,7 +6,10 @@ import random
 import sim
 import tasks
 import ./models/laying { center_of_area }
-import ./shapes { ell, perimeter }
+import ./shapes/disguises
+import ./shapes/drawn
+import ./shapes/fixed { ell }
+import ./shapes/measure { perimeter }
 
 fn is_at(point: Point, x: F64, y: F64) -> Bool { (point - Point { x, y }).length() < 1e-9 }
 
@@ -26,18 +29,18 @@ test "a hole's center is carried to a larger part that's on its side, and back" 
 }
 
 test "a mirrored match's overlay mirrors the query" {
-  found = compare(Outline(shapes.mirrored(ell())), large_ell(), try_mirror: true)
+  found = compare(Outline(disguises.mirrored(ell())), large_ell(), try_mirror: true)
   expect is_at(found.overlay(resize: true).to_candidate(Point { x: -15, y: 10 }), 480, 330)
 }
 
 test "two plates' edges come out parallel, though the rotation is askew" {
-  found = compare(Outline(shapes.rectangle(100, 60)), Outline(shapes.rectangle(102, 60)))
+  found = compare(Outline(fixed.rectangle(100, 60)), Outline(fixed.rectangle(102, 60)))
   expect found.rotation.to_degrees().abs().is_near(0.417, 0.001)
   expect found.overlay().turn == 0.0
 }
 
 test "a slot doesn't turn a part, with or without smoothing" {
-  found = compare(Outline(shapes.slotted_ell()), Outline(ell()), smoothing: each(0.0, 0.05))
+  found = compare(Outline(fixed.slotted_ell()), Outline(ell()), smoothing: each(0.0, 0.05))
   expect found.overlay().turn == 0.0
 }
 
@@ -49,8 +52,8 @@ fn has_turn(found: Match, expected: F64, within: F64) -> Bool {
 
 test "the turn is the average of the middle tenth of the angles" (seed: u32, try_mirror: Bool) {
   var rng = random.new(seed)
-  a = shapes.any_pose(shapes.any_shape(edit rng), edit rng)
-  b = shapes.any_pose(shapes.any_shape(edit rng), edit rng)
+  a = disguises.any_pose(drawn.any_shape(edit rng), edit rng)
+  b = disguises.any_pose(drawn.any_shape(edit rng), edit rng)
   found = compare(Outline(a), Outline(b), try_mirror)
   expect has_turn(found, laying.turn_of(found, a, b), 1e-9)
 }
@@ -60,9 +63,9 @@ test "the turn is the average of the middle tenth of the angles" (seed: u32, try
 test "with smoothing, those are the angles of the exact averages" (seed: u32, try_mirror: Bool) {
   set_time_limit(120s)
   var rng = random.new(seed)
-  width = shapes.drawn_width(edit rng)
-  a = shapes.any_pose(shapes.any_shape(edit rng), edit rng)
-  b = shapes.any_pose(shapes.any_shape(edit rng), edit rng)
+  width = drawn.width(edit rng)
+  a = disguises.any_pose(drawn.any_shape(edit rng), edit rng)
+  b = disguises.any_pose(drawn.any_shape(edit rng), edit rng)
   found = compare(Outline(a), Outline(b), try_mirror, width)
   within = 0.02 * (1.0 + found.distance.powi(2))
   expect has_turn(found, laying.smoothed_turn_of(found, a, b, width), within)
@@ -70,8 +73,8 @@ test "with smoothing, those are the angles of the exact averages" (seed: u32, tr
 
 test "the query is mirrored, turned, resized and moved" (seed: u32, resize: Bool, is_pinned: Bool) {
   var rng = random.new(seed)
-  a = shapes.Disguise.move.apply(shapes.any_shape(edit rng), edit rng)
-  b = shapes.any_pose(shapes.any_shape(edit rng), edit rng)
+  a = disguises.Disguise.move.apply(drawn.any_shape(edit rng), edit rng)
+  b = disguises.any_pose(drawn.any_shape(edit rng), edit rng)
   found = compare(Outline(a), Outline(b), try_mirror: true)
   pin = if is_pinned {
     Pin { query: a[1], candidate: Point { x: rng.float(), y: -7 } }
@@ -81,10 +84,12 @@ test "the query is mirrored, turned, resized and moved" (seed: u32, resize: Bool
 
   laid = found.overlay(resize, if is_pinned { pin } else { none })
   offsets = a.map(point => point - pin.query)
-  turned =
-    shapes.rotated(if found.is_mirrored { shapes.mirrored(offsets) } else { offsets }, laid.turn)
+  turned = disguises.rotated(
+    if found.is_mirrored { disguises.mirrored(offsets) } else { offsets },
+    laid.turn,
+  )
   within = 1e-11 * (perimeter(a) + perimeter(b))
-  for i, offset in shapes.resized(turned, if resize { found.scale } else { 1.0 }) {
+  for i, offset in disguises.resized(turned, if resize { found.scale } else { 1.0 }) {
     expect (laid.to_candidate(a[i]) - pin.candidate - offset).length() < within
     expect (laid.to_query(pin.candidate + offset) - a[i]).length() < within
   }

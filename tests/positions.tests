@@ -2,17 +2,19 @@ import outlines { Outline, Point, compare }
 import random
 import sim
 import tasks
-import ./shapes
+import ./shapes/disguises
+import ./shapes/drawn
+import ./shapes/fixed
 
 test "the shift is where the query's first vertex is on the candidate" {
-  found = compare(Outline(shapes.bracket()), Outline(shapes.started_at(shapes.bracket(), 2)))
+  found = compare(Outline(fixed.bracket()), Outline(disguises.started_at(fixed.bracket(), 2)))
   expect found.shift() == 10.0 / 16.0
 }
 
 test "each point corresponds to its own image" (seed: u32, is_reversed: Bool, is_mirrored: Bool) {
   var rng = random.new(seed)
-  shape = shapes.star(edit rng, 9)
-  images = shapes.started_at(shape.map(point => image(point, is_mirrored)), rng.below(9))
+  shape = drawn.star(edit rng, 9)
+  images = disguises.started_at(shape.map(point => image(point, is_mirrored)), rng.below(9))
   query = Outline(shape)
   candidate = Outline(if is_reversed { images.reversed() } else { images })
 
@@ -32,7 +34,7 @@ fn image(point: Point, is_mirrored: Bool) -> Point {
 }
 
 test "an arc has a position in any lap just if it has it in the first" {
-  found = compare(Outline(shapes.ell()), Outline(shapes.rectangle(100, 60)))
+  found = compare(Outline(fixed.ell()), Outline(fixed.rectangle(100, 60)))
   arcs = found.arcs.flat_map(pair => [pair.query, pair.candidate])
   expect arcs.count(arc => arc.has(0.25)) == 2
   for arc in arcs {
@@ -42,8 +44,8 @@ test "an arc has a position in any lap just if it has it in the first" {
 
 test "a position that isn't finite is the caller's mistake" {
   position = each(F64.nan(), F64.infinity(), -F64.infinity())
-  part = Outline(shapes.ell())
-  found = compare(part, Outline(shapes.rectangle(100, 60)))
+  part = Outline(fixed.ell())
+  found = compare(part, Outline(fixed.rectangle(100, 60)))
   sim.allow_panics(4)
   expect tasks.isolated(() => part.point_at(position)) fails _
   expect tasks.isolated(() => found.on_candidate(position)) fails _

@@ -2,7 +2,8 @@
 
 import outlines { Catalog, Outline, Overlay, Point, compare }
 import random
-import ./shapes { ell, from_any_start, rotated }
+import ./shapes/disguises { from_any_start, rotated }
+import ./shapes/fixed { ell }
 
 const pixel = 0.25
 
@@ -58,7 +59,7 @@ test "with smoothing, a scan is laid along the part and not along its pixels" {
 }
 
 test "a search finds a scan that lay face down, but only with mirroring" {
-  face_down = Outline(shapes.mirrored(scanned_ell(20)))
+  face_down = Outline(disguises.mirrored(scanned_ell(20)))
   var catalog = Catalog<Text>.new(0.05)
   catalog.put("L", Outline(ell()))
   ranking = catalog.rank(face_down, 1, try_mirror: true, max_gap: 1.0)

@@ -6,21 +6,23 @@ import tasks
 import ./models/pairing { Curve }
 import ./models/slow
 import ./models/sweep
-import ./shapes { Disguise, Family, any_width, drawn_width }
+import ./shapes/disguises { Disguise }
+import ./shapes/drawn { Family }
+import ./shapes/fixed
 
 fn distance(a: [Point], b: [Point], smoothing: Smoothing) -> F64 {
   compare(Outline(a), Outline(b), smoothing: smoothing).distance
 }
 
 fn slotted_plate(width: F64, depth: F64) -> List<Point> {
-  slot = shapes.points([(0, 0), (3, 0), (3, depth), (3.0 + width, depth), (3.0 + width, 0)])
-  slot + shapes.rectangle(10, 6)[1..]
+  slot = fixed.points([(0, 0), (3, 0), (3, depth), (3.0 + width, depth), (3.0 + width, 0)])
+  slot + fixed.rectangle(10, 6)[1..]
 }
 
 test "smoothing fades a notch, and keeps a change of proportion" {
-  plate = shapes.rectangle(10, 6)
+  plate = fixed.rectangle(10, 6)
   notched = slotted_plate(0.2, 0.2)
-  wider = shapes.rectangle(10.2, 6)
+  wider = fixed.rectangle(10.2, 6)
   expect distance(plate, notched, 0.0) > distance(plate, wider, 0.0)
   expect distance(plate, notched, 0.1) < distance(plate, notched, 0.0) / 10.0
   expect distance(plate, notched, 0.1) < distance(plate, wider, 0.1)
@@ -28,8 +30,8 @@ test "smoothing fades a notch, and keeps a change of proportion" {
 
 test "it agrees with averaging points along the boundary" {
   var rng = random.new(each(0..6))
-  a = shapes.any_shape(edit rng)
-  b = shapes.any_shape(edit rng)
+  a = drawn.any_shape(edit rng)
+  b = drawn.any_shape(edit rng)
   expected = distance(slow.averaged(a, 0.1), slow.averaged(b, 0.1), 0.0)
   expect distance(a, b, 0.1).is_near(expected, 0.003)
 }
@@ -37,9 +39,9 @@ test "it agrees with averaging points along the boundary" {
 test "it agrees with the exact average at any width" (seed: u32) {
   set_time_limit(120s)
   var rng = random.new(seed)
-  a = shapes.any_pose(shapes.any_shape(edit rng), edit rng)
-  b = shapes.any_pose(shapes.any_shape(edit rng), edit rng)
-  width = if rng.chance(0.2) { any_width(edit rng) } else { drawn_width(edit rng) }
+  a = disguises.any_pose(drawn.any_shape(edit rng), edit rng)
+  b = disguises.any_pose(drawn.any_shape(edit rng), edit rng)
+  width = if rng.chance(0.2) { drawn.listed_width(edit rng) } else { drawn.width(edit rng) }
   expected = if width < 1e-7 {
     slow.squared_distance(a, b)
   } else {
@@ -51,9 +53,9 @@ test "it agrees with the exact average at any width" (seed: u32) {
 
 test "no disguise changes a smoothed distance" (seed: u32) {
   var rng = random.new(seed)
-  shape = shapes.any_shape(edit rng)
-  other = shapes.any_shape(edit rng)
-  width = any_width(edit rng)
+  shape = drawn.any_shape(edit rng)
+  other = drawn.any_shape(edit rng)
+  width = drawn.listed_width(edit rng)
   expected = distance(shape, other, width).powi(2)
   for disguise in Disguise.all {
     changed = disguise.apply(shape, edit rng)
@@ -68,11 +70,11 @@ test "nor one between larger shapes" (seed: u32, family: Family) {
 
   // A star has some sixty steps for each vertex.
   shape = family.draw(edit rng, 20 + rng.below(if family == :star { 20 } else { 200 }))
-  expect distance(shape, shapes.disguised(shape, edit rng), drawn_width(edit rng)) < 1e-5
+  expect distance(shape, disguises.disguised(shape, edit rng), drawn.width(edit rng)) < 1e-5
 }
 
 test "finely rounded corners are smoothed the same in map coordinates" {
-  part = shapes.with_fillets(shapes.bracket(), 0.002, 90)
+  part = disguises.with_fillets(fixed.bracket(), 0.002, 90)
   on_map = part.map(point => point + Point { x: 500_000, y: 5_000_000 })
   expect distance(part, on_map, 0.05) < 1e-4
 }
@@ -80,11 +82,11 @@ test "finely rounded corners are smoothed the same in map coordinates" {
 // Returns how far apart a shape is from itself with fillets, and that from a far copy of it, each
 // without smoothing and with it.
 fn moved_by_fillets(edit rng: random.Rng) -> List<(F64, F64)> {
-  sharp = shapes.any_pose(shapes.star(edit rng, 3 + rng.below(5)), edit rng)
-  part = shapes.with_fillets(sharp, (-5.0 - 18.0 * rng.float()).exp(), 1 + rng.below(60))
+  sharp = disguises.any_pose(drawn.star(edit rng, 3 + rng.below(5)), edit rng)
+  part = disguises.with_fillets(sharp, (-5.0 - 18.0 * rng.float()).exp(), 1 + rng.below(60))
   offset = Point { x: 1, y: rng.float() }.scale((18.0 * rng.float()).exp())
   far = part.map(point => point + offset)
-  width = drawn_width(edit rng)
+  width = drawn.width(edit rng)
   var pairs = List<(F64, F64)>()
   for other in [sharp, far] {
     // Rounding can make a tight fillet cross itself.
@@ -121,7 +123,7 @@ test "a fillet that tips the layout of the steps only moves them" {
 }
 
 test "a vertex that's written to a few decimals counts for less with smoothing than without" {
-  triangle = shapes.points([(0, 0), (3, 1), (0, 2)])
+  triangle = fixed.points([(0, 0), (3, 1), (0, 2)])
   added = Point { x: 0.2, y: each(0.067, 0.0667, 0.06667, 0.066667, 0.0666667) }
   split = triangle[..1] + [added] + triangle[1..]
   expect distance(triangle, split, each(0.01, 0.1, 0.49)) < distance(triangle, split, 0.0)
@@ -129,14 +131,14 @@ test "a vertex that's written to a few decimals counts for less with smoothing t
 
 // Returns how far some added vertices move a shape, without smoothing and with it.
 fn moved_by_rounding(edit rng: random.Rng) -> (F64, F64) {
-  shape = if rng.chance(0.8) { shapes.any_shape(edit rng) } else { Family.blob.draw(edit rng, 100) }
-  posed = shapes.any_pose(shape, edit rng)
+  shape = if rng.chance(0.8) { drawn.any_shape(edit rng) } else { Family.blob.draw(edit rng, 100) }
+  posed = disguises.any_pose(shape, edit rng)
   count = if rng.chance(0.5) { 1 } else { rng.below(40) }
-  split = shapes.with_rounded_vertices(posed, count, 3 + rng.below(10), edit rng)
+  split = disguises.with_rounded_vertices(posed, count, 3 + rng.below(10), edit rng)
 
   // Rounding can carry a vertex past its neighbor, and that's a crossing.
   _ = Outline(split) catch :crosses_itself(_, _) { return (0.0, 0.0) }
-  (distance(posed, split, 0.0), distance(posed, split, drawn_width(edit rng)))
+  (distance(posed, split, 0.0), distance(posed, split, drawn.width(edit rng)))
 }
 
 // The exception is a vertex so near to a shallow corner that either could be the corner, which is
@@ -163,36 +165,36 @@ test "a vertex that could be taken for a shallow corner only moves the steps" {
 }
 
 test "a faint bend still counts for what it is" {
-  plate = shapes.rectangle(10, 6)
+  plate = fixed.rectangle(10, 6)
   bent = plate[..1] + [Point { x: 5, y: each(1e-5, 1e-3) }] + plate[1..]
   expect 0.3 < distance(plate, bent, 0.1) / distance(plate, bent, 0.0) < 1.0
 }
 
 test "two added vertices that nearly coincide aren't a corner" {
-  plate = shapes.rectangle(10, 6)
-  split = plate[..1] + shapes.points([(1, 0), (1.000000000001, 1e-15)]) + plate[1..]
+  plate = fixed.rectangle(10, 6)
+  split = plate[..1] + fixed.points([(1, 0), (1.000000000001, 1e-15)]) + plate[1..]
   expect distance(plate, split, 0.1) < 1e-6
 }
 
 test "a vertex that's added just beside a corner isn't another corner" {
-  plate = shapes.rectangle(10, 6)
-  split = plate[..1] + shapes.points([(1e-9, 2e-14)]) + plate[1..]
+  plate = fixed.rectangle(10, 6)
+  split = plate[..1] + fixed.points([(1e-9, 2e-14)]) + plate[1..]
   expect compare(Outline(plate), Outline(split), smoothing: 0.1).main_differences().is_empty()
 }
 
 test "a hairline slit is smoothed like a thin one" {
   angle = each(0.0, 0.3, 1.0, 2.5)
-  tip = shapes.points([(0, 0), (3, 0), (3, 4)])
-  rest = shapes.rectangle(10, 6)[1..]
-  hairline = shapes.rotated(tip + [Point { x: 3.0 + 1e-14, y: 0 }] + rest, angle)
+  tip = fixed.points([(0, 0), (3, 0), (3, 4)])
+  rest = fixed.rectangle(10, 6)[1..]
+  hairline = disguises.rotated(tip + [Point { x: 3.0 + 1e-14, y: 0 }] + rest, angle)
   expect distance(hairline, tip + [Point { x: 3.0 + 1e-6, y: 0 }] + rest, each(0.0, 0.001, 0.1))
     < 0.002
 }
 
 test "a smoothed match gives positions on the original outlines" {
-  query = Outline(shapes.bracket())
-  images = shapes.rotated(shapes.mirrored(shapes.bracket()), 1.0)
-  candidate = Outline(shapes.started_at(images, 3))
+  query = Outline(fixed.bracket())
+  images = disguises.rotated(disguises.mirrored(fixed.bracket()), 1.0)
+  candidate = Outline(disguises.started_at(images, 3))
   found = compare(query, candidate, try_mirror: true, smoothing: 0.1)
   expect found.is_mirrored and found.rotation.is_near(1.0, 1e-9)
   for vertex, image in images {
@@ -203,16 +205,16 @@ test "a smoothed match gives positions on the original outlines" {
 
 test "with smoothing, rounding is neither a difference nor a reason to mirror" (seed: u32) {
   var rng = random.new(seed)
-  shape = shapes.regular(3 + rng.below(6))
-  symmetric = Outline(shapes.disguised(shape, edit rng))
-  width = any_width(edit rng)
+  shape = fixed.regular(3 + rng.below(6))
+  symmetric = Outline(disguises.disguised(shape, edit rng))
+  width = drawn.listed_width(edit rng)
   expect compare(symmetric, Outline(shape), smoothing: width).main_differences().is_empty()
-  other = Outline(shapes.any_shape(edit rng))
+  other = Outline(drawn.any_shape(edit rng))
   expect not compare(symmetric, other, true, width, mirror_margin: 0.0).is_mirrored
 }
 
 test "a width under 2^-24 is exactly the same as none" {
-  (part, plate) = (Outline(shapes.ell()), Outline(shapes.rectangle(100, 60)))
+  (part, plate) = (Outline(fixed.ell()), Outline(fixed.rectangle(100, 60)))
   plain = compare(part, plate)
   expect plain.distance.is_near(0.785, 0.001)
 
@@ -227,8 +229,8 @@ test "a width from outside can be checked" {
 
 test "an L that's upside down is turned over, even at the greatest width" {
   var rng = random.new(each(0..12))
-  part = shapes.from_any_start(shapes.ell(), edit rng)
-  upside_down = shapes.from_any_start(shapes.resized(shapes.ell(), -1.0), edit rng)
+  part = disguises.from_any_start(fixed.ell(), edit rng)
+  upside_down = disguises.from_any_start(disguises.resized(fixed.ell(), -1.0), edit rng)
   found = compare(part, upside_down, smoothing: 0.49)
   expect found.rotation.is_near(pi, 1e-9) and found.overlay().gap().distance == 0.0
   expect (found.overlay().to_candidate(Point { x: 15, y: 10 }) + Point { x: 15, y: 10 }).length()
@@ -239,7 +241,7 @@ test "a wider one is the caller's mistake" {
   width = each(0.491, 0.5, 0.6)
   expect Smoothing.of(width) is none
 
-  outline = Outline(shapes.ell())
+  outline = Outline(fixed.ell())
   sim.allow_panics(2)
   expect tasks.isolated(() => compare(outline, outline, smoothing: width).distance) fails _
   expect tasks.isolated(() => Catalog<Int>.new(width).size()) fails _
@@ -249,7 +251,7 @@ test "a wider one is the caller's mistake" {
 test "at any width that's allowed, a turned copy is laid on itself" (width: Smoothing, seed: u32) {
   set_time_limit(120s)
   var rng = random.new(seed)
-  shape = shapes.star(edit rng, 3 + rng.below(6))
-  found = compare(Outline(shape), Outline(shapes.any_pose(shape, edit rng)), smoothing: width)
+  shape = drawn.star(edit rng, 3 + rng.below(6))
+  found = compare(Outline(shape), Outline(disguises.any_pose(shape, edit rng)), smoothing: width)
   expect found.overlay().gap().distance < 1e-9
 }

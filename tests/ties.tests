@@ -4,7 +4,9 @@ import math { pi, tau }
 import outlines { Catalog, Match, Outline, Point, Smoothing, compare }
 import random { Rng }
 import ./models/slow
-import ./shapes { Gear, from_any_start, points, rectangle, regular, rotated, started_at }
+import ./shapes/disguises { from_any_start, rotated, started_at }
+import ./shapes/drawn { Gear }
+import ./shapes/fixed { points, rectangle, regular }
 
 fn plate() -> List<Point> { rectangle(100, 60) }
 
@@ -79,7 +81,7 @@ test "a slotted plate fits a plain one in four ways, and is turned least" {
 
 test "a mirror image is turned least too" {
   zed = points([(0, 0), (60, 0), (60, 40), (100, 40), (100, 60), (40, 60), (40, 20), (0, 20)])
-  for found in each_match(zed, shapes.mirrored(zed), try_mirror: true) {
+  for found in each_match(zed, disguises.mirrored(zed), try_mirror: true) {
     expect found.is_mirrored and found.distance < 1e-6
     expect turns_by(found, 0) and takes_hole_to(found, -15, 10)
   }
@@ -87,20 +89,20 @@ test "a mirror image is turned least too" {
 
 test "a part with one best fit is turned as far as that needs" {
   chamfered = points([(0, 0), (100, 0), (100, 59.9), (99.9, 60), (0, 60)])
-  for found in each_match(chamfered, shapes.resized(chamfered, -1.0)) {
+  for found in each_match(chamfered, disguises.resized(chamfered, -1.0)) {
     expect turns_by(found, 180) and found.overlay().gap().distance == 0.0
   }
 }
 
 test "half a revolution is positive, whichever way rounding leans" {
-  turned = rotated(shapes.bracket(), each(-pi, pi, 3.0 * pi))
-  for found in each_match(shapes.bracket(), turned, smoothing: each(0.0, 0.05)) {
+  turned = rotated(fixed.bracket(), each(-pi, pi, 3.0 * pi))
+  for found in each_match(fixed.bracket(), turned, smoothing: each(0.0, 0.05)) {
     expect pi - 1e-12 < found.rotation <= pi and pi - 1e-12 < found.overlay().turn <= pi
   }
 }
 
 test "a turn that's past it by more than rounding is negative" {
-  for found in each_match(shapes.bracket(), rotated(shapes.bracket(), pi + 1e-11)) {
+  for found in each_match(fixed.bracket(), rotated(fixed.bracket(), pi + 1e-11)) {
     expect turns_by(found, -180) and found.overlay().turn < 0.0
   }
 }
@@ -165,15 +167,15 @@ fn expect_same_from_any_start(
 test "restarting or reversing changes no rotation or overlay" (seed: u32, try_mirror: Bool) {
   set_time_limit(120s)
   var rng = random.new(seed)
-  (a, b) = shapes.tying_pair(edit rng)
-  smoothing: Smoothing = if rng.chance(0.7) { 0.0 } else { shapes.drawn_width(edit rng) }
+  (a, b) = drawn.tying_pair(edit rng)
+  smoothing: Smoothing = if rng.chance(0.7) { 0.0 } else { drawn.width(edit rng) }
   expect_same_from_any_start(a, b, try_mirror, smoothing, edit rng)
 }
 
 // Rounding makes a dip beside the negative fit here, and none beside the positive one.
 test "nor does it where a smoothed fit has several dips" {
   var rng = random.new(7639)
-  (a, b) = shapes.tying_pair(edit rng)
+  (a, b) = drawn.tying_pair(edit rng)
   for _ in 0..10 {
     expect_same_from_any_start(a, b, false, 0.00004239754417630122, edit rng)
   }
@@ -182,9 +184,9 @@ test "nor does it where a smoothed fit has several dips" {
 // The bottom of the dip is level here, and from some starts the lap ends on it.
 test "nor between smoothed copies that were written to a few decimals" {
   var rng = random.new(5706)
-  (a, b) = shapes.tying_pair(edit rng)
+  (a, b) = drawn.tying_pair(edit rng)
   decimals = each(8..16)
-  (query, candidate) = (shapes.rounded(a, decimals), shapes.rounded(b, decimals))
+  (query, candidate) = (disguises.rounded(a, decimals), disguises.rounded(b, decimals))
   for found in each_match(query, candidate, smoothing: 0.0005090595606853914) {
     expect turns_by(found, 30)
   }
@@ -194,13 +196,13 @@ test "the rotation is the model's least turn" (seed: u32, try_mirror: Bool) {
   set_time_limit(120s)
   var rng = random.new(seed)
   (a, b) = if rng.chance(0.7) {
-    shapes.tying_pair(edit rng)
+    drawn.tying_pair(edit rng)
   } else {
-    (shapes.any_shape(edit rng), shapes.any_shape(edit rng))
+    (drawn.any_shape(edit rng), drawn.any_shape(edit rng))
   }
 
   found = compare(from_any_start(a, edit rng), from_any_start(b, edit rng), try_mirror)
-  laid = if found.is_mirrored { shapes.mirrored(a) } else { a }
+  laid = if found.is_mirrored { disguises.mirrored(a) } else { a }
   expect found.rotation.is_near(slow.rotation(laid, b), 1e-9)
 }
 
@@ -209,7 +211,7 @@ test "a gear is turned by no more than half a tooth" (seed: u32, gear: Gear) {
   set_time_limit(120s)
   var rng = random.new(seed)
   teeth = 3 + rng.below(60)
-  smoothing: Smoothing = if teeth < 10 { shapes.drawn_width(edit rng) } else { 0.0 }
+  smoothing: Smoothing = if teeth < 10 { drawn.width(edit rng) } else { 0.0 }
   shape = gear.draw(edit rng, teeth)
   pitch = tau / F64(teeth)
   least = pitch * (if rng.chance(0.5) { 0.5 } else { rng.float() - 0.5 })
@@ -222,7 +224,7 @@ test "a gear is turned by no more than half a tooth" (seed: u32, gear: Gear) {
 test "a flaw that's more than rounding breaks a tie" {
   var flawed = plate()
   flawed[2].x += each(1e-3, 1e-6, 1e-9)
-  for found in each_match(flawed, shapes.resized(flawed, -1.0)) { expect turns_by(found, 180) }
+  for found in each_match(flawed, disguises.resized(flawed, -1.0)) { expect turns_by(found, 180) }
 }
 
 test "in map coordinates, a fine outline's rotation isn't drawn toward 0" {
@@ -234,7 +236,7 @@ test "in map coordinates, a fine outline's rotation isn't drawn toward 0" {
 test "a mirror image isn't used for turning less" {
   tee = points([(1, 0), (2, 0), (2, 2), (3, 2), (3, 3), (0, 3), (0, 2), (1, 2)])
   lying = rotated(tee, pi / 2.0)
-  for found in each_match(lying, shapes.mirrored(lying), try_mirror: true) {
+  for found in each_match(lying, disguises.mirrored(lying), try_mirror: true) {
     expect not found.is_mirrored and turns_by(found, 180)
   }
 }
@@ -243,6 +245,6 @@ test "a mirror image isn't used for turning less" {
 test "the distance is the closest fit's, though another is reported" {
   var nearly = plate()
   nearly[2].x += 5e-12
-  found = compare(Outline(nearly), Outline(shapes.resized(nearly, -1.0)))
+  found = compare(Outline(nearly), Outline(disguises.resized(nearly, -1.0)))
   expect turns_by(found, 0) and found.distance < 1e-12
 }

@@ -3,20 +3,21 @@ import random
 import sim
 import tasks
 import ./models/laying { Laid, are_just_the_far_parts }
-import ./shapes { ell }
+import ./shapes/disguises
+import ./shapes/fixed { ell }
 
 const origins = Pin { query: Point { x: 0, y: 0 }, candidate: Point { x: 0, y: 0 } }
 
 fn lines(outline: Outline, arcs: [Arc]) -> List<List<Point>> {
-  arcs.map(arc => shapes.rounded(outline.points_along(arc), 6))
+  arcs.map(arc => disguises.rounded(outline.points_along(arc), 6))
 }
 
 test "a longer plate is out at both ends, until the tolerance reaches its gap" {
-  (plate, longer) = (Outline(shapes.rectangle(100, 60)), Outline(shapes.rectangle(102, 60)))
+  (plate, longer) = (Outline(fixed.rectangle(100, 60)), Outline(fixed.rectangle(102, 60)))
   laid = compare(plate, longer).overlay()
   out = laid.out_of_tolerance(0.5)
   expect lines(plate, out.query)
-    == [shapes.points([(100, 0.5), (100, 59.5)]), shapes.points([(0, 59.5), (0, 0.5)])]
+    == [fixed.points([(100, 0.5), (100, 59.5)]), fixed.points([(0, 59.5), (0, 0.5)])]
   expect out.candidate.size == 2
 
   wider = laid.out_of_tolerance(each(1.0, 1.5))
@@ -24,22 +25,22 @@ test "a longer plate is out at both ends, until the tolerance reaches its gap" {
 }
 
 test "a slot is one arc, and so is the edge across its mouth, with or without smoothing" {
-  (slotted, plain) = (Outline(shapes.slotted_ell()), Outline(ell()))
+  (slotted, plain) = (Outline(fixed.slotted_ell()), Outline(ell()))
   out = compare(slotted, plain, smoothing: each(0.0, 0.05))
     .overlay(pin: origins)
     .out_of_tolerance(1.0)
-  expect lines(slotted, out.query) == [shapes.points([(48, 1), (48, 15), (52, 15), (52, 1)])]
-  expect lines(plain, out.candidate) == [shapes.points([(49, 0), (51, 0)])]
+  expect lines(slotted, out.query) == [fixed.points([(48, 1), (48, 15), (52, 15), (52, 1)])]
+  expect lines(plain, out.candidate) == [fixed.points([(49, 0), (51, 0)])]
 }
 
 test "an arc runs on through the first vertex" {
-  long = Outline(shapes.started_at(ell(110), 2))
+  long = Outline(disguises.started_at(ell(110), 2))
   out = compare(long, Outline(ell())).overlay(pin: origins).out_of_tolerance(1.0)
-  expect lines(long, out.query) == [shapes.points([(101, 0), (110, 0), (110, 20), (101, 20)])]
+  expect lines(long, out.query) == [fixed.points([(101, 0), (110, 0), (110, 20), (101, 20)])]
 }
 
 test "an arc may be the whole boundary" {
-  shape = shapes.started_at(ell(110), 2)
+  shape = disguises.started_at(ell(110), 2)
   pin = Pin { ..origins, candidate: Point { x: 1000, y: 0 } }
   out = compare(Outline(shape), Outline(ell())).overlay(pin: pin).out_of_tolerance(1.0)
   expect lines(Outline(shape), out.query) == [shape + shape[..1]]
@@ -47,16 +48,16 @@ test "an arc may be the whole boundary" {
 }
 
 test "at a tolerance of 0, arcs end where the boundaries cross, and leave out shared edges" {
-  square = Outline(shapes.rectangle(10, 10))
+  square = Outline(fixed.rectangle(10, 10))
   found = compare(square, square)
   aslant = found.overlay(pin: Pin { ..origins, candidate: Point { x: 5, y: 5 } })
   expect lines(square, aslant.out_of_tolerance(0.0).query) == [
-    shapes.points([(5, 0), (10, 0), (10, 10), (0, 10), (0, 5)]),
-    shapes.points([(0, 5), (0, 0), (5, 0)]),
+    fixed.points([(5, 0), (10, 0), (10, 10), (0, 10), (0, 5)]),
+    fixed.points([(0, 5), (0, 0), (5, 0)]),
   ]
 
   beside = found.overlay(pin: Pin { ..origins, candidate: Point { x: 10, y: 0 } })
-  expect lines(square, beside.out_of_tolerance(0.0).query) == [shapes.rectangle(10, 10)]
+  expect lines(square, beside.out_of_tolerance(0.0).query) == [fixed.rectangle(10, 10)]
 }
 
 test "the arcs are just the stretches that are too far" (seed: u32) {

@@ -6,18 +6,20 @@ import math { tau }
 import outlines { Arc, Match, Outline, Overlay, Pin, Point, Smoothing, compare }
 import random { Rng }
 import ./pairing { Curve, Pairing }
-import /tests/shapes
+import /tests/shapes/disguises
+import /tests/shapes/drawn
+import /tests/shapes/measure
 
 // This is negative if the shape runs clockwise.
 pub fn signed_area(shape: [Point]) -> F64 {
   var area = 0.0
-  for i, edge in shapes.edges(shape) { area += (shape[i] - shape[0]).cross(edge) / 2.0 }
+  for i, edge in measure.edges(shape) { area += (shape[i] - shape[0]).cross(edge) / 2.0 }
   area
 }
 
 pub fn center_of_area(shape: [Point]) -> Point {
   var moment = Point.zero()
-  for i, edge in shapes.edges(shape) {
+  for i, edge in measure.edges(shape) {
     from = shape[i] - shape[0]
     moment += (from + from + edge).scale(from.cross(edge) / 6.0)
   }
@@ -28,7 +30,7 @@ pub fn center_of_area(shape: [Point]) -> Point {
 // Returns the position of each vertex.
 pub fn positions(shape: [Point]) -> List<F64> {
   var marks = List<F64>(), so_far = 0.0
-  for edge in shapes.edges(shape) {
+  for edge in measure.edges(shape) {
     marks.push(so_far)
     so_far += edge.length()
   }
@@ -38,7 +40,7 @@ pub fn positions(shape: [Point]) -> List<F64> {
 
 // Returns the counterclockwise heading at each of these positions.
 fn headings_at(shape: [Point], places: [F64]) -> List<F64> {
-  (marks, edges) = (positions(shape), shapes.edges(shape))
+  (marks, edges) = (positions(shape), measure.edges(shape))
   sense = signed_area(shape).sign()
   places.map(place => {
     edge = edges[marks.partition_point(mark => mark <= place) - 1].scale(sense)
@@ -51,7 +53,8 @@ pub fn turn_of(found: Match, query: [Point], candidate: [Point]) -> F64 {
   across = positions(candidate).map(position => found.on_query(position))
   cuts = (positions(query) + across + [1.0]).sorted()
   middles = List.filled_by(cuts.size - 1, i => (cuts[i] + cuts[i + 1]) / 2.0)
-  here = headings_at(if found.is_mirrored { shapes.mirrored(query) } else { copy query }, middles)
+  here =
+    headings_at(if found.is_mirrored { disguises.mirrored(query) } else { copy query }, middles)
   there = headings_at(candidate, middles.map(position => found.on_candidate(position)))
   middle_tenth(
     found,
@@ -61,7 +64,8 @@ pub fn turn_of(found: Match, query: [Point], candidate: [Point]) -> F64 {
 
 // With smoothing, the angles and lengths are those of the exact averages.
 pub fn smoothed_turn_of(found: Match, query: [Point], candidate: [Point], width: F64) -> F64 {
-  here = Curve.smoothed(if found.is_mirrored { shapes.mirrored(query) } else { copy query }, width)
+  here =
+    Curve.smoothed(if found.is_mirrored { disguises.mirrored(query) } else { copy query }, width)
   paired = Pairing.new(here, Curve.smoothed(candidate, width), found.shift(), found.rotation)
   middle_tenth(found, paired.pieces().map(piece => (piece.angle + found.rotation, piece.length)))
 }
@@ -121,7 +125,7 @@ pub data Laid { overlay: Overlay, query: List<Point>, candidate: List<Point> }
 
 // Draws two shapes, and lays them in any of the ways that a caller can.
 pub fn Laid.draw(edit rng: Rng) -> Laid {
-  (a, b) = shapes.any_pair(edit rng)
+  (a, b) = drawn.any_pair(edit rng)
   smoothing: Smoothing = if rng.chance(0.1) { 0.05 } else { 0.0 }
   found = compare(Outline(a), Outline(b), rng.chance(0.5), smoothing)
   pin: Pin? = if rng.chance(0.3) {
@@ -135,7 +139,7 @@ pub fn Laid.draw(edit rng: Rng) -> Laid {
 }
 
 pub fn Laid.longer_perimeter(self) -> F64 {
-  max(shapes.perimeter(@query), shapes.perimeter(@candidate))
+  max(measure.perimeter(@query), measure.perimeter(@candidate))
 }
 
 pub fn point_at(shape: [Point], position: F64) -> Point {
