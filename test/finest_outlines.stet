@@ -4,6 +4,7 @@ import cores
 import math { pi, tau }
 import outlines { Match, Outline, Point, Smoothing, compare }
 import random
+import ./faults
 import /tests/shapes/disguises { from_any_start, resized, started_at }
 import /tests/shapes/fixed { ell, regular }
 
@@ -70,7 +71,5 @@ fn main() -> u8 {
     :draw(seed) => fault_in_draw(seed)
   })
 
-  faults = checked.filter_map(fault => fault)
-  for fault in faults { Log.line("{fault}") }
-  if faults.is_empty() { 0 } else { 1 }
+  faults.report(checked)
 }

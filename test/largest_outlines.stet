@@ -3,6 +3,7 @@
 import cores
 import outlines { Outline, compare }
 import random
+import ./faults
 import /tests/models/pairing { Curve, Pairing, squared_angles }
 import /tests/models/sweep
 import /tests/shapes/disguises
@@ -27,7 +28,5 @@ fn fault_in(family: Family) -> Text? {
 }
 
 fn main() -> u8 {
-  faults = cores.map(Family.all, family => fault_in(family)).filter_map(fault => fault)
-  for fault in faults { Log.line("{fault}") }
-  if faults.is_empty() { 0 } else { 1 }
+  faults.report(cores.map(Family.all, family => fault_in(family)))
 }

@@ -3,6 +3,7 @@
 import cores
 import outlines { Outline, compare }
 import random
+import ./faults
 import /tests/models/laying { Laid, are_just_the_far_parts }
 import /tests/shapes/disguises
 import /tests/shapes/drawn { Family }
@@ -48,7 +49,5 @@ fn fault_in(family: Family) -> Text? {
 
 fn main() -> u8 {
   checked = [fault_in_circles()] + cores.map(Family.all, family => fault_in(family))
-  faults = checked.filter_map(fault => fault)
-  for fault in faults { Log.line("{fault}") }
-  if faults.is_empty() { 0 } else { 1 }
+  faults.report(checked)
 }

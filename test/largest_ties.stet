@@ -4,6 +4,7 @@ import cores
 import math { tau }
 import outlines { Outline, Point, compare }
 import random
+import ./faults
 import /tests/shapes/disguises
 import /tests/shapes/drawn { Gear }
 import /tests/shapes/fixed
@@ -49,7 +50,5 @@ fn fault_in_far_circles() -> Text? {
 fn main() -> u8 {
   checked =
     [fault_in_circles(), fault_in_far_circles()] + cores.map(Gear.all, gear => fault_in(gear))
-  faults = checked.filter_map(fault => fault)
-  for fault in faults { Log.line("{fault}") }
-  if faults.is_empty() { 0 } else { 1 }
+  faults.report(checked)
 }

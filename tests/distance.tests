@@ -1,14 +1,13 @@
 import math { pi }
 import outlines { Outline, Point, compare }
 import random
+import ./helpers { distance }
 import ./models/pairing { Curve }
 import ./models/slow
 import ./models/sweep
 import ./shapes/disguises { Disguise }
 import ./shapes/drawn { Family }
 import ./shapes/fixed
-
-fn distance(a: [Point], b: [Point]) -> F64 { compare(Outline(a), Outline(b)).distance }
 
 test "a square and a 2 by 1 rectangle are a right angle apart on a sixth of the way" {
   expected = pi / 2.0 * (1.0 / 6.0 * 5.0 / 6.0).sqrt()

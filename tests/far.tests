@@ -3,6 +3,7 @@
 import math { pi, tau }
 import outlines { Catalog, Match, Outline, Point, Smoothing, compare }
 import random { Rng }
+import ./helpers { turns_by }
 import ./models/pairing { Curve, Pairing, squared_angles }
 import ./shapes/disguises { from_any_start, resized, rotated, started_at }
 import ./shapes/drawn { Gear }
@@ -15,10 +16,6 @@ fn turned_and_far(shape: [Point], degrees: F64) -> List<Point> {
 }
 
 fn disk_with_flat(sides: Size) -> List<Point> { regular(sides)[1..] }
-
-fn turns_by(found: Match, degrees: F64) -> Bool {
-  found.rotation.to_degrees().is_near(degrees, 0.001)
-}
 
 fn expect_rotation(shape: [Point], turned_by: F64, smoothing: Smoothing, degrees: F64) {
   var rng = random.new(1)

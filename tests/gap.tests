@@ -1,20 +1,16 @@
 import outlines { Gap, Outline, Pin, Point, Smoothing, compare }
 import random
+import ./helpers { is_at, origins }
 import ./models/laying { Laid }
 import ./shapes/disguises { Disguise }
 import ./shapes/drawn
 import ./shapes/fixed { ell }
 import ./shapes/measure { perimeter }
 
-const origins = Pin { query: Point { x: 0, y: 0 }, candidate: Point { x: 0, y: 0 } }
-
-fn is_at(point: Point, x: F64, y: F64) -> Bool { (point - Point { x, y }).length() < 1e-6 }
-
 fn gap_between(a: [Point], b: [Point]) -> Gap { compare(Outline(a), Outline(b)).overlay().gap() }
 
 test "a larger part has no gap when it's resized, and is furthest at a tip when it isn't" {
-  large =
-    Outline.from_pairs([(500, 300), (500, 500), (460, 500), (460, 360), (380, 360), (380, 300)])
+  large = Outline(fixed.large_ell())
   found = compare(Outline(ell()), large)
   expect found.overlay(resize: true).gap().distance == 0.0
 

@@ -7,7 +7,7 @@ import tasks
 import ./models/slow
 import ./shapes/disguises
 import ./shapes/drawn
-import ./shapes/fixed
+import ./shapes/fixed { ell }
 
 test "a left-handed bracket only matches a right-handed one on request" {
   angle = each(0.0, 0.7, -2.0)
@@ -67,10 +67,6 @@ test "with no margin, the closer of the model's two distances is reported and la
   found = compare(Outline(a), Outline(b), try_mirror: true, mirror_margin: 0.0)
   expect found.distance.powi(2).is_near(min(direct, mirrored), 1e-11)
   expect found.is_mirrored == (mirrored < direct - 1e-11)
-}
-
-fn ell() -> List<Point> {
-  fixed.points([(0, 0), (100, 0), (100, 20), (30, 20), (30, 60), (0, 60)])
 }
 
 // A 100 by 60 plate that was turned by 20 degrees, and written to three decimals.

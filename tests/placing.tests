@@ -5,20 +5,15 @@ import outlines { Match, Outline, Pin, Point, compare }
 import random
 import sim
 import tasks
+import ./helpers { is_at }
 import ./models/laying { center_of_area }
 import ./shapes/disguises
 import ./shapes/drawn
-import ./shapes/fixed { ell }
+import ./shapes/fixed { ell, large_ell }
 import ./shapes/measure { perimeter }
 
-fn is_at(point: Point, x: F64, y: F64) -> Bool { (point - Point { x, y }).length() < 1e-9 }
-
-fn large_ell() -> Outline {
-  Outline.from_pairs([(500, 300), (500, 500), (460, 500), (460, 360), (380, 360), (380, 300)])
-}
-
 test "a hole's center is carried to a larger part that's on its side, and back" {
-  found = compare(Outline(ell()), large_ell())
+  found = compare(Outline(ell()), Outline(large_ell()))
   hole = Point { x: 15, y: 10 }
   expect found.scale == 2.0 and found.overlay().turn == 0.5 * pi
 
@@ -29,7 +24,7 @@ test "a hole's center is carried to a larger part that's on its side, and back" 
 }
 
 test "a mirrored match's overlay mirrors the query" {
-  found = compare(Outline(disguises.mirrored(ell())), large_ell(), try_mirror: true)
+  found = compare(Outline(disguises.mirrored(ell())), Outline(large_ell()), try_mirror: true)
   expect is_at(found.overlay(resize: true).to_candidate(Point { x: -15, y: 10 }), 480, 330)
 }
 

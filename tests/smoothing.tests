@@ -3,16 +3,13 @@ import outlines { Catalog, Outline, Point, Smoothing, compare }
 import random
 import sim
 import tasks
+import ./helpers { distance }
 import ./models/pairing { Curve }
 import ./models/slow
 import ./models/sweep
 import ./shapes/disguises { Disguise }
 import ./shapes/drawn { Family }
 import ./shapes/fixed
-
-fn distance(a: [Point], b: [Point], smoothing: Smoothing) -> F64 {
-  compare(Outline(a), Outline(b), smoothing: smoothing).distance
-}
 
 fn slotted_plate(width: F64, depth: F64) -> List<Point> {
   slot = fixed.points([(0, 0), (3, 0), (3, depth), (3.0 + width, depth), (3.0 + width, 0)])

@@ -3,6 +3,7 @@
 import math { pi, tau }
 import outlines { Catalog, Match, Outline, Point, Smoothing, compare }
 import random { Rng }
+import ./helpers { turns_by }
 import ./models/slow
 import ./shapes/disguises { from_any_start, rotated, started_at }
 import ./shapes/drawn { Gear }
@@ -29,10 +30,6 @@ fn each_match(
 ) -> List<Match> {
   others = from_each_start(candidate)
   from_each_start(query).flat_map(a => others.map(b => compare(a, b, try_mirror, smoothing)))
-}
-
-fn turns_by(found: Match, degrees: F64) -> Bool {
-  found.rotation.to_degrees().is_near(degrees, 0.001)
 }
 
 fn takes_hole_to(found: Match, x: F64, y: F64) -> Bool {

@@ -2,11 +2,10 @@ import outlines { Arc, Limit, Outline, Pin, Point, Smoothing, compare }
 import random
 import sim
 import tasks
+import ./helpers { origins }
 import ./models/laying { Laid, are_just_the_far_parts }
 import ./shapes/disguises
 import ./shapes/fixed { ell }
-
-const origins = Pin { query: Point { x: 0, y: 0 }, candidate: Point { x: 0, y: 0 } }
 
 fn lines(outline: Outline, arcs: [Arc]) -> List<List<Point>> {
   arcs.map(arc => disguises.rounded(outline.points_along(arc), 6))

@@ -42,6 +42,11 @@ pub fn ell(width: F64 = 100.0) -> List<Point> {
   points([(0, 0), (width, 0), (width, 20), (30, 20), (30, 60), (0, 60)])
 }
 
+// The usual L at twice the size, lying on its side somewhere else.
+pub fn large_ell() -> List<Point> {
+  points([(500, 300), (500, 500), (460, 500), (460, 360), (380, 360), (380, 300)])
+}
+
 // The usual L, with a slot in its bottom side that's 4 wide and 15 deep.
 pub fn slotted_ell() -> List<Point> {
   points([(0, 0), (48, 0), (48, 15), (52, 15), (52, 0)]) + ell()[1..]
