@@ -3,13 +3,15 @@
 import math { pi, tau }
 import outlines { Catalog, Match, Outline, Point, Smoothing, compare }
 import random { Rng }
-import ./helpers { turns_by }
+import ./helpers { distance, turns_by }
 import ./models/pairing { Curve, Pairing, squared_angles }
 import ./shapes/disguises { from_any_start, resized, rotated, started_at }
 import ./shapes/drawn { Gear }
 import ./shapes/fixed { regular }
 
-fn far(shape: [Point]) -> List<Point> { shape.map(point => point + Point { x: 5e5, y: 5e6 }) }
+const map_offset = Point { x: 5e5, y: 5e6 }
+
+fn far(shape: [Point]) -> List<Point> { shape.map(point => point + map_offset) }
 
 fn turned_and_far(shape: [Point], degrees: F64) -> List<Point> {
   far(rotated(shape, degrees.to_radians()))
@@ -51,6 +53,12 @@ test "real ties still get the least turn" {
   smoothing: Smoothing = each(0.0, 0.05)
   expect_rotation(fixed.points([(-25, -25), (25, -25), (25, 25), (-25, 25)]), 70, smoothing, -20)
   expect_rotation(resized(regular(360), 5), 100.25, smoothing, 0.25)
+}
+
+test "in map coordinates, a fine outline's rotation isn't drawn toward 0" {
+  oval = regular(1000).map(point => Point { x: 5.0 * point.x, y: 3.0 * point.y })
+  on_map = far(rotated(oval, 1.0 + pi))
+  expect compare(Outline(oval), Outline(on_map)).rotation.is_near(1.0, 1e-7)
 }
 
 // Its one feature may be anything from plain to lost in rounding.
@@ -97,11 +105,11 @@ test "a slight feature also counts as a difference, and as a hand" {
 
 // Turning a shape that's already far away rounds it more than moving it does.
 fn anywhere(shape: [Point], angle: F64, edit rng: Rng) -> Outline {
-  offset = Point { x: 5e5, y: 5e6 }.scale((-12.0 * rng.float().powi(2)).exp())
+  offset = map_offset.scale((-12.0 * rng.float().powi(2)).exp())
   from_any_start(rotated(shape.map(point => point + offset), angle), edit rng)
 }
 
-// The rest are the other side of the line: what rounding does explain mustn't count.
+// The next three are the other side of the line: what rounding does explain mustn't count.
 test "wherever two gears lie, they're the same shape, and are turned least" (
   seed: u32,
   gear: Gear,
@@ -139,4 +147,52 @@ test "tall fins are the same shape far away, though smoothing leaves little of t
   sink = fixed.heat_sink(16, each(100.0, 1000.0))
   found = compare(Outline(sink), Outline(turned_and_far(sink, 100)), smoothing: 0.125)
   expect found.main_differences().is_empty()
+}
+
+test "finely rounded corners are smoothed the same in map coordinates" {
+  part = disguises.with_fillets(fixed.bracket(), 0.002, 90)
+  expect distance(part, far(part), 0.05) < 1e-4
+}
+
+// Returns how far apart a shape is from itself with fillets, and that from a far copy of it, each
+// without smoothing and with it.
+fn moved_by_fillets(edit rng: Rng) -> List<(F64, F64)> {
+  sharp = disguises.any_pose(drawn.star(edit rng, 3 + rng.below(5)), edit rng)
+  part = disguises.with_fillets(sharp, (-5.0 - 18.0 * rng.float()).exp(), 1 + rng.below(60))
+  offset = Point { x: 1, y: rng.float() }.scale((18.0 * rng.float()).exp())
+  moved = part.map(point => point + offset)
+  width = drawn.width(edit rng)
+  var pairs = List<(F64, F64)>()
+  for other in [sharp, moved] {
+    // Rounding can make a tight fillet cross itself.
+    plain = distance(part, other, 0.0) catch :crosses_itself(_, _) { continue }
+    pairs.push((plain, distance(part, other, width)))
+  }
+
+  pairs
+}
+
+// About one draw in 200 is an exception, where the change adds a step or moves a run of them. It's
+// held to the accuracy of the steps.
+test "smoothing sees a corner however finely it's rounded, and wherever it is" (seed: u32) {
+  set_time_limit(120s)
+  var rng = random.new(seed)
+  var moves = List<(F64, F64)>()
+  for _ in 0..4 { moves.append(moved_by_fillets(edit rng)) }
+  expect moves.count(((plain, smoothed)) => smoothed > 10.0 * plain + 1e-5) <= 2
+  expect moves.all(((plain, smoothed)) => smoothed < 10.0 * plain + 0.02)
+}
+
+// A few draws can't show a rate, so this counts many, which are always the same.
+test "no more than one fillet in 200 is an exception" {
+  set_time_limit(120s)
+  var rng = random.new(1)
+  draws = List.filled_by(2000, _ => moved_by_fillets(edit rng))
+  expect draws.count(moves => moves.any(((plain, smoothed)) => smoothed > 10.0 * plain + 1e-5))
+    <= 10
+}
+
+test "a fillet that tips the layout of the steps only moves them" {
+  var rng = random.new(each(16445, 109856, 185256))
+  expect moved_by_fillets(edit rng).all(((plain, smoothed)) => smoothed < plain + 0.012)
 }

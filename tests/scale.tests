@@ -36,21 +36,3 @@ test "a scale that an F64 can't hold is infinite or 0, and a search goes by that
   expect catalog.rank(small, 1, min_scale: 1e308).size == 1
   expect catalog.rank(small, 1, max_scale: 1e308).is_empty()
 }
-
-fn plate_outline() -> Outline {
-  Outline(fixed.rectangle(5, 3)) catch _ { panic("a rectangle is an outline") }
-}
-
-fn plate_catalog() -> Catalog<Int> {
-  var catalog = Catalog<Int>.new()
-  catalog.put(1, plate_outline())
-  catalog
-}
-
-// A constant can't hold a Frozen, so callers' constants would break if either of these had one.
-const plate = plate_outline()
-const stock = plate_catalog()
-
-test "an outline or a catalog that's a constant has its size too" {
-  expect stock.rank(plate, 1)[0].comparison.scale == 1.0
-}

@@ -70,55 +70,6 @@ test "nor one between larger shapes" (seed: u32, family: Family) {
   expect distance(shape, disguises.disguised(shape, edit rng), drawn.width(edit rng)) < 1e-5
 }
 
-test "finely rounded corners are smoothed the same in map coordinates" {
-  part = disguises.with_fillets(fixed.bracket(), 0.002, 90)
-  on_map = part.map(point => point + Point { x: 500_000, y: 5_000_000 })
-  expect distance(part, on_map, 0.05) < 1e-4
-}
-
-// Returns how far apart a shape is from itself with fillets, and that from a far copy of it, each
-// without smoothing and with it.
-fn moved_by_fillets(edit rng: random.Rng) -> List<(F64, F64)> {
-  sharp = disguises.any_pose(drawn.star(edit rng, 3 + rng.below(5)), edit rng)
-  part = disguises.with_fillets(sharp, (-5.0 - 18.0 * rng.float()).exp(), 1 + rng.below(60))
-  offset = Point { x: 1, y: rng.float() }.scale((18.0 * rng.float()).exp())
-  far = part.map(point => point + offset)
-  width = drawn.width(edit rng)
-  var pairs = List<(F64, F64)>()
-  for other in [sharp, far] {
-    // Rounding can make a tight fillet cross itself.
-    plain = distance(part, other, 0.0) catch :crosses_itself(_, _) { continue }
-    pairs.push((plain, distance(part, other, width)))
-  }
-
-  pairs
-}
-
-// About one draw in 200 is an exception, where the change adds a step or moves a run of them. It's
-// held to the accuracy of the steps.
-test "smoothing sees a corner however finely it's rounded, and wherever it is" (seed: u32) {
-  set_time_limit(120s)
-  var rng = random.new(seed)
-  var moves = List<(F64, F64)>()
-  for _ in 0..4 { moves.append(moved_by_fillets(edit rng)) }
-  expect moves.count(((plain, smoothed)) => smoothed > 10.0 * plain + 1e-5) <= 2
-  expect moves.all(((plain, smoothed)) => smoothed < 10.0 * plain + 0.02)
-}
-
-// A few draws can't show a rate, so this counts many, which are always the same.
-test "no more than one fillet in 200 is an exception" {
-  set_time_limit(120s)
-  var rng = random.new(1)
-  draws = List.filled_by(2000, _ => moved_by_fillets(edit rng))
-  expect draws.count(moves => moves.any(((plain, smoothed)) => smoothed > 10.0 * plain + 1e-5))
-    <= 10
-}
-
-test "a fillet that tips the layout of the steps only moves them" {
-  var rng = random.new(each(16445, 109856, 185256))
-  expect moved_by_fillets(edit rng).all(((plain, smoothed)) => smoothed < plain + 0.012)
-}
-
 test "a vertex that's written to a few decimals counts for less with smoothing than without" {
   triangle = fixed.points([(0, 0), (3, 1), (0, 2)])
   added = Point { x: 0.2, y: each(0.067, 0.0667, 0.06667, 0.066667, 0.0666667) }

@@ -224,12 +224,6 @@ test "a flaw that's more than rounding breaks a tie" {
   for found in each_match(flawed, disguises.resized(flawed, -1.0)) { expect turns_by(found, 180) }
 }
 
-test "in map coordinates, a fine outline's rotation isn't drawn toward 0" {
-  oval = regular(1000).map(point => Point { x: 5.0 * point.x, y: 3.0 * point.y })
-  on_map = rotated(oval, 1.0 + pi).map(point => point + Point { x: 500_000, y: 5_000_000 })
-  expect compare(Outline(oval), Outline(on_map)).rotation.is_near(1.0, 1e-7)
-}
-
 test "a mirror image isn't used for turning less" {
   tee = points([(1, 0), (2, 0), (2, 2), (3, 2), (3, 3), (0, 3), (0, 2), (1, 2)])
   lying = rotated(tee, pi / 2.0)
