@@ -22,7 +22,7 @@ test "a floor is no more than the gap, at any size" (seed: u32) {
   expect floor <= gap
 }
 
-test "nor for the largest and smallest outlines that an F64 holds" {
+test "a floor is no more than the gap for the largest and smallest outlines that an F64 holds" {
   size = each(F64.max_value(), 0.72 * F64.max_value(), 1e-320)
   square = disguises.resized(fixed.points([(-1, -1), (1, -1), (1, 1), (-1, 1)]), size)
   (floor, gap) = floor_and_gap(square, disguises.resized(square, 0.97))

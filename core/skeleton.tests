@@ -15,7 +15,7 @@ test "a vertex is a corner once it's clearly off its edge, even if it's the firs
   expect corners_of([(1, 1e-2), (2, 0), (2, 2), (0, 2), (0, 0)]) == [0, 1, 2, 3, 4]
 }
 
-test "a rounded vertex beside a corner isn't one" {
+test "a rounded vertex beside a corner isn't a corner" {
   expect corners_of([(0, 0), (2e-6, 1e-8), (2, 0), (2, 2), (0, 2)]) == [0, 2, 3, 4]
 }
 

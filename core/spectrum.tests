@@ -27,7 +27,10 @@ test "the floor is never above the distance" (seed: u32) {
   for other in [a, a.mirrored(), b] { expect floor_between(a, other) <= least_distance(a, other) }
 }
 
-test "nor is it for large, smoothed or nearly equal outlines" (seed: u32, family: Family) {
+test "the floor is never above the distance for large, smoothed or nearly equal outlines" (
+  seed: u32,
+  family: Family,
+) {
   set_time_limit(120s)
   var rng = random.new(seed)
   width = if family != :star and rng.chance(0.3) { drawn.width(edit rng) } else { 0.0 }

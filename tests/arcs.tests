@@ -121,7 +121,9 @@ test "a portion that isn't from 0 to 1 is the caller's mistake" {
 
 test "rounding isn't reported as a difference" (seed: u32) { expect_no_difference(seed) }
 
-test "nor is a corner that's merged with a vertex beside it" { expect_no_difference(3683117800) }
+test "a corner that's merged with a vertex beside it isn't a difference" {
+  expect_no_difference(3683117800)
+}
 
 fn expect_no_difference(seed: u32) {
   var rng = random.new(seed)
@@ -132,7 +134,9 @@ fn expect_no_difference(seed: u32) {
 
 test "a disguise doesn't change how the boundary is cut" (seed: u32) { expect_same_cuts(seed) }
 
-test "nor does an edge so short that its heading is unsure" { expect_same_cuts(4198585901) }
+test "an edge so short that its heading is unsure doesn't change the cuts" {
+  expect_same_cuts(4198585901)
+}
 
 fn expect_same_cuts(seed: u32) {
   var rng = random.new(seed)

@@ -86,7 +86,7 @@ test "a closing vertex that just misses the first doesn't change a distance" {
 
 // On so long a perimeter, the edge between the two is often too short to have a position of its
 // own.
-test "nor does a near repeat of any vertex, wherever the outline starts" (seed: u32) {
+test "a near repeat of a vertex changes no distance, from any start" (seed: u32) {
   var rng = random.new(seed)
   shape = disguises.any_pose(drawn.star(edit rng, 600), edit rng)
   other = drawn.any_shape(edit rng)

@@ -28,7 +28,7 @@ fn expect_rotation(shape: [Point], turned_by: F64, smoothing: Smoothing, degrees
   }
 }
 
-test "a disk's one small flat is lined up" {
+test "a far disk's one small flat is lined up" {
   disk = disk_with_flat(1000)
   copied = Outline(started_at(turned_and_far(disk, 150), each(0, 2, 600)))
   found = compare(Outline(disk), copied)
@@ -40,16 +40,16 @@ test "a disk's one small flat is lined up" {
   expect catalog.rank(Outline(disk), 1, max_gap: 1e-6).size == 1
 }
 
-test "it is from any start, and with smoothing" {
+test "a far disk's flat is lined up from any start, and with smoothing" {
   expect_rotation(disk_with_flat(1000), 150, 0.0, 150)
   expect_rotation(resized(disk_with_flat(360), 5), 150, 0.05, 150)
 }
 
-test "so is an oval that's nearly round" {
+test "a far oval that's nearly round is lined up" {
   expect_rotation(regular(1000).map(point => Point { ..point, y: 0.999 * point.y }), 60, 0.0, 60)
 }
 
-test "real ties still get the least turn" {
+test "a far part whose fits really tie is turned least" {
   smoothing: Smoothing = each(0.0, 0.05)
   expect_rotation(fixed.points([(-25, -25), (25, -25), (25, 25), (-25, 25)]), 70, smoothing, -20)
   expect_rotation(resized(regular(360), 5), 100.25, smoothing, 0.25)
@@ -94,7 +94,7 @@ test "wherever a copy lies, its fit is as good as rounding allows" (seed: u32) {
   expect squared_angles(paired.pieces()) < allowed and found.distance.powi(2) < allowed
 }
 
-test "a slight feature also counts as a difference, and as a hand" {
+test "a far part's slight feature counts as a difference, and as a hand" {
   disk = disk_with_flat(1000)
   expect not compare(Outline(regular(1000)), Outline(far(disk))).main_differences().is_empty()
 
@@ -184,7 +184,7 @@ test "smoothing sees a corner however finely it's rounded, and wherever it is" (
 }
 
 // A few draws can't show a rate, so this counts many, which are always the same.
-test "no more than one fillet in 200 is an exception" {
+test "fillets move the smoothing's steps in no more than one draw in 200" {
   set_time_limit(120s)
   var rng = random.new(1)
   draws = List.filled_by(2000, _ => moved_by_fillets(edit rng))
@@ -192,7 +192,7 @@ test "no more than one fillet in 200 is an exception" {
     <= 10
 }
 
-test "a fillet that tips the layout of the steps only moves them" {
+test "a fillet that tips the layout of the smoothing's steps only moves them" {
   var rng = random.new(each(16445, 109856, 185256))
   expect moved_by_fillets(edit rng).all(((plain, smoothed)) => smoothed < plain + 0.012)
 }

@@ -86,7 +86,7 @@ test "restarting, reversing or adding a vertex changes no scale or gap" (
   }
 }
 
-test "nor does it for square-cornered parts, whose angles tie" (seed: u32) {
+test "a disguise changes no gap between square-cornered parts, whose angles tie" (seed: u32) {
   set_time_limit(120s)
   var rng = random.new(seed)
   a = disguises.any_pose(drawn.Family.skyline.draw(edit rng, 4 + rng.below(10)), edit rng)

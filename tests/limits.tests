@@ -133,7 +133,7 @@ test "a limit that's negative or isn't finite is the caller's mistake" {
   expect tasks.isolated(() => empty.rank(query, 0, max_gap: bad).size) fails _
 }
 
-test "so is a least scale that's more than the greatest" {
+test "a least scale that's more than the greatest is the caller's mistake" {
   (catalog, query) = (stock(), Outline(ell()))
   least = each(1.0.nextafter(2.0), 2.0)
   sim.allow_panics(1)

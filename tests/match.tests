@@ -98,12 +98,12 @@ test "a smoothed match describes the exact averages" (seed: u32, try_mirror: Boo
   expect_smoothed_match(a, b, try_mirror, drawn.width(edit rng))
 }
 
-test "it does where the average slows down along a spike" {
+test "a smoothed match describes an average that slows down along a spike" {
   spiked = fixed.points([(0, 0), (2, 0), (2, 1), (1.05, 1), (1, 5), (0.95, 1), (0, 1)])
   expect_smoothed_match(spiked, fixed.bracket(), false, each(0.2, 0.3, 0.4, 0.49))
 }
 
-test "and where two copies of a shape turn sharply" {
+test "a smoothed match describes the averages of two copies that turn sharply" {
   var rng = random.new(832068542)
   a = disguises.any_pose(drawn.any_shape(edit rng), edit rng)
   b = disguises.any_pose(drawn.any_shape(edit rng), edit rng)

@@ -26,7 +26,7 @@ test "a ranking's matches don't each hold a copy of the query" {
   expect mirrored_matches_within_limit(default_mirror_margin) < parts / 10
 }
 
-test "nor of its mirror image" {
+test "a ranking's matches don't each hold a copy of the query's mirror image" {
   set_time_limit(120s)
   expect parts / 3 < mirrored_matches_within_limit(0.0) < 2 * parts / 3
 }

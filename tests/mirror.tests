@@ -30,7 +30,7 @@ test "a match with a symmetric outline is never labeled as mirrored" (seed: u32)
   expect not compare(other, symmetric, try_mirror: true, mirror_margin: margin).is_mirrored
 }
 
-test "nor is a match with one that was written to a few decimals" (seed: u32) {
+test "a symmetric outline that was written to a few decimals has no hand" (seed: u32) {
   var rng = random.new(seed)
   shape = drawn.symmetric_star(edit rng, 2 + rng.below(4))
   decimals = 6 + rng.below(7)
@@ -83,7 +83,7 @@ test "a plate that's read from a file has no hand" {
   expect exact.is_mirrored and exact.distance.to_fixed(6) == "0.785400"
 }
 
-test "nor do two copies of a T" {
+test "two copies of a T that are read from files have no hand" {
   first = Outline.from_pairs([
     (37.588, 13.681),
     (56.382, 20.521),
@@ -133,7 +133,7 @@ test "a hand that's just within the usual margin is only seen with a smaller one
   expect fine.is_mirrored and fine.distance < 1e-5
 }
 
-test "one that's just past it is seen, but only on request" {
+test "a hand that's just past the usual margin is seen, but only on request" {
   plate = fixed.tapered_plate(61.1)
   usual = compare(Outline(disguises.mirrored(plate)), Outline(plate), try_mirror: true)
   expect usual.is_mirrored and usual.distance < 1e-5

@@ -73,7 +73,7 @@ test "any floats are refused or can be compared" (pairs: [(F64, F64); 5]) {
   for size in 3..=5 { expect_refused_or_comparable(fixed.points(pairs[..size])) }
 }
 
-test "so are outlines that are barely wider than rounding" (seed: u32) {
+test "an outline that's barely wider than rounding is refused or can be compared" (seed: u32) {
   var rng = random.new(seed)
   shape = drawn.any_shape(edit rng)
   squeeze = 10.0.pow(-12.0 - 5.0 * rng.float())

@@ -55,7 +55,7 @@ test "the turn is the average of the middle tenth of the angles" (seed: u32, try
 
 // The tolerance is the error of following the average in steps. Between unlike outlines the angles
 // are far apart, so a small error in their lengths counts for more.
-test "with smoothing, those are the angles of the exact averages" (seed: u32, try_mirror: Bool) {
+test "with smoothing, the turn goes by the exact averages' angles" (seed: u32, try_mirror: Bool) {
   set_time_limit(120s)
   var rng = random.new(seed)
   width = drawn.width(edit rng)

@@ -68,7 +68,7 @@ test "a search finds a scan that lay face down, but only with mirroring" {
   expect catalog.rank(face_down, 1, max_gap: 1.0).is_empty()
 }
 
-test "without smoothing, it's laid along its pixels" {
+test "without smoothing, a scan is laid along its pixels" {
   expect compare(Outline(scanned_ell(20)), Outline(ell())).overlay().turn == 0.0
 }
 
@@ -80,7 +80,7 @@ test "a scan at any angle may be the query or the candidate" {
   expect fits_at(compare(part, traced, smoothing: 0.05).overlay(), degrees)
 }
 
-test "or both" {
+test "two scans at different angles are laid along each other" {
   var rng = random.new(each(0..2))
   query = from_any_start(scanned_ell(10), edit rng)
   found = compare(query, from_any_start(scanned_ell(30), edit rng), smoothing: 0.05)

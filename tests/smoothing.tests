@@ -25,7 +25,7 @@ test "smoothing fades a notch, and keeps a change of proportion" {
   expect distance(plate, notched, 0.1) < distance(plate, wider, 0.1)
 }
 
-test "it agrees with averaging points along the boundary" {
+test "smoothing agrees with averaging points along the boundary" {
   var rng = random.new(each(0..6))
   a = drawn.any_shape(edit rng)
   b = drawn.any_shape(edit rng)
@@ -33,7 +33,7 @@ test "it agrees with averaging points along the boundary" {
   expect distance(a, b, 0.1).is_near(expected, 0.003)
 }
 
-test "it agrees with the exact average at any width" (seed: u32) {
+test "smoothing agrees with the exact average at any width" (seed: u32) {
   set_time_limit(120s)
   var rng = random.new(seed)
   a = disguises.any_pose(drawn.any_shape(edit rng), edit rng)
@@ -61,7 +61,7 @@ test "no disguise changes a smoothed distance" (seed: u32) {
   }
 }
 
-test "nor one between larger shapes" (seed: u32, family: Family) {
+test "a larger shape is the same as its disguise, with smoothing" (seed: u32, family: Family) {
   set_time_limit(120s)
   var rng = random.new(seed)
 
@@ -99,7 +99,7 @@ test "smoothing doesn't blow up the rounding in added vertices" (seed: u32) {
   expect moves.all(((plain, smoothed)) => smoothed < 10.0 * plain + 0.02)
 }
 
-test "added vertices make no exception in 2,000 draws" {
+test "added vertices move the smoothing's steps in none of 2,000 draws" {
   set_time_limit(120s)
   var rng = random.new(1)
   moves = List.filled_by(2000, _ => moved_by_rounding(edit rng))
@@ -112,7 +112,7 @@ test "a vertex that could be taken for a shallow corner only moves the steps" {
   expect smoothed < 0.01
 }
 
-test "a faint bend still counts for what it is" {
+test "with smoothing, a faint bend still counts for what it is" {
   plate = fixed.rectangle(10, 6)
   bent = plate[..1] + [Point { x: 5, y: each(1e-5, 1e-3) }] + plate[1..]
   expect 0.3 < distance(plate, bent, 0.1) / distance(plate, bent, 0.0) < 1.0
@@ -161,7 +161,7 @@ test "with smoothing, rounding is neither a difference nor a reason to mirror" (
   expect not compare(symmetric, other, true, width, mirror_margin: 0.0).is_mirrored
 }
 
-test "a width under 2^-24 is exactly the same as none" {
+test "a smoothing under 2^-24 is exactly the same as none" {
   (part, plate) = (Outline(fixed.ell()), Outline(fixed.rectangle(100, 60)))
   plain = compare(part, plate)
   expect plain.distance.is_near(0.785, 0.001)
@@ -171,11 +171,11 @@ test "a width under 2^-24 is exactly the same as none" {
   expect found.shift() == plain.shift() and found.arcs == plain.arcs
 }
 
-test "a width from outside can be checked" {
+test "a smoothing from outside can be checked" {
   expect Smoothing.of(each(-0.1, 0.6, F64.nan())) is none
 }
 
-test "an L that's upside down is turned over, even at the greatest width" {
+test "an L that's upside down is turned over, even at the greatest smoothing" {
   var rng = random.new(each(0..12))
   part = disguises.from_any_start(fixed.ell(), edit rng)
   upside_down = disguises.from_any_start(disguises.resized(fixed.ell(), -1.0), edit rng)
@@ -185,7 +185,7 @@ test "an L that's upside down is turned over, even at the greatest width" {
     < 1e-9
 }
 
-test "a wider one is the caller's mistake" {
+test "a smoothing over 0.49 is the caller's mistake" {
   width = each(0.491, 0.5, 0.6)
   expect Smoothing.of(width) is none
 

@@ -76,7 +76,7 @@ test "a slotted plate fits a plain one in four ways, and is turned least" {
   }
 }
 
-test "a mirror image is turned least too" {
+test "a mirror image is turned least" {
   zed = points([(0, 0), (60, 0), (60, 40), (100, 40), (100, 60), (40, 60), (40, 20), (0, 20)])
   for found in each_match(zed, disguises.mirrored(zed), try_mirror: true) {
     expect found.is_mirrored and found.distance < 1e-6
@@ -98,7 +98,7 @@ test "half a revolution is positive, whichever way rounding leans" {
   }
 }
 
-test "a turn that's past it by more than rounding is negative" {
+test "a turn that's past half a revolution by more than rounding is negative" {
   for found in each_match(fixed.bracket(), rotated(fixed.bracket(), pi + 1e-11)) {
     expect turns_by(found, -180) and found.overlay().turn < 0.0
   }
@@ -170,7 +170,7 @@ test "restarting or reversing changes no rotation or overlay" (seed: u32, try_mi
 }
 
 // Rounding makes a dip beside the negative fit here, and none beside the positive one.
-test "nor does it where a smoothed fit has several dips" {
+test "restarting changes no rotation where a smoothed fit has several dips" {
   var rng = random.new(7639)
   (a, b) = drawn.tying_pair(edit rng)
   for _ in 0..10 {
@@ -179,7 +179,7 @@ test "nor does it where a smoothed fit has several dips" {
 }
 
 // The bottom of the dip is level here, and from some starts the lap ends on it.
-test "nor between smoothed copies that were written to a few decimals" {
+test "restarting changes no rotation between smoothed copies that were written to a few decimals" {
   var rng = random.new(5706)
   (a, b) = drawn.tying_pair(edit rng)
   decimals = each(8..16)
