@@ -5,7 +5,7 @@ import ./matching { Match, best_match }
 import ./profile { Profile }
 import ./query { Query }
 import ./radii { Radii }
-import ./shortlist { Hit, is_further, is_placed, offer }
+import ./shortlist { Hit, Shortlist, is_placed }
 import ./spectrum { Spectrum }
 
 pub type Candidate { pub readonly profile: Profile, spectrum: Spectrum, radii: Radii }
@@ -88,20 +88,19 @@ pub fn closest<Id: Key>(
 
   if count == 0 { return [] }
 
-  var best = Heap<Hit>()
+  var best = Shortlist.new(count)
   radii = Radii.of(query.direct.drawing)
   floors = floors_from_lowest(query.direct.value, candidates)
   for rank, (floor, index) in floors {
-    invariant best.size <= count and is_heap(best.items(), is_further)
-    invariant if limits.are_absent() { best.size == min(rank, count) }
-    invariant every hit in best.items() { limits.hold_for(hit.comparison) }
-    invariant best.items().all_distinct(hit => hit.index)
-    invariant every hit in best.items() {
+    invariant best.count == count
+    invariant if limits.are_absent() { best.hits().size == min(rank, count) }
+    invariant every hit in best.hits() { limits.hold_for(hit.comparison) }
+    invariant every hit in best.hits() {
       any k in 0..rank { floors[k].1 == hit.index }
     }
 
     // Each hit holds its own candidate's match.
-    invariant every hit in best.items() {
+    invariant every hit in best.hits() {
       hit.index < candidates.size
         and identical(hit.comparison, best_match(query, candidates.value_at(hit.index).profile))
     }
@@ -110,31 +109,21 @@ pub fn closest<Id: Key>(
       candidate = candidates.value_at(floors[k].1)
       if best_match(query, candidate.profile) returns found
           and candidate.qualifies(query, limits, found) {
-        is_placed(best.items(), count, found.distance, floors[k].1)
+        is_placed(best.hits(), count, found.distance, floors[k].1)
       }
     }
 
     if limits.max_distance is some(greatest) and floor > greatest { break }
-    if best.size == count and best.peek() is some(last) and floor > last.comparison.distance {
-      prove is_strict_weak_order(best.items(), is_further)
-
-      // The top of the heap is the furthest hit, and the floors that are left are no lower.
-      proof heap_root_is_minimum(best.items(), is_further)
-      prove every hit in best.items() { hit.comparison.distance < floor }
-      break
-    }
-
+    if best.shuts_out(floor) { break }
     comparison = candidates.value_at(index).match_within(query, radii, limits) else continue
-    offer(edit best, Hit { index, comparison }, count)
+    best.offer(Hit { index, comparison })
   }
 
-  var hits = best.into_list()
-  spec unsorted = hits
   prove every k in 0..floors.size {
     candidate = candidates.value_at(floors[k].1)
     if best_match(query, candidate.profile) returns found
         and candidate.qualifies(query, limits, found) {
-      is_placed(unsorted, count, found.distance, floors[k].1)
+      is_placed(best.hits(), count, found.distance, floors[k].1)
     }
   }
 
@@ -142,29 +131,14 @@ pub fn closest<Id: Key>(
     candidate = candidates.value_at(index)
     if best_match(query, candidate.profile) returns found
         and candidate.qualifies(query, limits, found) {
-      is_placed(unsorted, count, found.distance, index)
+      is_placed(best.hits(), count, found.distance, index)
     }
   } by {
     spec k = floors.find_where(entry => entry.1 == index) else 0
     prove k < floors.size and floors[k].1 == index
   }
 
-  prove every hit in unsorted { hit.comparison.distance >= 0.0 }
-  hits.sort_by(hit => hit.order())
-  prove hits.all_distinct(hit => hit.index)
-  prove every j in 0..hits.size {
-    every i in 0..j {
-      hits[i].index != hits[j].index and not (hits[j].order() < hits[i].order())
-    }
-  }
-
-  prove every distance: F64 {
-    every index: Size {
-      if is_placed(unsorted, count, distance, index) { is_placed(hits, count, distance, index) }
-    }
-  }
-
-  hits
+  best.closest_first()
 }
 
 // Returns the least that each candidate's distance could be, with its index.

@@ -7,7 +7,7 @@ pub data Hit { index: Size, comparison: Match }
 // The earlier of two candidates wins a tie.
 pub fn Hit.order(self) -> (F64, Int) { (@comparison.distance, @index) }
 
-pub fn is_further(a: Hit, b: Hit) -> Bool { a.order() > b.order() }
+fn is_further(a: Hit, b: Hit) -> Bool { a.order() > b.order() }
 
 // Whether a candidate is among the hits, or they're full and all rank ahead of it.
 pub spec fn is_placed(hits: [Hit], count: Size, distance: F64, index: Int) -> Bool {
@@ -19,42 +19,87 @@ spec fn is_ahead(hit: Hit, distance: F64, index: Int) -> Bool {
   hit.comparison.distance < distance or (hit.comparison.distance == distance and hit.index < index)
 }
 
+pub type Shortlist { pub readonly count: Size, heap: Heap<Hit> }
+  claim @heap.size <= @count and is_heap(@heap.items(), is_further)
+  claim @heap.items().all_distinct(hit => hit.index)
+
+pub spec fn Shortlist.hits(self) -> [Hit] { @heap.items() }
+
+pub fn Shortlist.new(count: Size) -> Shortlist { Shortlist { count, heap: Heap() } }
+
 // Adds a hit, and drops the furthest if that makes too many.
-pub fn offer(edit best: Heap<Hit>, take hit: Hit, count: Size) {
-  proved require best.size <= count and is_heap(best.items(), is_further)
-  proved require best.items().all_distinct(kept => kept.index)
-  proved require every kept in best.items() { kept.index != hit.index }
-  claim best.size == min(old best.size + 1, count) and is_heap(best.items(), is_further)
-  claim best.items().all_distinct(kept => kept.index)
-  claim every kept in best.items() {
-    identical(kept, hit) or any before in (old best).items() { identical(before, kept) }
+pub fn Shortlist.offer(edit self, take hit: Hit) {
+  proved require every kept in @hits() { kept.index != hit.index }
+  claim @count == old @count and @hits().size == min((old self).hits().size + 1, @count)
+  claim every kept in @hits() {
+    identical(kept, hit) or any before in (old self).hits() { identical(before, kept) }
   }
 
-  claim is_placed(best.items(), count, hit.comparison.distance, hit.index)
+  claim is_placed(@hits(), @count, hit.comparison.distance, hit.index)
   claim every distance: F64 {
     every index: Size {
-      if is_placed((old best).items(), count, distance, index) {
-        is_placed(best.items(), count, distance, index)
+      if is_placed((old self).hits(), @count, distance, index) {
+        is_placed(@hits(), @count, distance, index)
       }
     }
   }
 
-  spec earlier = best.items()
+  spec earlier = @heap.items()
   spec added = hit
   prove is_strict_weak_order(earlier + [added], is_further)
   proof distinct_push(earlier, added, kept => kept.index)
 
-  best.push(hit, is_further)
-  spec grown = best.items()
+  @heap.push(hit, is_further)
+  spec grown = @heap.items()
   proof permutation_distinct(grown, earlier + [added], kept => kept.index)
   proof permutation_has_same_items(grown, earlier + [added])
   prove is_strict_weak_order(grown, is_further)
-  if best.size > count {
-    best.pop(is_further)
-    proof drop_furthest(grown, best.items(), grown[0])
+  if @heap.size > @count {
+    @heap.pop(is_further)
+    proof drop_furthest(grown, @heap.items(), grown[0])
     prove any other in grown { identical(other, added) }
-    proof keep_places(earlier, added, best.items(), grown[0], count)
+    proof keep_places(earlier, added, @heap.items(), grown[0], @count)
   }
+}
+
+// Whether it's full of hits that are closer than this.
+pub fn Shortlist.shuts_out(self, distance: F64) -> Bool {
+  claim if result {
+    @hits().size == @count and every hit in @hits() { hit.comparison.distance < distance }
+  }
+
+  prove is_strict_weak_order(@heap.items(), is_further)
+  proof heap_root_is_minimum(@heap.items(), is_further)
+  @heap.size == @count and @heap.peek() is some(last) and distance > last.comparison.distance
+}
+
+pub fn Shortlist.closest_first(take self) -> List<Hit> {
+  claim result.size == @hits().size and result.all_distinct(hit => hit.index)
+  claim every hit in result {
+    any kept in @hits() { identical(kept, hit) }
+  }
+
+  claim every j in 0..result.size {
+    every i in 0..j { result[i].order() < result[j].order() }
+  }
+
+  claim every distance: F64 {
+    every index: Size {
+      if is_placed(@hits(), @count, distance, index) { is_placed(result, @count, distance, index) }
+    }
+  }
+
+  var hits = (take @heap).into_list()
+  prove every hit in hits { hit.comparison.distance >= 0.0 }
+  hits.sort_by(hit => hit.order())
+  prove hits.all_distinct(hit => hit.index)
+  prove every j in 0..hits.size {
+    every i in 0..j {
+      hits[i].index != hits[j].index and not (hits[j].order() < hits[i].order())
+    }
+  }
+
+  hits
 }
 
 spec fn holds(hits: [Hit], hit: Hit) -> Bool {
