@@ -10,11 +10,12 @@ pub module
 import vectors { Vec2 }
 import ./core/arcs
 import ./core/boundary { Boundary }
+import ./core/candidate { Candidate }
 import ./core/limits { Limits }
 import ./core/matching
 import ./core/overlay
 import ./core/query { Query }
-import ./core/ranking { Candidate }
+import ./core/ranking
 import ./core/smoothing { smoothed_profile }
 import ./core/ticks
 
@@ -173,12 +174,7 @@ pub fn Catalog.rank(
   // Nothing within the limits is left out while there's room, or for something further, as long as
   // its floors are no more than its distance and its gap.
   claim every id, entry in @entries {
-    if matching.best_match(wanted, entry.profile) returns found
-        and entry.qualifies(wanted, asked, found)
-        and not result.any(ranked => ranked.id == id) {
-      result.size == limit
-        and every ranked in result { ranked.comparison.distance <= found.distance }
-    }
+    result.any(ranked => ranked.id == id) or may_be_left_out(entry, wanted, asked, result, limit)
   }
 
   sought = Query.new(smoothed_profile(query.boundary, @smoothing), try_mirror, mirror_margin)
@@ -193,14 +189,23 @@ pub fn Catalog.rank(
   }
 
   prove every index in 0..@entries.size {
-    entry = @entries.value_at(index)
-    if matching.best_match(wanted, entry.profile) returns found
-        and entry.qualifies(wanted, asked, found)
-        and not listed.any(ranked => ranked.id == @entries.key_at(index)) {
-      listed.size == limit
-        and every ranked in listed { ranked.comparison.distance <= found.distance }
-    }
+    listed.any(ranked => ranked.id == @entries.key_at(index))
+      or may_be_left_out(@entries.value_at(index), wanted, asked, listed, limit)
   }
 
   listed
+}
+
+// Whether an entry doesn't qualify, or the ranking is full and has nothing that's further.
+spec fn may_be_left_out<Id: Owned>(
+  entry: Candidate,
+  query: Query,
+  asked: Limits,
+  listed: [Ranked<Id>],
+  count: Size,
+) -> Bool {
+  if matching.best_match(query, entry.profile) returns found
+      and entry.qualifies(query, asked, found) {
+    listed.size == count and every ranked in listed { ranked.comparison.distance <= found.distance }
+  }
 }

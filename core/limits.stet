@@ -22,7 +22,7 @@ pub spec fn Limits.hold_for(self, found: Match) -> Bool {
 pub fn Limits.admit(self, found: Match) -> Bool {
   claim result == @hold_for(found)
 
-  if not (@admit_scale(found.scale) and @admit_distance(found.distance)) { return false }
+  if not @admit_scale(found.scale) or @shut_out(found.distance) { return false }
   @max_gap is none or @admit_gap(found.overlay().gap().distance)
 }
 
@@ -32,9 +32,9 @@ pub fn Limits.admit_scale(self, scale: F64) -> Bool {
   scale <= greatest
 }
 
-fn Limits.admit_distance(self, distance: F64) -> Bool {
-  greatest = @max_distance else return true
-  distance <= greatest
+// Whether a match at this distance, or any greater one, is too far.
+pub fn Limits.shut_out(self, distance: F64) -> Bool {
+  @max_distance is some(greatest) and distance > greatest
 }
 
 pub fn Limits.admit_gap(self, gap: F64) -> Bool {
