@@ -12,6 +12,12 @@ import ./ticks { Ticks, to_share }
 // A vertex that turns by fewer radians than this is on a straight edge.
 const straight = 1e-5
 
+// A vertex that turns by more than this isn't over that line just because of rounding.
+const clearly_bent = 1.01 * straight
+
+// A vertex has to make more than one part in this many of the turn that's measured around it.
+const turn_parts = 10.0
+
 // A run of vertices has *slack*, which is the share of a lap by which it's longer than its chord.
 // Straightening it would change an unsmoothed profile by the square root of twice that. At this
 // share of the window's reach, that's comparable to what another corner does to the steps.
@@ -19,6 +25,9 @@ const most_slack_per_reach = 1e-5
 
 // Less slack than this is too near to rounding for two copies of a shape to agree on it.
 const least_slack = 1e-11
+
+// Each round of thinning the corners allows this many times the slack of the one before.
+const slack_growth = 10.0
 
 // Two equal runs' slacks differ by less than this, from counting their lengths in ticks.
 const slack_rounding = to_share(16)
@@ -29,28 +38,10 @@ pub data Skeleton { path: Path, corners: List<Ticks> }
 pub fn Skeleton.of(actual: Path, blur: F64, reach: Ticks) -> Skeleton {
   most_slack = most_slack_per_reach * to_share(reach)
   gauge = Gauge { path: actual, perimeter: actual.perimeter() }
-
-  var corners = gauge.with_curves(turning_vertices(actual, blur, reach), blur)
-
-  // A vertex beside a corner would pass for the end of the next edge, if given enough slack. So
-  // each is first tried with little.
-  var slack = least_slack
-  while slack < most_slack {
-    slack = min(10.0 * slack, most_slack)
-    corners = gauge.run_ends(corners, slack)
-  }
-
-  var ring = copy actual.ring
-  for index, from in corners {
-    to = number_at(actual, corners, index + 1)
-    if gauge.slack(from, to) > most_slack { continue }
-    for number in from + 1..to {
-      ring[number % ring.size] = on_chord(actual, from, to, number)
-    }
-  }
-
+  found = gauge.with_curves(turning_vertices(actual, blur, reach), blur)
+  corners = gauge.thinned(found, most_slack)
   Skeleton {
-    path: Path { ring, edges: actual.edges },
+    path: gauge.straightened(corners, most_slack),
     corners: corners.map(corner => actual.edges.start(corner)),
   }
 }
@@ -63,11 +54,11 @@ fn turning_vertices(path: Path, blur: F64, reach: Ticks) -> List<Size> {
     // Beside a very short edge, rounding can make a vertex seem to turn. So the turn is measured
     // from further off, and a fair part of it has to be this vertex's own and not a neighbor's.
     turn = turn_at(path, path.tick_of(vertex), clear)
-    turn > straight and turn_at(path, path.tick_of(vertex), 1) > turn / 10.0
+    turn > straight and turn_at(path, path.tick_of(vertex), 1) > turn / turn_parts
   })
 
   // A circle can be drawn so finely that none of its vertices stands out, or only by rounding.
-  has_corner = turning.any(vertex => turn_at(path, path.tick_of(vertex), clear) > 1.01 * straight)
+  has_corner = turning.any(vertex => turn_at(path, path.tick_of(vertex), clear) > clearly_bent)
   if has_corner { turning } else { all }
 }
 
@@ -111,34 +102,62 @@ fn Gauge.is_straight(self, from: Int, to: Int, blur: F64) -> Bool {
   true
 }
 
+// Drops the vertices that are only ever inside runs with little slack. One that's beside a corner
+// would pass for the end of the next edge, if given enough slack. So each is first tried with
+// little.
+fn Gauge.thinned(self, take vertices: List<Size>, most_slack: F64) -> List<Size> {
+  var kept = vertices, slack = least_slack
+  while slack < most_slack {
+    slack = min(slack_growth * slack, most_slack)
+    kept = @run_ends(kept, slack)
+  }
+
+  kept
+}
+
 // Returns the vertices at which some longest run with no more than this slack begins or ends. The
 // runs may overlap, so there are no ties to break, and the first vertex makes no difference. On an
 // evenly drawn curve, every vertex is kept.
 fn Gauge.run_ends(self, vertices: [Size], slack: F64) -> List<Size> {
+  // Such a curve's runs may have just this slack. Rounding then puts some over it and some under,
+  // and only some of its vertices are marked. But all of those runs are clearly under a slack
+  // that's a little greater, so marking by both slacks keeps every vertex.
   var is_end = List.filled(vertices.size, false)
-
-  // If such a curve's runs have just this slack, rounding picks among them. It can't at both
-  // limits.
-  for limit in [slack, slack + slack_rounding] {
-    var last = 0
-
-    // The run from -1 only shows whether the one from 0 is part of it.
-    for first in -1..vertices.size {
-      from = number_at(@path, vertices, first)
-      reached = last
-      last = max(last, first + 1)
-      while @slack(from, number_at(@path, vertices, last + 1)) <= limit { last += 1 }
-      if first >= 0 and last > reached {
-        is_end[first] = true
-        is_end[last % vertices.size] = true
-      }
-    }
-  }
+  @mark_run_ends(vertices, slack, edit is_end)
+  @mark_run_ends(vertices, slack + slack_rounding, edit is_end)
 
   List
     .filled_by(vertices.size, index => index)
     .filter(index => is_end[index])
     .map(index => vertices[index])
+}
+
+fn Gauge.mark_run_ends(self, vertices: [Size], slack: F64, edit is_end: [Bool]) {
+  var last = 0
+
+  // The run from -1 only shows whether the one from 0 is part of it.
+  for first in -1..vertices.size {
+    from = number_at(@path, vertices, first)
+    reached = last
+    last = max(last, first + 1)
+    while @slack(from, number_at(@path, vertices, last + 1)) <= slack { last += 1 }
+    if first >= 0 and last > reached {
+      is_end[first] = true
+      is_end[last % vertices.size] = true
+    }
+  }
+}
+
+// Moves the vertices between each two corners onto their chord, unless that run has too much slack.
+fn Gauge.straightened(self, corners: [Size], most_slack: F64) -> Path {
+  var ring = copy @path.ring
+  for index, from in corners {
+    to = number_at(@path, corners, index + 1)
+    if @slack(from, to) > most_slack { continue }
+    for number in from + 1..to { ring[number % ring.size] = on_chord(@path, from, to, number) }
+  }
+
+  Path { ring, edges: @path.edges }
 }
 
 // Takes an index in any lap, and returns the vertex's number in that lap.
