@@ -36,13 +36,16 @@ fn Meeting.of(p: Corner, q: Corner) -> Meeting {
 }
 
 // Kinks mostly cancel, and what rounding left of them would tilt the cost for the rest of the lap,
-// by enough to hide a tie. So a turn is split into a coarse part, which is a multiple of this, and
-// a fine one. The coarse parts' products add up exactly, and the rest are too small to lose much.
-const coarse_turn = 1.0 / F64(1 << 17)
+// by enough to hide a tie. So they're added up in two parts. The coarse parts are multiples of
+// this, or products of two such, and add up exactly. The fine parts are too small to lose much.
+const coarse_unit = 1.0 / F64(1 << 17)
 
-fn split(turn: F64) -> (F64, F64) {
-  coarse = (turn / coarse_turn).round() * coarse_turn
-  (coarse, turn - coarse)
+// A number that's the sum of these two. It may be a turn, or a sum of kinks.
+data Split { coarse: F64, fine: F64 }
+
+fn Split.of(value: F64) -> Split {
+  coarse = (value / coarse_unit).round() * coarse_unit
+  Split { coarse, fine: value - coarse }
 }
 
 // The sums of a bin's kinks, in two parts, of its upward ones, and of each kink times its offset in
@@ -174,27 +177,26 @@ simd fn fill_bins(a: [Corner], b: [Corner]) -> List<Bin> {
   var width_bits = ticks.lap_bits
   while lap >> width_bits < wanted { width_bits -= 1 }
 
-  // A meeting adds to four sums at once: its kink's coarse part, its fine part, its size and its
-  // moment in ticks. Each has a factor from each corner, and the fine part has a second term.
-  var sums = List.filled(lap >> width_bits, [0.0; 4])
+  var sums = List.filled(lap >> width_bits, lanes())
   b_factors = b.map(q => {
-    (coarse, fine) = split(q.turn)
-    (q.at, [coarse, fine, q.turn.abs(), q.turn])
+    turn = Split.of(q.turn)
+    (q.at, lanes(coarse: turn.coarse, fine: turn.fine, size: q.turn.abs(), moment: q.turn))
   })
 
   // Nearby corners land in nearby bins, so taking them in chunks keeps those in the cache.
   for chunk in b_factors.chunks(256) {
     for p in a {
-      (coarse, fine) = split(p.turn)
-      of_p = [coarse, p.turn, p.turn.abs(), 0.0]
-      per_tick = [0.0, 0.0, 0.0, p.turn]
-      per_coarse = [0.0, fine, 0.0, 0.0]
+      turn = Split.of(p.turn)
+      of_p = lanes(coarse: turn.coarse, fine: p.turn, size: p.turn.abs())
+      per_tick = lanes(moment: p.turn)
+      per_coarse = lanes(fine: turn.fine)
       for (at, of_q) in chunk {
         shift = (at - p.at).floor_mod(lap)
         offset = F64(shift & ((1 << width_bits) - 1))
+        [q_coarse, ..] = of_q
         var sum = sums[shift >> width_bits]
         for k in 0..4 {
-          sum[k] += (of_p[k] + per_tick[k] * offset) * of_q[k] + per_coarse[k] * of_q[0]
+          sum[k] += (of_p[k] + per_tick[k] * offset) * of_q[k] + per_coarse[k] * q_coarse
         }
 
         sums[shift >> width_bits] = sum
@@ -203,12 +205,29 @@ simd fn fill_bins(a: [Corner], b: [Corner]) -> List<Bin> {
   }
 
   // Those are of half of each kink.
-  sums.map(sum => Bin {
-    coarse_kink: 2.0 * sum[0],
-    fine_kink: 2.0 * sum[1],
-    upward_kink: sum[0] + sum[1] + sum[2],
-    moment: 2.0 * sum[3] / F64(lap),
+  sums.map(([coarse, fine, size, moment]) => Bin {
+    coarse_kink: 2.0 * coarse,
+    fine_kink: 2.0 * fine,
+    upward_kink: coarse + fine + size,
+    moment: 2.0 * moment / F64(lap),
   })
+}
+
+// A meeting of corners p and q adds to four of its bin's sums:
+//
+//     coarse += p.coarse * q.coarse
+//     fine   += p.turn * q.fine + p.fine * q.coarse
+//     size   += |p.turn| * |q.turn|
+//     moment += p.turn * q.turn * (its offset in the bin, in ticks)
+//
+// They're the lanes of one vector, since with a record's fields the search is far slower.
+inline fn lanes(
+  coarse: F64 = 0.0,
+  fine: F64 = 0.0,
+  size: F64 = 0.0,
+  moment: F64 = 0.0,
+) -> [F64; 4] {
+  [coarse, fine, size, moment]
 }
 
 // Returns a sample at the start of each bin, and one at the end of the last.
@@ -219,9 +238,9 @@ fn bin_ends(bins: [Bin]) -> List<Sample> {
   var ends = List.filled(bins.size + 1, Sample { shift: 0, cost: 0.0, slope: 0.0 })
   for index, bin in bins {
     // A very fine outline's kinks are mostly fine parts, so their sum is kept small by carrying.
-    (carried, rest) = split(fine + bin.fine_kink)
-    coarse += bin.coarse_kink + carried
-    fine = rest
+    carried = Split.of(fine + bin.fine_kink)
+    coarse += bin.coarse_kink + carried.coarse
+    fine = carried.fine
     edit end = ends[index + 1]
     end.shift = width * (index + 1)
     end.slope = coarse + fine - 2.0 * tau * tau * to_share(end.shift)
