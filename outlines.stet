@@ -33,8 +33,8 @@ pub type Limit = limits.Limit
 
 // The share of the perimeter that each point is averaged over before outlines are compared. Notches
 // and bumps fade if the way around them is well under that. 0 is no smoothing, and 0.05 is a good
-// start. It stops short of a half, at which every outline fits as well upside down.
-pub type Smoothing = F64 where 0.0 <= it <= 0.49
+// start. The most is just under a half.
+pub type Smoothing = smoothing.Smoothing
 
 // A mirror image is used only if it lessens the distance by more than this. So a part whose two
 // hands are within the margin counts as symmetric, and coarsely rounded files may need a larger

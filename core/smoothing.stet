@@ -13,6 +13,10 @@ import ./profile { Averaging, Profile }
 import ./skeleton { Skeleton }
 import ./ticks { Partition, Route, Ticks, lap }
 
+// The window's width, as a share of the perimeter. It stops short of a half, at which every outline
+// fits as well upside down.
+pub type Smoothing = F64 where 0.0 <= it <= 0.49
+
 // The average is curved, and is followed in straight steps that turn by about this many radians.
 // It's not round in radians or degrees, so that rounding can't change how many steps a common angle
 // takes.
@@ -27,9 +31,8 @@ const step_speedup = (-2.0).exp()
 // boundary's blur. Such a window is under a ten-millionth of a lap, and is treated as none.
 const shortest_reach = 1 << 27
 
-// The window's width is a share of the perimeter. One that's 0 or nearly so smooths nothing.
-pub fn smoothed_profile(boundary: Boundary, width: F64) -> Profile {
-  require 0.0 <= width <= 0.49
+// A width that's 0 or nearly so smooths nothing.
+pub fn smoothed_profile(boundary: Boundary, width: Smoothing) -> Profile {
   claim if width == 0.0 { result.is_unsmoothed() }
 
   if width < 2.0 * ticks.to_share(shortest_reach) { return Profile.unsmoothed(boundary) }
