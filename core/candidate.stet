@@ -7,6 +7,8 @@ import ./query { Query }
 import ./radii { Radii }
 import ./spectrum { Spectrum }
 
+// Its profile isn't Frozen, as a query's is, so each of its matches takes a copy. A constant can't
+// hold a Frozen, and a caller may keep a Catalog in one.
 pub type Candidate { pub readonly profile: Profile, pub readonly spectrum: Spectrum, radii: Radii }
   claim identical(@spectrum, Spectrum.of(@profile))
     and identical(@radii, Radii.of(@profile.drawing))

@@ -45,23 +45,24 @@ pub type Match {
   // outlines are the same shape. Then there's one pair, whose share is 0.
   pub readonly arcs: List<ArcPair>,
 
+  // Both are shared with this match's overlays, and the query with the rest of its ranking.
   query: Frozen<Profile>,
-  candidate: Profile,
+  candidate: Frozen<Profile>,
   shift_ticks: Ticks,
 } where 0.0 <= distance < F64.infinity()
   claim cover_once(@arcs.map(pair => pair.query))
   claim cover_once(@arcs.map(pair => pair.candidate))
-  claim if @query.value.is_unsmoothed() and @candidate.is_unsmoothed() {
+  claim if @query.value.is_unsmoothed() and @candidate.value.is_unsmoothed() {
     every pair in @arcs { pair.lines_up(@query.route, @candidate.route, @shift_ticks) }
   }
 
 pub spec fn is_unsmoothed(found: Match) -> Bool {
-  found.query.value.is_unsmoothed() and found.candidate.is_unsmoothed()
+  found.query.value.is_unsmoothed() and found.candidate.value.is_unsmoothed()
 }
 
 internal spec fn Match.reports(self, best: Fit, query: Profile, candidate: Profile) -> Bool {
   identical(@query.value, query)
-    and identical(@candidate, candidate)
+    and identical(@candidate.value, candidate)
     and @distance == best.distance()
     and identical(@rotation, best.rotation())
     and @shift_ticks == best.chosen.shift
@@ -107,7 +108,7 @@ fn describe(best: Fit, query: Frozen<Profile>, candidate: Profile, is_mirrored: 
     scale: query.drawing.scale_to(candidate.drawing).value(),
     arcs: arc_pairs(best, query.value, candidate),
     query,
-    candidate,
+    candidate: Frozen.of(candidate),
     shift_ticks: best.chosen.shift,
   }
 }
@@ -167,14 +168,14 @@ fn Match.candidate_tick(self, query_tick: Ticks) -> Ticks {
     }
   }
 
-  @candidate.to_boundary(@query.value.from_boundary(query_tick) + @shift_ticks)
+  @candidate.value.to_boundary(@query.value.from_boundary(query_tick) + @shift_ticks)
 }
 
 // Returns the position on the query that corresponds to one on the candidate.
 pub fn Match.on_query(self, candidate_position: F64) -> F64 {
   require candidate_position.is_finite()
 
-  across = @candidate.from_boundary(from_share(candidate_position))
+  across = @candidate.value.from_boundary(from_share(candidate_position))
   to_share(@query.value.to_boundary(across - @shift_ticks))
 }
 
@@ -184,8 +185,8 @@ pub fn Match.on_query(self, candidate_position: F64) -> F64 {
 pub fn Match.overlay(self, resize: Bool = false, pin: Pin? = none) -> Overlay {
   require if pin is some(points) { points.query.is_finite() and points.candidate.is_finite() }
 
-  angle = turn.between(@query.value, @candidate, @shift_ticks, @rotation)
-  lay(@query, @candidate.drawing, @is_mirrored, angle, resize, pin)
+  angle = turn.between(@query.value, @candidate.value, @shift_ticks, @rotation)
+  lay(@query, @candidate, @is_mirrored, angle, resize, pin)
 }
 
 // Returns the fewest arcs that make up this portion of the difference, with the largest first.

@@ -29,8 +29,9 @@ pub type Overlay {
   // the x axis toward the y axis.
   pub readonly turn: F64,
 
-  query: Frozen<Profile>,  // Its drawing is shared with the match.
-  candidate: Drawing,
+  // Only their drawings are used. The whole profiles are kept to share them with the match.
+  query: Frozen<Profile>,
+  candidate: Frozen<Profile>,
   is_mirrored: Bool,
   turn_vector: Vec2<F64>,  // The turn's cosine and sine.
   scale: Scale,
@@ -39,7 +40,7 @@ pub type Overlay {
 
 pub fn lay(
   query: Frozen<Profile>,
-  candidate: Drawing,
+  candidate: Frozen<Profile>,
   is_mirrored: Bool,
   turn: F64,
   resize: Bool,
@@ -51,8 +52,8 @@ pub fn lay(
     candidate,
     is_mirrored,
     turn_vector: turn_vector_of(turn),
-    scale: if resize { query.drawing.scale_to(candidate) } else { Scale {} },
-    pin: pin else Pin { query: query.drawing.center, candidate: candidate.center },
+    scale: if resize { query.drawing.scale_to(candidate.drawing) } else { Scale {} },
+    pin: pin else Pin { query: query.drawing.center, candidate: candidate.drawing.center },
   }
 }
 
@@ -95,22 +96,22 @@ const resolution_share = 2.5e-13
 
 fn Overlay.scene(self) -> Scene {
   // A pin can put the query further away than an F64 goes. Any gap is infinite by then.
-  moved = @to_candidate(@query.drawing.center) - @candidate.center
+  moved = @to_candidate(@query.drawing.center) - @candidate.drawing.center
   offset = if moved.is_finite() { moved } else { Vec2 { x: F64.max_value(), y: F64.max_value() } }
 
   query_exponent = @query.drawing.unit_exponent + @scale.exponent
-  var unit_exponent = max(query_exponent, @candidate.unit_exponent)
+  var unit_exponent = max(query_exponent, @candidate.drawing.unit_exponent)
   if offset != Vec2.zero() {
     unit_exponent = max(unit_exponent, grid.unit_exponent([offset]))
   }
 
   center = times_power_of_two(offset, -unit_exponent)
   query_unit = @scale.ratio.ldexp(query_exponent - unit_exponent)
-  candidate_unit = 1.0.ldexp(@candidate.unit_exponent - unit_exponent)
+  candidate_unit = 1.0.ldexp(@candidate.drawing.unit_exponent - unit_exponent)
   query = @query.drawing.corners.map(
     corner => center + @flipped(corner).rotate(@turn_vector).scale(query_unit)
   )
-  candidate = @candidate.corners.map(corner => corner.scale(candidate_unit))
+  candidate = @candidate.drawing.corners.map(corner => corner.scale(candidate_unit))
 
   var largest = 0.0
   for corner in query + candidate { largest = max(largest, corner.max_abs_component()) }
@@ -138,7 +139,7 @@ pub fn Overlay.gap(self) -> Gap {
   Gap {
     distance: if distance <= scene.resolution { 0.0 } else { distance.ldexp(scene.unit_exponent) },
     query_position: position_of(on_query, @query.drawing.edges),
-    candidate_position: position_of(on_candidate, @candidate.edges),
+    candidate_position: position_of(on_candidate, @candidate.drawing.edges),
     furthest_on,
   }
 }
@@ -151,7 +152,7 @@ pub fn Overlay.out_of_tolerance(self, tolerance: Limit) -> OutOfTolerance {
   reach = tolerance.ldexp(-scene.unit_exponent) + 3.0 * scene.resolution
   OutOfTolerance {
     query: arcs_beyond(scene.query, @query.drawing.edges, scene.candidate, reach),
-    candidate: arcs_beyond(scene.candidate, @candidate.edges, scene.query, reach),
+    candidate: arcs_beyond(scene.candidate, @candidate.drawing.edges, scene.query, reach),
   }
 }
 
