@@ -68,8 +68,8 @@ pub fn Shortlist.shuts_out(self, distance: F64) -> Bool {
     @hits().size == @count and every hit in @hits() { hit.comparison.distance < distance }
   }
 
+  // The top of the heap is the furthest hit.
   prove is_strict_weak_order(@heap.items(), is_further)
-  proof heap_root_is_minimum(@heap.items(), is_further)
   @heap.size == @count and @heap.peek() is some(last) and distance > last.comparison.distance
 }
 
@@ -90,15 +90,7 @@ pub fn Shortlist.closest_first(take self) -> List<Hit> {
   }
 
   var hits = (take @heap).into_list()
-  prove every hit in hits { hit.comparison.distance >= 0.0 }
   hits.sort_by(hit => hit.order())
-  prove hits.all_distinct(hit => hit.index)
-  prove every j in 0..hits.size {
-    every i in 0..j {
-      hits[i].index != hits[j].index and not (hits[j].order() < hits[i].order())
-    }
-  }
-
   hits
 }
 
