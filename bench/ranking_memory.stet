@@ -8,7 +8,7 @@ import /tests/shapes/drawn { Family }
 
 const parts = 1000
 
-// A copy of the query in each match would take 240 MB.
+// A copy of the query in each match would take 400 MB.
 const most_bytes = 100_000_000
 
 fn main() -> u8 {

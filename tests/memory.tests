@@ -5,7 +5,7 @@ import ./shapes/drawn { Family }
 
 const parts = 1000
 
-// A copy of the query in each match would take 240 MB, and the ranking takes about 7.
+// A copy of the query in each match would take 400 MB, and the ranking takes about 6.
 const limits = tasks.Limits { memory: 100_000_000 }
 
 // Ranks quadrilaterals against a large outline, and fails the test if that's over the limit.

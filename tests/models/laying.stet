@@ -48,7 +48,7 @@ fn headings_at(shape: [Point], places: [F64]) -> List<F64> {
   })
 }
 
-// Returns the turn of an overlay without smoothing, as NOTES.md words it.
+// Returns the turn of an overlay without smoothing, as README.md and NOTES.md word it.
 pub fn turn_of(found: Match, query: [Point], candidate: [Point]) -> F64 {
   across = positions(candidate).map(position => found.on_query(position))
   cuts = (positions(query) + across + [1.0]).sorted()
